@@ -43,7 +43,9 @@ pub fn parse(text: [u8]) -> Rate? {
 }
 
 fn parse_cents(text: [u8]) -> Cents? {
-  claim every cents: Cents { if text == spelling(cents) { result == cents } } by {
+  claim every cents: Cents {
+    if text == spelling(cents) { result == cents }
+  } by {
     spelling_has_parts(cents)
   }
 

@@ -1,0 +1,116 @@
+// Snapshots, lined up by night of stay.
+//
+// A room's history is a set of sheets. A sheet has a column for each of 91 nights, and a row for
+// each day on which a snapshot could have priced one of them. So a night stays in one column while
+// the days go by, and a row is usually much like the one above it.
+import time
+import ./rate { Rate, missing }
+
+pub type Day = time.DayNumber
+
+pub const first_day = -719_528  // 0000-01-01
+pub const last_day = 2_932_896  // 9999-12-31
+
+// How many days a night is after its snapshot.
+pub const max_lead = 365
+pub type Lead = Int where 0 <= it <= max_lead
+
+// Wider sheets pack better, and narrower ones make it quicker to pull out a night. Each is a whole
+// number of weeks from a Monday, so a column gives the weekday and no weekend is cut in two.
+pub const sheet_nights = 13 * 7
+pub const sheet_rows = max_lead + sheet_nights
+const first_monday = first_day - 5
+
+pub type SheetNumber = Int where 0 <= it <= (last_day - first_monday) / sheet_nights
+pub type Column = Int where 0 <= it < sheet_nights
+pub type RowNumber = Int where 0 <= it < sheet_rows
+
+pub fn sheet_of(night: Day) -> SheetNumber { (night - first_monday) / sheet_nights }
+
+pub fn column_of(night: Day) -> Column {
+  claim night_at(sheet_of(night), result) == night
+
+  (night - first_monday) % sheet_nights
+}
+
+// The first and last sheets overhang the calendar, so these may not be Days.
+pub fn night_at(sheet: SheetNumber, column: Column) -> Int {
+  first_monday + sheet * sheet_nights + column
+}
+
+pub fn snapshot_at(sheet: SheetNumber, row: RowNumber) -> Int {
+  night_at(sheet, 0) - max_lead + row
+}
+
+pub fn lead_at(row: RowNumber, column: Column) -> Int { column + max_lead - row }
+
+pub fn row_of(night: Day, lead: Lead) -> RowNumber {
+  claim snapshot_at(sheet_of(night), result) == night - lead
+
+  column_of(night) + max_lead - lead
+}
+
+pub type Row = [Rate; sheet_nights]
+
+// A row is none if its snapshot has none of the sheet's nights.
+pub data Sheet { rows: List<Box<Row>?> } where rows.size == sheet_rows
+
+pub fn Sheet.new() -> Sheet { Sheet { rows: List.filled_by(sheet_rows, _ => none) } }
+
+pub data Room { name: Text, sheets: Map<SheetNumber, Sheet> = Map() }
+
+// Its rooms are in order of their names.
+pub data Hotel { name: Text, rooms: List<Room> }
+
+// One line of a snapshot.
+pub data Quote { night: Day, lead: Lead, rate: Rate }
+
+pub fn Room.rate(self, night: Day, lead: Lead) -> Rate {
+  sheet = @sheets.get(sheet_of(night)) else return missing
+  row = sheet.rows[row_of(night, lead)] else return missing
+  row.value[column_of(night)]
+}
+
+// Returns false if the room already has a rate for that snapshot and night.
+pub fn Room.add(edit self, quote: Quote) -> Bool {
+  claim result == ((old self).rate(quote.night, quote.lead) == missing)
+
+  // It sets that one rate, and never changes another.
+  claim every night: Day, lead: Lead {
+    is_added = result and night == quote.night and lead == quote.lead
+    @rate(night, lead) == if is_added { quote.rate } else { (old self).rate(night, lead) }
+  }
+
+  edit sheet = @sheets.get_or_insert_by(sheet_of(quote.night), () => Sheet.new())
+  edit slot = sheet.rows[row_of(quote.night, quote.lead)]
+  if slot is none { slot = Box.of([missing; sheet_nights]) }
+  edit row = slot else panic("the row was just made")
+  edit cell = row.value[column_of(quote.night)]
+  if cell != missing { return false }
+  cell = quote.rate
+  true
+}
+
+// Gathers the rooms of a group's hotels, in whatever order they turn up.
+pub type Group { hotels: Map<Text, Map<Text, Room>> = Map() }
+
+pub fn Group.new() -> Group { Group {} }
+
+pub fn Group.edit_room<E>(edit self, hotel: Str, name: Str, change: fn(edit Room) fails E) {
+  edit rooms = @hotels.get_or_insert_by(hotel, () => Map())
+  change(edit rooms.get_or_insert_by(name, () => Room { name }))
+}
+
+// Returns the hotels in order of their names.
+pub fn Group.into_hotels(take self) -> List<Hotel> {
+  var hotels = List<Hotel>()
+  for name, by_name in take @hotels {
+    var rooms = List<Room>()
+    for _, room in take by_name { rooms.push(room) }
+    rooms.sort_by(room => room.name[..])
+    hotels.push(Hotel { name, rooms })
+  }
+
+  hotels.sort_by(hotel => hotel.name[..])
+  hotels
+}

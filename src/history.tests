@@ -1,0 +1,32 @@
+test "every sheet begins on a Monday" (night: Day) {
+  expect time.Date.from_day_number(night).weekday() == column_of(night) % 7 + 1
+}
+
+test "a night stays in its column as the snapshots go by" {
+  var room = Room { name: "double" }
+  for lead in [365, 1, 0] {
+    expect room.add(Quote { night: 20_000, lead, rate: Rate.of(lead) })
+  }
+
+  sheet = try room.sheets.get(sheet_of(20_000))
+  column = sheet.rows.filter_map(row => row.map(rates => rates.value[column_of(20_000)]))
+  expect room.sheets.size == 1 and column == [Rate.of(365), Rate.of(1), Rate.of(0)]
+}
+
+test "a second rate for the same snapshot and night is refused" {
+  var room = Room { name: "double" }
+  night = each(first_day, 0, last_day)
+  expect room.add(Quote { night, lead: 0, rate: rate.closed })
+  expect not room.add(Quote { night, lead: 0, rate: Rate.of(0) })
+  expect room.rate(night, 0) == rate.closed and room.rate(night, 1) == missing
+}
+
+test "hotels and rooms come out in order of their names" {
+  var group = Group.new()
+  for (hotel, room) in [("Quay", "twin"), ("Alp", "suite"), ("Quay", "king"), ("Quay", "twin")] {
+    group.edit_room(hotel, room, (edit _) => {})
+  }
+
+  names = group.into_hotels().flat_map(hotel => hotel.rooms.map(room => "{hotel.name} {room.name}"))
+  expect names == ["Alp suite", "Quay king", "Quay twin"]
+}
