@@ -1,0 +1,74 @@
+import ./history { Hotel }
+import ./rate { Rate }
+
+const header = "hotel,snapshot,room,night,price"
+const new_year = 20_819  // 2027-01-01
+
+fn parse(first_line: Str, lines: [u8]) -> List<Hotel> {
+  var group = Group.new(), parser = Parser.new(first_line)
+  parser.add_lines(lines, edit group)
+  group.into_hotels()
+}
+
+test "each line lands on its room, snapshot and night" {
+  hotels = parse(header, """
+    Quay,2027-01-01,twin,2027-01-01,closed
+    Quay,2027-01-01,king,2028-01-01,0
+    Quay,2026-12-30,twin,2027-01-01,99.5
+    """)
+
+  [king, twin] = hotels[0].rooms else panic("expected two rooms")
+  expect king.rate(new_year + 365, 365) == Rate.of(0)
+  expect twin.rate(new_year, 0) == rate.closed and twin.rate(new_year, 2) == Rate.of(9950)
+  expect twin.rate(new_year, 1) == rate.missing
+}
+
+test "columns in any order, quotes, CR LF and blank lines" {
+  hotels = parse(
+    "\u{feff}price,night,\"room\",snapshot,hotel\r\n",
+    "\r\n\"12\",2027-01-02,\"6\"\" bed\",2027-01-01,\"Zoë, Quay\"\r\n\n",
+  )
+
+  expect hotels[0].name == "Zoë, Quay" and hotels[0].rooms[0].name == "6\" bed"
+  expect hotels[0].rooms[0].rate(new_year + 1, 1) == Rate.of(1200)
+}
+
+test "a header with a column too few or too many is refused" {
+  line = each("", "hotel,snapshot,room,night", "{header},currency", "hotel,hotel,room,night,price")
+  expect Parser.new(line) fails BadLine { number: 1, problem: :bad_header }
+}
+
+test "a bad line is refused, with its number" {
+  (line, problem) = each(
+    ("Quay,2027-01-01,twin,2027-01-01", Problem.cell_count),
+    ("Quay,2027-01-01,twin,2027-01-01,1,50", Problem.cell_count),
+    ("\"Quay\",2027-01-01,twin,2027-01-01,1,50", Problem.cell_count),
+    ("\"Quay,2027-01-01,twin,2027-01-01,1", Problem.bad_quotes),
+    ("Qu\ray,2027-01-01,twin,2027-01-01,1", Problem.bad_quotes),
+    (",2027-01-01,twin,2027-01-01,1", Problem.empty_name),
+    ("Quay,2027-02-29,twin,2027-03-01,1", Problem.bad_snapshot),
+    ("Quay,2027-01-01,twin,1/1/27,1", Problem.bad_night),
+    ("Quay,2027-01-02,twin,2027-01-01,1", Problem.bad_lead),
+    ("Quay,2027-01-01,twin,2028-01-02,1", Problem.bad_lead),
+    ("Quay,2027-01-01,twin,2027-01-01,", Problem.bad_price),
+    ("Quay,2027-01-01,twin,2027-01-01,1.005", Problem.bad_price),
+  )
+
+  expect parse(header, "\n{line}\n") fails BadLine(bad) and bad == BadLine { number: 3, problem }
+}
+
+test "a name that isn't UTF-8 is refused" {
+  line = concat(["Qu", [u8(0xff)], ",2027-01-01,twin,2027-01-01,", each("1", "\"1\"")])
+  expect parse(header, line) fails BadLine { number: 2, problem: :not_utf8 }
+}
+
+test "lines are counted across pieces" {
+  blank_count = piece_bytes + each(-1, 0, 1, 2, piece_bytes + 5)
+  expect parse(header, "\n".repeat(blank_count) + "x\n") fails BadLine(bad)
+    and bad.number == blank_count + 2
+}
+
+test "two lines for the same snapshot, room and night are refused" {
+  line = "Quay,2027-01-01,twin,2027-01-01"
+  expect parse(header, "{line},closed\n{line},0\n") fails Duplicate { room: "twin", .. }
+}
