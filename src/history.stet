@@ -50,6 +50,21 @@ pub fn row_of(night: Day, lead: Lead) -> RowNumber {
   column_of(night) + max_lead - lead
 }
 
+// A range of nights, which includes both ends.
+pub data Nights { first: Day, last: Day }
+
+pub const all_nights = Nights { first: first_day, last: last_day }
+
+pub fn Nights.of_sheet(sheet: SheetNumber) -> Nights {
+  all_nights.overlap(night_at(sheet, 0), night_at(sheet, sheet_nights - 1))
+}
+
+pub fn Nights.overlap(self, first: Int, last: Int) -> Nights {
+  require first <= @last, @first <= last
+
+  Nights { first: max(@first, first), last: min(@last, last) }
+}
+
 pub type Row = [Rate; sheet_nights]
 
 // A row is none if its snapshot has none of the sheet's nights.
@@ -61,6 +76,20 @@ pub data Room { name: Text, sheets: Map<SheetNumber, Sheet> = Map() }
 
 // Its rooms are in order of their names.
 pub data Hotel { name: Text, rooms: List<Room> }
+
+// Returns the days on which any of the rooms has a rate, in order.
+pub fn Hotel.snapshots(self) -> List<Day> {
+  var days = Set<Day>()
+  for room in @rooms {
+    for number, sheet in room.sheets {
+      for row, rates in sheet.rows {
+        if rates is not none { days.add(snapshot_at(number, row)) }
+      }
+    }
+  }
+
+  days.keys().sorted()
+}
 
 // One line of a snapshot.
 pub data Quote { night: Day, lead: Lead, rate: Rate }
