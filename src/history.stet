@@ -4,7 +4,7 @@
 // each day on which a snapshot could have priced one of them. So a night stays in one column while
 // the days go by, and a row is usually much like the one above it.
 import time
-import ./rate { Rate, missing }
+import ./rate { Cents, Rate, missing }
 
 pub type Day = time.DayNumber
 
@@ -118,6 +118,39 @@ pub fn Room.add(edit self, quote: Quote) -> Bool {
   if cell != missing { return false }
   cell = quote.rate
   true
+}
+
+pub fn Room.sheet_numbers(self) -> List<SheetNumber> { @sheets.keys().sorted() }
+
+// A night that was given a price that it didn't have in the snapshot before.
+pub data Change { night: Day, lead: Lead, cents: Cents }
+
+// Neighboring nights that change to one price together count once, since that was one decision.
+pub fn Room.price_changes(self) -> List<Change> {
+  var changes = List<Change>()
+  for number in @sheet_numbers() {
+    var above = [missing; sheet_nights]
+    for row, slot in @sheets[number].rows {
+      rates = slot else continue
+      var to_the_left = missing
+      for column, now in rates.value {
+        changed_to = if now != above[column] { now } else { missing }
+        if changed_to != to_the_left and changed_to.cents() is some(cents) {
+          changes.push(Change {
+            night: night_at(number, column),
+            lead: lead_at(row, column),
+            cents,
+          })
+        }
+
+        to_the_left = changed_to
+      }
+
+      above = rates.value
+    }
+  }
+
+  changes
 }
 
 // Gathers the rooms of a group's hotels, in whatever order they turn up.

@@ -30,3 +30,16 @@ test "hotels and rooms come out in order of their names" {
   names = group.into_hotels().flat_map(hotel => hotel.rooms.map(room => "{hotel.name} {room.name}"))
   expect names == ["Alp suite", "Quay king", "Quay twin"]
 }
+
+test "a change to several nights at once is one change" {
+  var room = Room { name: "double" }
+  monday = night_at(8000, 0)
+  for day, prices in [[5, 5, 5, 5], [5, 5, 5, 5], [5, 7, 7, 9]] {
+    for i, cents in prices {
+      _ = room.add(Quote { night: monday + i, lead: 10 - day + i, rate: Rate.of(cents) })
+    }
+  }
+
+  expect room.price_changes().map(change => (change.night - monday, change.lead, change.cents))
+    == [(0, 10, 5), (1, 9, 7), (3, 11, 9)]
+}

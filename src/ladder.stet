@@ -1,0 +1,63 @@
+// The price levels that a room keeps coming back to. Most changes go a rung or two up or down.
+import ./rate { Cents }
+
+// A level is left off if it's used this many times less than the typical one.
+const rarity = 24
+
+pub type Ladder { pub readonly rungs: List<Cents> }
+  claim every i in 0..@rungs.size, j in i + 1..@rungs.size { @rungs[i] < @rungs[j] }
+
+Ladder is Equal
+
+// The prices have to rise. One that isn't above the last rung is left out.
+pub fn Ladder.of(prices: [Cents]) -> Ladder {
+  var rungs = List<Cents>()
+  for price in prices {
+    invariant every i in 0..rungs.size, j in i + 1..rungs.size { rungs[i] < rungs[j] }
+
+    if rungs.is_empty() or rungs[rungs.size - 1] < price { rungs.push(price) }
+  }
+
+  Ladder { rungs }
+}
+
+// Finds the ladder from the price that each change led to. One-off prices are left out, since each
+// would cost its place in the list, and would lengthen every step that passed it.
+pub fn discover(changed_to: [Cents]) -> Ladder {
+  var uses = Map<Cents, Int>()
+  for price in changed_to { uses.increment(price) }
+
+  // This is the average, over all changes, of how often their price is used.
+  typical = changed_to.sum(price => uses[price]) / max(changed_to.size, 1)
+  least = max(2, typical / rarity)
+  Ladder.of(uses.keys().filter(price => uses[price] >= least).sorted())
+}
+
+// Returns the rung that's `steps` above the price, or below it if that's negative. The price
+// needn't be on the ladder, and then the nearest rung each way is one step away.
+pub fn Ladder.climb(self, price: Cents, steps: Int) -> Cents? {
+  claim if result is some(rung) {
+    @rungs.has(rung) and (rung > price) == (steps > 0) and rung != price
+  }
+
+  if steps == 0 { return none }
+  start = if steps > 0 { @count_up_to(price) - 1 } else { @count_up_to(price - 1) }
+  @rungs.get(try start.checked_add(steps))
+}
+
+// Returns none if `to` isn't a rung, or is where it starts.
+pub fn Ladder.steps(self, from: Cents, to: Cents) -> Int? {
+  claim (result is not none) == (@rungs.has(to) and to != from)
+  claim if result is some(steps) { @climb(from, steps) == to }
+
+  place = @count_up_to(to - 1)
+  if to == from or @rungs.get(place) != to { return none }
+  if to > from { place + 1 - @count_up_to(from) } else { place - @count_up_to(from - 1) }
+}
+
+fn Ladder.count_up_to(self, price: Int) -> Size {
+  claim result <= @rungs.size
+  claim every i in 0..@rungs.size { (i < result) == (@rungs[i] <= price) }
+
+  @rungs.partition_point(rung => rung <= price)
+}
