@@ -1,0 +1,66 @@
+import arrays
+
+fn row_of(rates: [Rate]) -> Row { arrays.filled_by(i => rates.get(i) else missing) }
+
+fn priced(prices: [Cents]) -> List<Rate> { prices.map(cents => Rate.of(cents)) }
+
+// Takes the forecast to the next snapshot, and returns the moves as (start, end, action).
+fn Forecast.moves_to(edit self, rates: [Rate]) -> List<(Int, Int, Action)> {
+  @next_snapshot(Span { start: 0, end: rates.size })
+  var moves = List<(Int, Int, Action)>(), from: Edge = 0
+  while @next_move(row_of(rates), from) is some(move) {
+    expect @make(move)
+    moves.push((move.span.start, move.span.end, move.action))
+    from = move.span.end
+  }
+
+  expect @row() == row_of(rates)
+  moves
+}
+
+fn starting_at(prices: [Cents]) -> Forecast {
+  var forecast = Forecast.new(Ladder.of([100, 120, 150, 200]))
+  _ = forecast.moves_to(priced(prices))
+  forecast
+}
+
+test "a snapshot like the last takes no moves" {
+  var forecast = starting_at([100, 120, 150])
+  expect forecast.moves_to(priced([100, 120, 150])).is_empty()
+}
+
+test "nights at different prices change in one move" {
+  (prices, action) = each(
+    ([100, 120, 150, 200, 100], Action.climb(1)),
+    ([100, 105, 125, 155, 100], Action.add(5)),
+    ([100, 0, 0, 0, 100], Action.set(0)),
+  )
+
+  var forecast = starting_at([100, 100, 120, 150, 100])
+  expect forecast.moves_to(prices.map(cents => Rate.of(cents))) == [(1, 4, action)]
+}
+
+test "a closed night keeps its price for when it reopens" {
+  var forecast = starting_at([100, 120, 150])
+  expect forecast.moves_to([closed, closed, missing]) == [(0, 2, :close), (2, 3, :drop)]
+  expect forecast.moves_to(priced([100, 120, 150])) == [(0, 3, :reopen)]
+}
+
+test "a new night is expected to be like the one a week before" {
+  var forecast = starting_at([150, 100, 100, 100, 100, 100, 100])
+  expect forecast.moves_to(priced([150, 100, 100, 100, 100, 100, 100, 150, 100])).is_empty()
+}
+
+test "a move off the ladder, or below nothing, is impossible" {
+  var forecast = starting_at([120])
+  action = each(Action.climb(3), Action.climb(-2), Action.add(-121), Action.add(max_cents))
+  expect not forecast.make(Move { span: Span { start: 0, end: 1 }, action })
+}
+
+type Pick = Int where 0 <= it < 8
+
+test "the moves lead to any row from any other" (rows: List<[Pick; 12]>) {
+  rates = priced([0, 100, 120, 125, 200, max_cents]) + [closed, missing]
+  var forecast = starting_at([])
+  for picks in rows { _ = forecast.moves_to(picks.map(pick => rates[pick])) }
+}
