@@ -30,6 +30,7 @@ pub type Cue = open | closed | missing | new
 pub type Forecast {
   pub readonly ladder: Ladder,
   pub readonly window: Span = Span { start: 0, end: 0 },  // the nights that this snapshot covers
+  pub readonly cues_end: Edge = 0,  // No night from here on has a special reason to move.
   first_new: Edge = 0,
   rates: Row = [missing; sheet_nights],
 
@@ -42,6 +43,7 @@ pub fn Forecast.new(take ladder: Ladder) -> Forecast { Forecast { ladder } }
 pub fn Forecast.next_snapshot(edit self, window: Span) {
   @first_new = max(@window.end, window.start)
   @window = window
+  @cues_end = if @first_new < window.end { window.end } else { 0 }
   for column in max(@first_new, 1)..window.end {
     like = if column >= 7 { column - 7 } else { column - 1 }
     @rates[column] = @rates[like]
@@ -94,7 +96,7 @@ pub fn Forecast.make(edit self, move: Move) -> Bool {
 // Returns the move that puts right the most nights, from the first at or after `from` that isn't as
 // it was forecast. Returns none if they all are.
 pub fn Forecast.next_move(self, real: Row, from: Edge) -> Move? {
-  var start = from
+  var start = max(from, @window.start)
   while start < @window.end and real[start] == @rates[start] { start += 1 }
   if start >= @window.end { return none }
 

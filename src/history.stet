@@ -122,6 +122,24 @@ pub fn Room.add(edit self, quote: Quote) -> Bool {
 
 pub fn Room.sheet_numbers(self) -> List<SheetNumber> { @sheets.keys().sorted() }
 
+// How far ahead a room's snapshots look.
+pub data Leads { nearest: Lead, furthest: Lead }
+
+pub fn Room.leads(self) -> Leads {
+  var nearest = max_lead, furthest = 0
+  for _, sheet in @sheets {
+    for row, slot in sheet.rows {
+      rates = slot else continue
+      first = rates.value.find_where(rate => rate != missing) else continue
+      last = rates.value.find_last_where(rate => rate != missing) else continue
+      nearest = min(nearest, lead_at(row, first))
+      furthest = max(furthest, lead_at(row, last))
+    }
+  }
+
+  Leads { nearest, furthest }
+}
+
 // A night that was given a price that it didn't have in the snapshot before.
 pub data Change { night: Day, lead: Lead, cents: Cents }
 

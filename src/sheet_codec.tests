@@ -1,0 +1,39 @@
+import ./history { Room }
+import ./rate { Rate }
+import ./samples { Run, busy_room, levels, room_from, room_of }
+
+// Returns the room's size in bytes, having checked that each of its sheets comes back.
+fn checked_size(room: Room, rungs: [Cents]) -> Int {
+  plan = Plan { leads: room.leads(), ladder: Ladder.of(rungs) }
+  var size = 0
+  for number, sheet in room.sheets {
+    bytes = encode(sheet, number, plan)
+    expect decode(bytes, number, plan) == sheet
+    size += bytes.size
+  }
+
+  size
+}
+
+test "decoding undoes encoding" (runs: List<Run>, has_ladder: Bool) {
+  _ = checked_size(room_from("double", runs), if has_ladder { levels } else { [] })
+}
+
+test "prices that never change cost a few bytes a sheet" {
+  room = room_of("double", 100, 365, (_, night) => Rate.of(levels[Int(night % 7 >= 5)]))
+  expect checked_size(room, levels) < 25 * room.sheets.size
+}
+
+test "a ladder makes moves cheaper" {
+  room = busy_room("double", 1, 200, 60)
+  expect 2 * checked_size(room, levels) < checked_size(room, [])
+}
+
+test "any bytes are decoded or refused" (bytes: List<u8>, number: SheetNumber, leads: Leads) {
+  sheet = decode(bytes, number, Plan { leads, ladder: Ladder.of(levels) }) else return
+  for row, rates in sheet.rows {
+    if rates is not none {
+      expect history.Day.of(history.snapshot_at(number, row)) is not none
+    }
+  }
+}
