@@ -1,0 +1,78 @@
+// The archive file. Its directory lets a reader go straight to one hotel.
+//
+//   8 bytes    "RATEPAK", and the format's version
+//   8 bytes    the directory's size
+//   directory  for each hotel: its name's size in LEB128, its name, its part's size in 8 bytes, and
+//              its part's CRC-32C
+//   4 bytes    the CRC-32C of everything above
+//   the parts  in the directory's order, as hotel_codec describes
+//
+// Numbers of a fixed size are little-endian.
+import crc
+import cursor { Cursor }
+import io
+import parallel
+import ./history { Hotel }
+import ./hotel_codec { Damaged }
+import ./packer
+
+const signature = "RATEPAK\u{1}"
+const header_size = 16
+const checksum_size = 4
+
+pub data NotAnArchive {}
+
+pub fn pack(hotels: [Hotel]) -> List<u8> {
+  parts = parallel.map(hotels, hotel => packer.pack_rooms(hotel.rooms))
+  var directory = List<u8>()
+  for i, hotel in hotels {
+    cursor.put_length_prefixed(edit directory, hotel.name)
+    directory.put_le64(u64(parts[i].size))
+    directory.put_le32(crc.crc32c(0, parts[i]))
+  }
+
+  var out = concat([signature, u64(directory.size).le_bytes(), directory])
+  out.put_le32(crc.crc32c(0, out))
+  for part in parts { out.extend(part) }
+  out
+}
+
+// Where a hotel's part is.
+pub type Entry { pub readonly name: Text, offset: Size, size: Size, checksum: u32 }
+
+pub fn read_directory(file: io.File) -> List<Entry> {
+  header = file.read_exact(0, header_size) else fail NotAnArchive {}
+  if not header.starts_with(signature) { fail NotAnArchive {} }
+  file_size = file.size()
+  directory_size = header.load_le64(8)
+  if directory_size > file_size { fail Damaged {} }
+
+  end = header_size + Int(directory_size)
+  front = file.read_exact(0, end + checksum_size) else fail Damaged {}
+  if front.le32(end) != crc.crc32c(0, front[..end]) { fail Damaged {} }
+
+  var input = cursor.new(front[header_size..end]), entries = List<Entry>(), offset = front.size
+  while not input.is_at_end() {
+    entry = read_entry(edit input, offset) catch _ { fail Damaged {} }
+    if entry.size > file_size - offset { fail Damaged {} }
+    offset += entry.size
+    entries.push(entry)
+  }
+
+  if offset != file_size { fail Damaged {} }
+  entries
+}
+
+fn read_entry(edit input: Cursor, offset: Size) -> Entry {
+  name = input.length_prefixed().utf8() else fail Damaged {}
+  size = Size.of(input.le64()) else fail Damaged {}
+  Entry { name, offset, size, checksum: input.le32() }
+}
+
+pub fn read_part(file: io.File, entry: Entry) -> List<u8> {
+  claim if succeeds { crc.crc32c(0, result) == entry.checksum }
+
+  part = file.read_exact(entry.offset, entry.size) else fail Damaged {}
+  if crc.crc32c(0, part) != entry.checksum { fail Damaged {} }
+  part
+}
