@@ -13,8 +13,9 @@ import ./hotel_codec { Damaged }
 data Options { command: Command }
 
 type Command =
-  | pack(files: Inputs, Pack)          // pack CSV files into an archive, where - is standard input
+  | pack(files: Inputs, Pack)  // pack CSV files into an archive, where - is standard input
   | unpack(archive: cli.File, Output)  // write every price as CSV
+  | night(archive: cli.File, date: time.Date, Output)  // write one night's history as CSV
 
 type Inputs = List<cli.FileOrDash> where it.size > 0
 
@@ -23,12 +24,13 @@ data Pack {
 }
 
 data Output {
+  hotel: Text?,    // only this hotel
   out: cli.File?,  // write to this file, and not to standard output
 }
 
 Options is cli.Cli { command as "COMMAND" }
 Pack is cli.Cli { out as "-o --out ARCHIVE" }
-Output is cli.Cli { out as "-o --out FILE" }
+Output is cli.Cli { hotel as "--hotel NAME", out as "-o --out FILE" }
 
 data Failure { kind: FailureKind, message: Text }
 
@@ -105,7 +107,14 @@ fn reading<T: Owned>(path: Path, step: fn() -> T fails NotAnArchive | Damaged | 
 fn write_prices(path: Path, nights: Nights, output: Output) {
   refuse_to_overwrite(path, output.out?.path())
   file = reading(path, () => io.open(path))
-  entries = reading(path, () => archive.read_directory(file))
+  var entries = reading(path, () => archive.read_directory(file))
+  if output.hotel is some(name) {
+    entries.retain(entry => entry.name == name)
+    if entries.is_empty() {
+      fail failure(:bad_data, "{path}: there's no hotel called {name}")
+    }
+  }
+
   io.save_or_print(output.out?.path(), add => {
     add(csv_output.header)
     for entry in entries {
@@ -121,6 +130,13 @@ fn run(command: Command) {
   match command {
     :pack(files, options) => pack(files, options.out.path())
     :unpack(file, output) => write_prices(file.path(), all_nights, output)
+    :night(file, date, output) => {
+      write_prices(
+        file.path(),
+        Nights { first: date.day_number(), last: date.day_number() },
+        output,
+      )
+    }
   }
 }
 

@@ -42,6 +42,24 @@ test "what's packed is unpacked" with scenarios {
   })
 }
 
+test "one night's history, and one hotel's" with scenarios {
+  quay = "Quay,2027-01-08,twin,2027-01-09,99.95\nQuay,2027-01-09,twin,2027-01-09,0.00\n"
+  tarn = "Tarn,2027-01-09,loft,2027-01-09,140.00\n"
+  with_archive(() => {
+    expect run_command("night both 2027-01-09") == CommandResult { stdout: header + quay + tarn }
+    expect run_command("night both 2027-01-09 --hotel Quay")
+      == CommandResult { stdout: header + quay }
+    expect run_command("unpack both --hotel Tarn") == CommandResult { stdout: header + tarn }
+    for date in ["2027-01-07", "2027-01-11", "0000-01-01", "9999-12-31"] {
+      expect run_command("night both {date}") == CommandResult { stdout: header }
+    }
+
+    expect run_command("night both 2027-02-30").exit_code == 2
+    expect run_command("night both 2027-01-09 --hotel Alp")
+      == refusal(1, "both: there's no hotel called Alp")
+  })
+}
+
 test "an archive doesn't depend on how its lines arrived" with scenarios {
   with_archive(() => {
     lines = (friday + saturday).lines().reversed().join("\r\n")
