@@ -2,9 +2,11 @@
 //
 // The packer and the unpacker each keep a Forecast, and make the same moves on it. A night is
 // expected to stay as it was. One that has just gone on sale is expected to be like the same night
-// of the week before.
+// of the week before. A linked room's price is expected to move with its parent's, so its moves are
+// just the exceptions.
 import ./history { Column, Row, sheet_nights }
 import ./ladder { Ladder }
+import ./markup { Markup }
 import ./rate { Cents, Rate, closed, max_cents, missing }
 
 pub type Offset = Int where -max_cents <= it <= max_cents
@@ -17,6 +19,8 @@ pub type Action =
   | climb(Offset)  // Its price goes this many rungs up the ladder.
   | add(Offset)    // Its price goes up by this many cents.
   | set(Cents)
+  | rejoin  // It goes back to the price that its link gives.
+  | hold    // It keeps its price, though its parent's has moved.
 
 // The columns from `start` up to `end`, which isn't included.
 pub data Span { start: Edge, end: Edge } where start <= end
@@ -25,36 +29,91 @@ pub type Edge = Int where 0 <= it <= sheet_nights
 pub data Move { span: Span, action: Action }
 
 // What's known of a night that bears on whether it will move, and how.
-pub type Cue = open | closed | missing | new
+pub type Cue =
+  | open
+  | closed
+  | missing
+  | new
+  | parent_closed  // It's on sale, and its parent has just gone off sale.
+  | parent_opened  // It's off sale, and its parent has just come on sale.
+  | adrift         // Its parent's price has moved, and its own wasn't what the link gave.
 
 pub type Forecast {
   pub readonly ladder: Ladder,
   pub readonly window: Span = Span { start: 0, end: 0 },  // the nights that this snapshot covers
   pub readonly cues_end: Edge = 0,  // No night from here on has a special reason to move.
-  first_new: Edge = 0,
+  cues: [Cue?; sheet_nights] = [none; sheet_nights],  // those special reasons
   rates: Row = [missing; sheet_nights],
 
   // A night that isn't on sale still has the price that it would reopen at.
   prices: [Cents; sheet_nights] = [0; sheet_nights],
+
+  // The rest is for a linked room.
+  parent_rates: Row = [missing; sheet_nights],
+  linked: Row = [missing; sheet_nights],  // the parent's price marked up, while it has one
+  held: [Cents; sheet_nights] = [0; sheet_nights],  // the prices before following the parent
+
+  // How far the price was above the link's. That's expected to last, as a season's supplement does.
+  premiums: [Offset; sheet_nights] = [0; sheet_nights],
 }
 
 pub fn Forecast.new(take ladder: Ladder) -> Forecast { Forecast { ladder } }
 
 pub fn Forecast.next_snapshot(edit self, window: Span) {
-  @first_new = max(@window.end, window.start)
+  first_new = max(@window.end, window.start)
   @window = window
-  @cues_end = if @first_new < window.end { window.end } else { 0 }
-  for column in max(@first_new, 1)..window.end {
+  @cues_end = 0
+  @cues.fill(none)
+  for column in first_new..window.end {
+    @give_cue(column, :new)
+    if column == 0 { continue }
     like = if column >= 7 { column - 7 } else { column - 1 }
     @rates[column] = @rates[like]
     @prices[column] = @prices[like]
+    @premiums[column] = @premiums[like]
+  }
+}
+
+fn Forecast.give_cue(edit self, column: Column, cue: Cue) {
+  @cues[column] = cue
+  @cues_end = max(@cues_end, column + 1)
+}
+
+// For a linked room, this comes between next_snapshot and the moves.
+pub fn Forecast.follow(edit self, parent: Row, markup: Markup) {
+  @held = @prices
+  for column in @window.start..@window.end {
+    if parent[column] != @parent_rates[column] { @follow_night(column, parent[column], markup) }
+  }
+}
+
+fn Forecast.follow_night(edit self, column: Column, parent: Rate, markup: Markup) {
+  cue = @cue(column)
+  was_linked = @linked[column] != missing
+  @parent_rates[column] = parent
+
+  marked_up = if parent.cents() is some(base) { markup.apply(base) } else { none }
+  linked = marked_up else {
+    @linked[column] = missing
+    if cue is :new and parent == closed { @rates[column] = closed }
+    if cue is :open { @give_cue(column, :parent_closed) }
+    return
+  }
+
+  @linked[column] = Rate.of(linked)
+  @prices[column] = Cents.of(linked + @premiums[column]) else linked
+  if cue is :open | :new {
+    @rates[column] = Rate.of(@prices[column])
+    if cue is :open and @premiums[column] != 0 { @give_cue(column, :adrift) }
+  } else if not was_linked {
+    @give_cue(column, :parent_opened)
   }
 }
 
 pub fn Forecast.price(self, column: Column) -> Cents { @prices[column] }
 
 pub fn Forecast.cue(self, column: Column) -> Cue {
-  if column >= @first_new { return :new }
+  if @cues[column] is some(cue) { return cue }
   if @rates[column] == closed { return :closed }
   if @rates[column] == missing { :missing } else { :open }
 }
@@ -66,7 +125,8 @@ pub fn Forecast.row(self) -> Row {
   row
 }
 
-// Returns none if the action would go off the end of the ladder, or out of a price's range.
+// Returns none if the action would go off the end of the ladder or out of a price's range, or if
+// there's no linked price to rejoin.
 fn Forecast.outcome(self, column: Column, action: Action) -> Rate? {
   // Only closing a night closes it, whatever happens to its price.
   claim (result == closed) == (action is :close)
@@ -79,6 +139,8 @@ fn Forecast.outcome(self, column: Column, action: Action) -> Rate? {
     :climb(steps) => Rate.of(try @ladder.climb(price, steps))
     :add(cents) => Rate.of(try Cents.of(price + cents))
     :set(cents) => Rate.of(cents)
+    :rejoin => Rate.of(try @linked[column].cents())
+    :hold => Rate.of(@held[column])
   }
 }
 
@@ -87,7 +149,9 @@ pub fn Forecast.make(edit self, move: Move) -> Bool {
   for column in move.span.start..move.span.end {
     rate = @outcome(column, move.action) else return false
     @rates[column] = rate
-    if rate.cents() is some(cents) { @prices[column] = cents }
+    cents = rate.cents() else continue
+    @prices[column] = cents
+    if @linked[column].cents() is some(linked) { @premiums[column] = cents - linked }
   }
 
   true
@@ -106,6 +170,11 @@ pub fn Forecast.next_move(self, real: Row, from: Edge) -> Move? {
   // The cheapest to code come first, and win a tie.
   price = @prices[start]
   var best = @stretch(:reopen, start, real)
+  if @linked[start] != missing {
+    keep_better(edit best, @stretch(:rejoin, start, real))
+    keep_better(edit best, @stretch(:hold, start, real))
+  }
+
   if @ladder.steps(price, cents) is some(steps) {
     keep_better(edit best, @stretch(:climb(steps), start, real))
   }

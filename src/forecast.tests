@@ -4,9 +4,11 @@ fn row_of(rates: [Rate]) -> Row { arrays.filled_by(i => rates.get(i) else missin
 
 fn priced(prices: [Cents]) -> List<Rate> { prices.map(cents => Rate.of(cents)) }
 
-// Takes the forecast to the next snapshot, and returns the moves as (start, end, action).
-fn Forecast.moves_to(edit self, rates: [Rate]) -> List<(Int, Int, Action)> {
+// Takes the forecast to the next snapshot, and returns the moves as (start, end, action). If it has
+// a parent, it's linked to be 20 above that.
+fn Forecast.moves_to(edit self, rates: [Rate], parent: [Rate] = []) -> List<(Int, Int, Action)> {
   @next_snapshot(Span { start: 0, end: rates.size })
+  if parent.size > 0 { @follow(row_of(parent), :amount(20)) }
   var moves = List<(Int, Int, Action)>(), from: Edge = 0
   while @next_move(row_of(rates), from) is some(move) {
     expect @make(move)
@@ -57,10 +59,35 @@ test "a move off the ladder, or below nothing, is impossible" {
   expect not forecast.make(Move { span: Span { start: 0, end: 1 }, action })
 }
 
+test "a linked room takes no moves while it keeps to its link" {
+  var forecast = starting_at([])
+  expect forecast.moves_to(priced([120, 140]) + [closed], priced([100, 120]) + [closed]).is_empty()
+  expect forecast.moves_to(priced([170, 20]) + [closed], priced([150, 0, 100])).is_empty()
+}
+
+test "an exception lasts until it's undone" {
+  var forecast = starting_at([])
+  expect forecast.moves_to(priced([125, 145]), priced([100, 120])) == [(0, 2, :add(5))]
+  expect forecast.moves_to(priced([145, 175]), priced([120, 150])).is_empty()
+  expect forecast.moves_to(priced([145, 175]), priced([100, 200])) == [(0, 2, :hold)]
+  expect forecast.moves_to(priced([120, 220]), priced([100, 200])) == [(0, 2, :rejoin)]
+}
+
+test "a linked room stays on sale when its parent closes, and follows it again later" {
+  var forecast = starting_at([])
+  _ = forecast.moves_to(priced([120]), priced([100]))
+  expect forecast.moves_to(priced([120]), [closed]).is_empty()
+  expect forecast.moves_to(priced([150]), [closed]) == [(0, 1, :climb(1))]
+  expect forecast.moves_to(priced([220]), priced([200])).is_empty()
+}
+
 type Pick = Int where 0 <= it < 8
 
-test "the moves lead to any row from any other" (rows: List<[Pick; 12]>) {
+test "the moves lead to any row from any other" (rows: List<[(Pick, Pick); 12]>, is_linked: Bool) {
   rates = priced([0, 100, 120, 125, 200, max_cents]) + [closed, missing]
   var forecast = starting_at([])
-  for picks in rows { _ = forecast.moves_to(picks.map(pick => rates[pick])) }
+  for picks in rows {
+    parent = picks.map(pick => rates[pick.1])
+    _ = forecast.moves_to(picks.map(pick => rates[pick.0]), if is_linked { parent } else { [] })
+  }
 }

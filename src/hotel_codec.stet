@@ -24,7 +24,8 @@ pub fn encode_room(room: Room, plan: Plan) -> List<u8> {
   put_ladder(edit out, plan.ladder)
 
   numbers = room.sheet_numbers()
-  coded = parallel.map(numbers, number => sheet_codec.encode(room.sheets[number], number, plan))
+  coded =
+    parallel.map(numbers, number => sheet_codec.encode(room.sheets[number], number, plan, none))
   put(edit out, numbers.size)
   for i, number in numbers {
     put(edit out, if i == 0 { number } else { number - numbers[i - 1] })
@@ -95,7 +96,7 @@ pub fn decode_rooms(bytes: [u8], nights: Nights) -> List<Room> fails Damaged {
     sheets = parallel.map(wanted, coded => {
       (
         coded.number,
-        sheet_codec.decode(coded.bytes, coded.number, record.plan) else fail Damaged {},
+        sheet_codec.decode(coded.bytes, coded.number, record.plan, none) else fail Damaged {},
       )
     })
 

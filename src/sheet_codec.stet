@@ -10,19 +10,23 @@
 import ./forecast { Action, Cue, Edge, Forecast, Move, Offset, Span }
 import ./history { Column, Leads, Row, RowNumber, Sheet, SheetNumber, lead_at, sheet_rows }
 import ./ladder { Ladder }
+import ./markup { Markup }
 import ./range_coder { Decoder, Encoder, NumberOdds, Odds, even, unlikely }
 import ./rate { Cents }
 
 // What all the sheets of a room have in common.
 pub data Plan { leads: Leads, ladder: Ladder }
 
-pub fn encode(sheet: Sheet, number: SheetNumber, plan: Plan) -> List<u8> {
+// For a linked room, its parent's sheet of the same nights.
+pub data Guide { sheet: read Sheet, markup: Markup }
+
+pub fn encode(sheet: Sheet, number: SheetNumber, plan: Plan, guide: Guide?) -> List<u8> {
   var encoder = Encoder.new(), model = Model {}, forecast = Forecast.new(plan.ladder)
   for row in 0..sheet_rows {
     window = window_of(number, row, plan.leads) else continue
-    encoder.bit(edit model.has_row(sheet, row), sheet.rows[row] is not none)
+    encoder.bit(edit model.has_row(sheet, row, guide), sheet.rows[row] is not none)
     real = sheet.rows[row] else continue
-    forecast.next_snapshot(window)
+    forecast_row(edit forecast, row, window, guide)
     model.start_row(row)
     loop {
       next = forecast.next_move(real.value, model.done)
@@ -37,13 +41,13 @@ pub fn encode(sheet: Sheet, number: SheetNumber, plan: Plan) -> List<u8> {
 }
 
 // Returns none if the bytes have an impossible move.
-pub fn decode(bytes: [u8], number: SheetNumber, plan: Plan) -> Sheet? {
+pub fn decode(bytes: [u8], number: SheetNumber, plan: Plan, guide: Guide?) -> Sheet? {
   var decoder = Decoder.new(bytes), model = Model {}, forecast = Forecast.new(plan.ladder)
   var sheet = Sheet.new()
   for row in 0..sheet_rows {
     window = window_of(number, row, plan.leads) else continue
-    if not decoder.bit(edit model.has_row(sheet, row)) { continue }
-    forecast.next_snapshot(window)
+    if not decoder.bit(edit model.has_row(sheet, row, guide)) { continue }
+    forecast_row(edit forecast, row, window, guide)
     model.start_row(row)
     while decoder.bit(edit model.has_move(forecast)) {
       if not forecast.make(try model.read_move(forecast, edit decoder)) { return none }
@@ -53,6 +57,18 @@ pub fn decode(bytes: [u8], number: SheetNumber, plan: Plan) -> Sheet? {
   }
 
   sheet
+}
+
+const empty_row: Row = [rate.missing; history.sheet_nights]
+
+fn forecast_row(edit forecast: Forecast, row: RowNumber, window: Span, guide: Guide?) {
+  forecast.next_snapshot(window)
+  parent = guide else return
+  if parent.sheet.rows[row] is some(rates) {
+    forecast.follow(rates.value, parent.markup)
+  } else {
+    forecast.follow(empty_row, parent.markup)
+  }
 }
 
 // Returns the columns that a row can have rates in, or none if there aren't any.
@@ -65,7 +81,7 @@ fn window_of(number: SheetNumber, row: RowNumber, leads: Leads) -> Span? {
 }
 
 // The kinds of action, in the order that they're asked about.
-type Kind = climb | close | reopen | set | add | drop
+type Kind = climb | close | reopen | set | add | rejoin | hold | drop
 
 table kind_of(action: Action) -> Kind {
   :climb(_) => :climb
@@ -73,6 +89,8 @@ table kind_of(action: Action) -> Kind {
   :reopen   => :reopen
   :set(_)   => :set
   :add(_)   => :add
+  :rejoin   => :rejoin
+  :hold     => :hold
   :drop     => :drop
 }
 
@@ -95,7 +113,7 @@ type Model {
   done: Edge = 0,  // where the row's last move ended, or 0 before its first
   last_action: Action = :reopen,
 
-  row_odds: [Odds; 2] = [even; 2],
+  row_odds: [[Odds; 2]; 2] = [[even; 2]; 2],
   move_odds: [[Odds; horizon_count]; 4] = [[even; horizon_count]; 4],
   open_start_odds: [[Odds; 7]; horizon_count] = [[unlikely; 7]; horizon_count],
   cued_start_odds: [Odds; cue_count] = [even; cue_count],
@@ -115,8 +133,9 @@ fn Model.start_row(edit self, row: RowNumber) {
   @done = 0
 }
 
-fn Model.has_row(self, sheet: Sheet, row: RowNumber) -> edit Odds {
-  @row_odds[Int(row > 0 and sheet.rows[row - 1] is not none)]
+fn Model.has_row(self, sheet: Sheet, row: RowNumber, guide: Guide?) -> edit Odds {
+  parent_has_row = guide is some(parent) and parent.sheet.rows[row] is not none
+  @row_odds[Int(parent_has_row)][Int(row > 0 and sheet.rows[row - 1] is not none)]
 }
 
 fn Model.has_move(self, forecast: Forecast) -> edit Odds {
@@ -183,7 +202,7 @@ fn Model.write_action(
   }
 
   match action {
-    :close | :drop | :reopen => {}
+    :close | :drop | :reopen | :rejoin | :hold => {}
     :climb(steps) => @climb_steps.write(steps, edit encoder)
     :add(cents) => @write_cents(cents, edit encoder)
     :set(cents) => {
@@ -209,6 +228,8 @@ fn Model.read_action(
     :close => Action.close
     :drop => Action.drop
     :reopen => Action.reopen
+    :rejoin => Action.rejoin
+    :hold => Action.hold
     :climb => Action.climb(try @climb_steps.read(edit decoder))
     :add => Action.add(try @read_cents(edit decoder))
     :set => Action.set(

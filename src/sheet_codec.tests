@@ -7,8 +7,8 @@ fn checked_size(room: Room, rungs: [Cents]) -> Int {
   plan = Plan { leads: room.leads(), ladder: Ladder.of(rungs) }
   var size = 0
   for number, sheet in room.sheets {
-    bytes = encode(sheet, number, plan)
-    expect decode(bytes, number, plan) == sheet
+    bytes = encode(sheet, number, plan, none)
+    expect decode(bytes, number, plan, none) == sheet
     size += bytes.size
   }
 
@@ -17,6 +17,20 @@ fn checked_size(room: Room, rungs: [Cents]) -> Int {
 
 test "decoding undoes encoding" (runs: List<Run>, has_ladder: Bool) {
   _ = checked_size(room_from("double", runs), if has_ladder { levels } else { [] })
+}
+
+test "decoding undoes encoding, however little a room follows its parent" (
+  runs: List<Run>,
+  parent_runs: List<Run>,
+  markup: Markup,
+) {
+  room = room_from("suite", runs)
+  parent = room_from("double", parent_runs + runs)
+  plan = Plan { leads: room.leads(), ladder: Ladder.of(levels) }
+  for number, sheet in room.sheets {
+    guide = Guide { sheet: parent.sheets[number], markup }
+    expect decode(encode(sheet, number, plan, guide), number, plan, guide) == sheet
+  }
 }
 
 test "prices that never change cost a few bytes a sheet" {
@@ -30,7 +44,7 @@ test "a ladder makes moves cheaper" {
 }
 
 test "any bytes are decoded or refused" (bytes: List<u8>, number: SheetNumber, leads: Leads) {
-  sheet = decode(bytes, number, Plan { leads, ladder: Ladder.of(levels) }) else return
+  sheet = decode(bytes, number, Plan { leads, ladder: Ladder.of(levels) }, none) else return
   for row, rates in sheet.rows {
     if rates is not none {
       expect history.Day.of(history.snapshot_at(number, row)) is not none
