@@ -3,14 +3,13 @@ import parallel
 import ./history { Room, all_nights }
 import ./hotel_codec
 import ./ladder
-import ./sheet_codec { Plan }
 
 pub fn pack_rooms(rooms: List<Room>) -> List<u8> {
   claim unpacks_to(result, rooms)
 
   records = parallel.map(rooms, room => {
     own_ladder = ladder.discover(room.price_changes().map(change => change.cents))
-    hotel_codec.encode_room(room, Plan { leads: room.leads(), ladder: own_ladder })
+    hotel_codec.encode_room(room, :own(own_ladder), rooms, [])
   })
 
   // People delete what they've packed, so a bug has to stop the program before anything is saved.

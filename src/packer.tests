@@ -16,7 +16,7 @@ test "the packer's own check tells a free night from a closed one" {
 
 test "the ladder is found" {
   bytes = pack_rooms([busy_room("double", 1, 200, 60)])
-  expect read_records(bytes)[0].plan.ladder.rungs == levels
+  expect read_records(bytes)[0].basis == :own(ladder.Ladder.of(levels))
 }
 
 test "one night is complete after decoding one sheet" {
