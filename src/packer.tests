@@ -1,11 +1,100 @@
+import random
 import ./history { Nights, sheet_of }
 import ./hotel_codec { Damaged, decode_rooms, read_records }
-import ./rate { Rate }
+import ./markup { Markup, Percent }
+import ./rate { Cents, Rate }
 import ./samples { Run, busy_room, levels, monday, room_from, room_of }
 
-test "any rooms come back" (runs: List<List<Run>>) {
-  rooms = List.filled_by(runs.size, i => room_from("room {i}", runs[i]))
-  expect decode_rooms(pack_rooms(rooms), all_nights) == rooms
+const days = 60
+const nights_ahead = 40
+
+// A room whose rate is worked out from the other's price, the day and the night.
+fn derived(name: Text, other: Room, rate: fn(Cents, Int, Int) -> Rate) -> Room {
+  room_of(name, days, nights_ahead, (day, night) => {
+    rate(other.rate(monday + night, night - day).cents() else panic("it's always open"), day, night)
+  })
+}
+
+// Packs the rooms, checks the rules on what was written, and returns each room's link.
+fn checked_links(rooms: List<Room>) -> List<Link?> {
+  bytes = pack_rooms(rooms)
+  expect decode_rooms(bytes, all_nights) == rooms
+
+  records = read_records(bytes)
+  links: List<Link?> =
+    records.map(record => if record.basis is :linked(link) { link } else { none })
+  for index, record in records {
+    by_itself = pack_rooms([rooms[index]]).size
+    expect if links[index] is none { record.size == by_itself } else { record.size < by_itself }
+
+    var reached: Size? = index
+    for _ in rooms {
+      reached = if reached is some(room) { links[room]?.parent } else { none }
+    }
+
+    expect reached is none
+  }
+
+  links
+}
+
+test "any rooms keep the rules" (common: List<Run>, runs: [List<Run>; 3]) {
+  _ = checked_links(List.filled_by(3, i => room_from("room {i}", runs[i] + common)))
+}
+
+test "amounts and percentages are learned, and an unrelated room is left alone" {
+  base = busy_room("double", 1, days, nights_ahead)
+  rooms = [
+    derived("balcony", base, (cents, _, _) => Rate.of(cents + 2000)),
+    base,
+    derived("family", base, (cents, _, _) => Rate.of(cents + 4550)),
+    busy_room("single", 2, days, nights_ahead),
+    derived("suite", base, (cents, day, night) => {
+      if night % 17 == 0 and day > 9 { return rate.closed }
+      if night % 23 == 0 { Rate.of(99_900) } else { Rate.of((cents * 135 + 5000) / 10_000 * 100) }
+    }),
+  ]
+
+  percent = Markup.percent(Percent { points: 3500, unit: :one, rounding: :half_up })
+  expect checked_links(rooms) == [
+    Link { parent: 1, markup: :amount(2000) },
+    none,
+    Link { parent: 1, markup: :amount(4550) },
+    none,
+    Link { parent: 1, markup: percent },
+  ]
+}
+
+test "rooms at the same price don't follow each other in a circle" {
+  rooms = List.filled_by(4, i => busy_room("room {i}", 1, days, nights_ahead))
+  expect checked_links(rooms).count(link => link is none) == 1
+}
+
+test "nor do rooms that take turns to be dearer" {
+  base = busy_room("double", 1, days, nights_ahead)
+  rooms = List.filled_by(3, i => {
+    derived("room {i}", base, (cents, _, night) => Rate.of(cents + 1000 * ((night / 30 + i) % 3)))
+  })
+
+  expect checked_links(rooms).count(link => link is none) == 1
+}
+
+test "a link whose exceptions cost more than it saves is dropped" {
+  // The suite follows on the first day. Then it stays put, while half of the base's nights move
+  // daily.
+  var rng = random.new(1)
+  base = room_of(
+    "double",
+    days,
+    nights_ahead,
+    (day, _) => Rate.of(levels[if day > 0 { rng.below(2) } else { 0 }]),
+  )
+  suite = room_of("suite", days, nights_ahead, (_, _) => Rate.of(levels[0] + 2000))
+
+  samples = [base, suite].map(room => link_search.sample(room.price_changes()))
+  expect link_search.propose([base, suite], samples).links[1]
+    == Link { parent: 0, markup: :amount(2000) }
+  expect checked_links([base, suite]) == [none, none]
 }
 
 test "the packer's own check tells a free night from a closed one" {
@@ -16,20 +105,23 @@ test "the packer's own check tells a free night from a closed one" {
 
 test "the ladder is found" {
   bytes = pack_rooms([busy_room("double", 1, 200, 60)])
-  expect read_records(bytes)[0].basis == :own(ladder.Ladder.of(levels))
+  expect read_records(bytes)[0].basis == :own(Ladder.of(levels))
 }
 
 test "one night is complete after decoding one sheet" {
-  room = busy_room("double", 1, 100, 365)
+  rooms = [busy_room("double", 1, 100, 365), busy_room("twin", 1, 90, 300)]
   night = monday + each(0, 90, 91, 200, 463)
-  pulled = decode_rooms(pack_rooms([room]), Nights { first: night, last: night })[0]
-  expect pulled.sheet_numbers() == [sheet_of(night)]
-  for lead in 0..=365 { expect pulled.rate(night, lead) == room.rate(night, lead) }
+  for index, pulled in decode_rooms(pack_rooms(rooms), Nights { first: night, last: night }) {
+    expect pulled.sheet_numbers().all(number => number == sheet_of(night))
+    for lead in 0..=365 {
+      expect pulled.rate(night, lead) == rooms[index].rate(night, lead)
+    }
+  }
 }
 
 // An archive's checksums would stop these, unless someone had forged them.
 test "a changed or missing byte never causes a panic" (position: u16, new_byte: u8?) {
-  var bytes = pack_rooms([busy_room("double", 1, 10, 10), busy_room("twin", 2, 10, 10)])
+  var bytes = pack_rooms([busy_room("double", 1, 10, 10), busy_room("twin", 1, 10, 10)])
   at = Int(position) % bytes.size
   if new_byte is some(byte) { bytes[at] = byte } else { bytes.truncate(at) }
   _ = decode_rooms(bytes, all_nights) catch Damaged(_) { return }
