@@ -8,6 +8,7 @@ import ./csv_input { BadLine, Duplicate, Parser }
 import ./csv_output
 import ./history { Group, Hotel, Nights, all_nights }
 import ./hotel_codec { Damaged }
+import ./summary
 
 // Packs daily snapshots of room prices.
 data Options { command: Command }
@@ -16,6 +17,7 @@ type Command =
   | pack(files: Inputs, Pack)  // pack CSV files into an archive, where - is standard input
   | unpack(archive: cli.File, Output)  // write every price as CSV
   | night(archive: cli.File, date: time.Date, Output)  // write one night's history as CSV
+  | inspect(archive: cli.File)  // list the ladders and links that were found
 
 type Inputs = List<cli.FileOrDash> where it.size > 0
 
@@ -126,9 +128,18 @@ fn write_prices(path: Path, nights: Nights, output: Output) {
   }
 }
 
+fn inspect(path: Path) {
+  file = reading(path, () => io.open(path))
+  for entry in reading(path, () => archive.read_directory(file)) {
+    text = reading(path, () => summary.describe_hotel(entry.name, archive.read_part(file, entry)))
+    io.with_stdout(add => add(text)) catch e { fail failure(:write_failed, "{e}") }
+  }
+}
+
 fn run(command: Command) {
   match command {
     :pack(files, options) => pack(files, options.out.path())
+    :inspect(file) => inspect(file.path())
     :unpack(file, output) => write_prices(file.path(), all_nights, output)
     :night(file, date, output) => {
       write_prices(

@@ -60,6 +60,15 @@ test "one night's history, and one hotel's" with scenarios {
   })
 }
 
+test "inspect lists each hotel's rooms" with scenarios {
+  with_archive(() => {
+    listing = run_command("inspect both")
+    expect listing.exit_code == 0
+    expect listing.stdout.lines().map(line => line.words().first())
+      == ["Quay:", "twin", "Tarn:", "loft"]
+  })
+}
+
 test "an archive doesn't depend on how its lines arrived" with scenarios {
   with_archive(() => {
     lines = (friday + saturday).lines().reversed().join("\r\n")
