@@ -10,6 +10,9 @@ const sample_size = 256
 // A link has to explain this share of a room's changes to be worth trying.
 const least_share = 0.125
 
+// Shares that are this close to a room's best could be in either order in another sample.
+const sampling_error = 0.06
+
 // Returns changes from all through a room's history. It's the changes that a link can save, so they
 // tell more than the many nights that stay as they were.
 pub fn sample(changes: [Change]) -> List<Change> {
@@ -51,6 +54,11 @@ fn candidates_for(room: Size, rooms: [Room], changes: [Change]) -> List<Candidat
     if share < least_share { continue }
     total_gap = pairs.sum(pair => i128(pair.price - pair.base))
     candidates.push(Candidate { room, link: Link { parent, markup: fit.markup }, share, total_gap })
+  }
+
+  best = candidates.max_by(candidate => candidate.share)?.share else return []
+  for edit candidate in candidates {
+    if candidate.share >= best - sampling_error { candidate.share = best }
   }
 
   candidates

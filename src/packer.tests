@@ -65,6 +65,26 @@ test "amounts and percentages are learned, and an unrelated room is left alone" 
   ]
 }
 
+test "the cheapest room is the parent, unless it's closed much more than another" {
+  (closed_every, expected) = each(
+    (40, Link { parent: 0, markup: :amount(5000) }),
+    (3, Link { parent: 1, markup: :amount(3000) }),
+  )
+
+  base = busy_room("double", 1, days, nights_ahead)
+  rooms = [
+    derived("double", base, (cents, _, night) => if night % closed_every == 0 {
+      rate.closed
+    } else {
+      Rate.of(cents)
+    }),
+    derived("balcony", base, (cents, _, _) => Rate.of(cents + 2000)),
+    derived("suite", base, (cents, _, _) => Rate.of(cents + 5000)),
+  ]
+
+  expect checked_links(rooms)[2] == expected
+}
+
 test "rooms at the same price don't follow each other in a circle" {
   rooms = List.filled_by(4, i => busy_room("room {i}", 1, days, nights_ahead))
   expect checked_links(rooms).count(link => link is none) == 1
