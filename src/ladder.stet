@@ -1,7 +1,10 @@
 // The price levels that a room keeps coming back to. Most changes go a rung or two up or down.
 import ./rate { Cents }
 
-// A level is left off if it's used this many times less than the typical one.
+// A rung takes a byte or two to list, which it earns back in about this many uses.
+const least_uses = 4
+
+// A level is also left off if it's used this many times less than the typical one.
 const rarity = 24
 
 pub type Ladder { pub readonly rungs: List<Cents> }
@@ -29,7 +32,7 @@ pub fn discover(changed_to: [Cents]) -> Ladder {
 
   // This is the average, over all changes, of how often their price is used.
   typical = changed_to.sum(price => uses[price]) / max(changed_to.size, 1)
-  least = max(2, typical / rarity)
+  least = max(least_uses, typical / rarity)
   Ladder.of(uses.keys().filter(price => uses[price] >= least).sorted())
 }
 

@@ -8,11 +8,11 @@ test "climbing from a rung, from between two and from beyond the ends" {
 
 test "the levels in steady use are the ladder" {
   levels: List<Cents> = [9900, 7900, 12_900, 0]
-  steady = List.filled_by(400, i => levels[i % 4])
-  expect discover(steady + [8415, 8415, 8415, 10_000]).rungs == [0, 7900, 9900, 12_900]
+  steady = List.filled_by(800, i => levels[i % 4])
+  expect discover(steady + [8415, 8415, 8415, 8415, 8415, 10_000]).rungs == [0, 7900, 9900, 12_900]
 }
 
-test "prices that never repeat make no ladder" {
+test "prices that seldom repeat make no ladder" {
   expect discover([]).rungs.is_empty() and discover([3, 1, 2]).rungs.is_empty()
-  expect discover([3, 1, 3]).rungs == [3]
+  expect discover([3, 1, 3, 1, 3, 1, 3]).rungs == [3]
 }
