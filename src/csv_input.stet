@@ -93,6 +93,10 @@ type Batch {
 
 fn parse_piece(piece: [u8], layout: Layout) -> Batch {
   var batch = Batch {}, reader = csv.line_reader(',')
+
+  // A reader drops a byte-order mark from its first line, but here that would be part of a name.
+  _ = reader.add_line("")
+
   for ended in piece.split('\n') {
     batch.line_count += 1
     line = ended.strip_suffix("\r") else ended

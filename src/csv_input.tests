@@ -33,6 +33,11 @@ test "columns in any order, quotes, CR LF and blank lines" {
   expect hotels[0].rooms[0].rate(new_year + 1, 1) == Rate.of(1200)
 }
 
+test "a name is read the same with or without quotes in its line" {
+  hotels = parse(header, "\u{feff}Quay,2027-01-01,twin,2027-01-01,{each("1", "\"1\"")}")
+  expect hotels[0].name == "\u{feff}Quay"
+}
+
 test "a header with a column too few or too many is refused" {
   line = each("", "hotel,snapshot,room,night", "{header},currency", "hotel,hotel,room,night,price")
   expect Parser.new(line) fails BadLine { number: 1, problem: :bad_header }
