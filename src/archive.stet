@@ -12,7 +12,7 @@ import crc
 import cursor { Cursor }
 import io
 import parallel
-import ./history { Hotel }
+import ./history { Hotel, all_nights }
 import ./hotel_codec { Damaged }
 import ./packer
 
@@ -23,32 +23,78 @@ const checksum_size = 4
 pub data NotAnArchive {}
 
 pub fn pack(hotels: [Hotel]) -> List<u8> {
-  parts = parallel.map(hotels, hotel => packer.pack_rooms(hotel.rooms))
+  assemble(parallel.map(hotels, hotel => Part {
+    name: hotel.name,
+    bytes: packer.pack_rooms(hotel.rooms),
+  }))
+}
+
+// Returns the archive with more rates in it. A hotel that has any is packed afresh, since they may
+// change its ladders and links.
+pub fn add(archive: [u8], hotels: [Hotel]) -> List<u8> {
+  source = Source.memory(archive)
+  var parts = Map<Text, List<u8>>()
+  for entry in read_directory(source) { parts[entry.name] = read_part(source, entry) }
+
+  repacked = parallel.map(hotels, more => {
+    var hotel = Hotel { name: more.name, rooms: [] }
+    if parts.get(more.name) is some(part) {
+      hotel.rooms = hotel_codec.decode_rooms(part, all_nights)
+    }
+
+    hotel.merge(more.rooms)
+    packer.pack_rooms(hotel.rooms)
+  })
+
+  for i, bytes in take repacked { parts[hotels[i].name] = bytes }
+  assemble(parts.map((name, bytes) => Part { name, bytes }).sorted_by(part => part.name[..]))
+}
+
+data Part { name: Text, bytes: List<u8> }
+
+fn assemble(parts: [Part]) -> List<u8> {
   var directory = List<u8>()
-  for i, hotel in hotels {
-    cursor.put_length_prefixed(edit directory, hotel.name)
-    directory.put_le64(u64(parts[i].size))
-    directory.put_le32(crc.crc32c(0, parts[i]))
+  for part in parts {
+    cursor.put_length_prefixed(edit directory, part.name)
+    directory.put_le64(u64(part.bytes.size))
+    directory.put_le32(crc.crc32c(0, part.bytes))
   }
 
   var out = concat([signature, u64(directory.size).le_bytes(), directory])
   out.put_le32(crc.crc32c(0, out))
-  for part in parts { out.extend(part) }
+  for part in parts { out.extend(part.bytes) }
   out
+}
+
+// Where an archive is read from.
+pub type Source = file(read io.File) | memory([u8])
+
+fn Source.size(self) -> Size {
+  match self {
+    :file(file) => file.size()
+    :memory(bytes) => bytes.size
+  }
+}
+
+fn Source.read_exact(self, at: Int, size: Int) -> List<u8>? {
+  match self {
+    :file(file) => file.read_exact(at, size)
+    :memory(bytes) => copy try bytes.slice(at, at + size)
+  }
 }
 
 // Where a hotel's part is.
 pub type Entry { pub readonly name: Text, offset: Size, size: Size, checksum: u32 }
 
-pub fn read_directory(file: io.File) -> List<Entry> {
-  header = file.read_exact(0, header_size) else fail NotAnArchive {}
+pub fn read_directory(source: Source) -> List<Entry> {
+  header = source.read_exact(0, header_size) else fail NotAnArchive {}
   if not header.starts_with(signature) { fail NotAnArchive {} }
-  file_size = file.size()
+  file_size = source.size()
   directory_size = header.load_le64(8)
   if directory_size > file_size { fail Damaged {} }
 
   end = header_size + Int(directory_size)
-  front = file.read_exact(0, end + checksum_size) else fail Damaged {}
+  front = source.read_exact(0, end + checksum_size) else fail Damaged {}
   if front.le32(end) != crc.crc32c(0, front[..end]) { fail Damaged {} }
 
   var input = cursor.new(front[header_size..end]), entries = List<Entry>(), offset = front.size
@@ -69,10 +115,10 @@ fn read_entry(edit input: Cursor, offset: Size) -> Entry {
   Entry { name, offset, size, checksum: input.le32() }
 }
 
-pub fn read_part(file: io.File, entry: Entry) -> List<u8> {
+pub fn read_part(source: Source, entry: Entry) -> List<u8> {
   claim if succeeds { crc.crc32c(0, result) == entry.checksum }
 
-  part = file.read_exact(entry.offset, entry.size) else fail Damaged {}
+  part = source.read_exact(entry.offset, entry.size) else fail Damaged {}
   if crc.crc32c(0, part) != entry.checksum { fail Damaged {} }
   part
 }

@@ -3,7 +3,7 @@
 import csv
 import parallel
 import time
-import ./history { Day, Group, Lead, Quote }
+import ./history { Day, Duplicate, Group, Lead, Quote }
 import ./rate
 
 const piece_bytes = 128 * 1024
@@ -21,7 +21,6 @@ pub table Problem | message: Str {
 }
 
 pub data BadLine { number: Int, problem: Problem }
-pub data Duplicate { hotel: Text, room: Text, quote: Quote }
 
 // Where each column is in a line.
 type Layout { hotel: Place, snapshot: Place, room: Place, night: Place, price: Place }

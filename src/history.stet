@@ -171,6 +171,27 @@ pub fn Room.price_changes(self) -> List<Change> {
   changes
 }
 
+// There's already a rate for the quote's snapshot and night.
+pub data Duplicate { hotel: Text, room: Text, quote: Quote }
+
+// Adds the rates in `more`, and any rooms that are new.
+pub fn Hotel.merge(edit self, more: [Room]) fails Duplicate {
+  for other in more {
+    at = @rooms.partition_point(room => room.name < other.name)
+    if @rooms.get(at)?.name != other.name { @rooms.insert(at, Room { name: other.name }) }
+    for number in other.sheet_numbers() {
+      for row, slot in other.sheets[number].rows {
+        rates = slot else continue
+        for column, rate in rates.value {
+          if rate == missing { continue }
+          quote = Quote { night: night_at(number, column), lead: lead_at(row, column), rate }
+          if not @rooms[at].add(quote) { fail Duplicate { hotel: @name, room: other.name, quote } }
+        }
+      }
+    }
+  }
+}
+
 // Gathers the rooms of a group's hotels, in whatever order they turn up.
 pub type Group { hotels: Map<Text, Map<Text, Room>> = Map() }
 

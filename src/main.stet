@@ -4,9 +4,9 @@ import io
 import system
 import time
 import ./archive { NotAnArchive }
-import ./csv_input { BadLine, Duplicate, Parser }
+import ./csv_input { BadLine, Parser }
 import ./csv_output
-import ./history { Group, Hotel, Nights, all_nights }
+import ./history { Duplicate, Group, Hotel, Nights, all_nights }
 import ./hotel_codec { Damaged }
 import ./summary
 
@@ -14,7 +14,8 @@ import ./summary
 data Options { command: Command }
 
 type Command =
-  | pack(files: Inputs, Pack)  // pack CSV files into an archive, where - is standard input
+  | pack(files: Inputs, Pack)  // pack CSV files into a new archive, where - is standard input
+  | add(files: Inputs, Add)  // add CSV files to an archive
   | unpack(archive: cli.File, Output)  // write every price as CSV
   | night(archive: cli.File, date: time.Date, Output)  // write one night's history as CSV
   | inspect(archive: cli.File)  // list the ladders and links that were found
@@ -25,6 +26,10 @@ data Pack {
   out: cli.File,  // the archive to write
 }
 
+data Add {
+  to: cli.File,  // the archive to add to
+}
+
 data Output {
   hotel: Text?,    // only this hotel
   out: cli.File?,  // write to this file, and not to standard output
@@ -32,6 +37,7 @@ data Output {
 
 Options is cli.Cli { command as "COMMAND" }
 Pack is cli.Cli { out as "-o --out ARCHIVE" }
+Add is cli.Cli { to as "--to ARCHIVE" }
 Output is cli.Cli { hotel as "--hotel NAME", out as "-o --out FILE" }
 
 data Failure { kind: FailureKind, message: Text }
@@ -45,12 +51,11 @@ table FailureKind | exit_code: u8 {
 
 fn failure(kind: FailureKind, message: Text) -> Failure { Failure { kind, message } }
 
-fn refuse_to_overwrite(input: Path?, output: Path?) {
-  if input is some(from) and output is some(to) {
-    is_same = io.is_same_file(from, to) catch e { fail failure(:read_failed, "{e}") }
-    if is_same {
-      fail failure(:bad_arguments, "the output would overwrite an input")
-    }
+fn refuse_to_overwrite(input: Path, output: Path?) {
+  to = output else return
+  is_same = io.is_same_file(input, to) catch e { fail failure(:read_failed, "{e}") }
+  if is_same {
+    fail failure(:bad_arguments, "the output would overwrite an input")
   }
 }
 
@@ -75,13 +80,12 @@ fn read_snapshots(file: cli.FileOrDash, edit group: Group) {
 fn describe_duplicate(twice: Duplicate) -> Text {
   night = time.Date.from_day_number(twice.quote.night)
   snapshot = time.Date.from_day_number(twice.quote.night - twice.quote.lead)
-  "the snapshot of {snapshot} has two lines for {twice.hotel}, {twice.room}, on the night of {night}"
+  "the snapshot of {snapshot} already has a line for {twice.hotel}, {twice.room}, on the night of {night}"
 }
 
-fn pack(files: Inputs, out: Path) {
+fn read_hotels(files: Inputs) -> List<Hotel> {
   var group = Group.new()
   for file in files {
-    refuse_to_overwrite(file.path(), out)
     read_snapshots(file, edit group) catch e {
       fail match e {
         BadLine(bad) => failure(:bad_data, "{file.text()}:{bad.number}: {bad.problem.message}")
@@ -91,14 +95,42 @@ fn pack(files: Inputs, out: Path) {
     }
   }
 
-  bytes = archive.pack(group.into_hotels())
-  io.save_or_print(out, add => add(bytes)) catch e { fail failure(:write_failed, "{e}") }
+  group.into_hotels()
+}
+
+// It never replaces a file, or packing one morning's snapshot could wipe out the whole history.
+fn pack(files: Inputs, out: Path) {
+  bytes = archive.pack(read_hotels(files))
+  io.save_new(out, bytes) catch e {
+    if e.reason is :exists {
+      fail failure(:bad_arguments, "{out} already exists; `add` adds to an archive")
+    }
+
+    fail failure(:write_failed, "{e}")
+  }
+}
+
+fn add_to_archive(files: Inputs, path: Path) {
+  hotels = read_hotels(files)
+  io.update(path, contents => {
+    bytes =
+      contents else fail failure(:read_failed, "{path} doesn't exist; `pack` starts an archive")
+    reading(path, () => archive.add(bytes, hotels) catch Duplicate(twice) {
+      fail failure(:bad_data, "{path}: {describe_duplicate(twice)}")
+    })
+  }) catch io.Error(reason) {
+    fail failure(:write_failed, "{reason}")
+  }
 }
 
 // Runs a step that reads an archive, and words its failure.
-fn reading<T: Owned>(path: Path, step: fn() -> T fails NotAnArchive | Damaged | io.Error) -> T {
+fn reading<T: Owned>(
+  path: Path,
+  step: fn() -> T fails NotAnArchive | Damaged | io.Error | Failure,
+) -> T {
   step() catch e {
     fail match e {
+      Failure(worded) => worded
       NotAnArchive(_) => failure(:bad_data, "{path}: not an archive that this version can read")
       Damaged(_) => failure(:bad_data, "{path}: the archive is damaged")
       io.Error(reason) => failure(:read_failed, "{reason}")
@@ -109,7 +141,7 @@ fn reading<T: Owned>(path: Path, step: fn() -> T fails NotAnArchive | Damaged | 
 fn write_prices(path: Path, nights: Nights, output: Output) {
   refuse_to_overwrite(path, output.out?.path())
   file = reading(path, () => io.open(path))
-  var entries = reading(path, () => archive.read_directory(file))
+  var entries = reading(path, () => archive.read_directory(:file(file)))
   if output.hotel is some(name) {
     entries.retain(entry => entry.name == name)
     if entries.is_empty() {
@@ -120,7 +152,8 @@ fn write_prices(path: Path, nights: Nights, output: Output) {
   io.save_or_print(output.out?.path(), add => {
     add(csv_output.header)
     for entry in entries {
-      rooms = reading(path, () => hotel_codec.decode_rooms(archive.read_part(file, entry), nights))
+      rooms =
+        reading(path, () => hotel_codec.decode_rooms(archive.read_part(:file(file), entry), nights))
       csv_output.write_hotel(Hotel { name: entry.name, rooms }, nights, add)
     }
   }) catch io.Error(reason) {
@@ -130,8 +163,9 @@ fn write_prices(path: Path, nights: Nights, output: Output) {
 
 fn inspect(path: Path) {
   file = reading(path, () => io.open(path))
-  for entry in reading(path, () => archive.read_directory(file)) {
-    text = reading(path, () => summary.describe_hotel(entry.name, archive.read_part(file, entry)))
+  for entry in reading(path, () => archive.read_directory(:file(file))) {
+    text =
+      reading(path, () => summary.describe_hotel(entry.name, archive.read_part(:file(file), entry)))
     io.with_stdout(add => add(text)) catch e { fail failure(:write_failed, "{e}") }
   }
 }
@@ -139,14 +173,12 @@ fn inspect(path: Path) {
 fn run(command: Command) {
   match command {
     :pack(files, options) => pack(files, options.out.path())
+    :add(files, options) => add_to_archive(files, options.to.path())
     :inspect(file) => inspect(file.path())
     :unpack(file, output) => write_prices(file.path(), all_nights, output)
     :night(file, date, output) => {
-      write_prices(
-        file.path(),
-        Nights { first: date.day_number(), last: date.day_number() },
-        output,
-      )
+      night = date.day_number()
+      write_prices(file.path(), Nights { first: night, last: night }, output)
     }
   }
 }

@@ -20,11 +20,22 @@ const saturday = """
 
   """
 
-// Runs a test's commands on a machine that has both days' snapshots, and their archive.
+const sunday = """
+  Alp,2027-01-10,hut,2027-01-10,30.00
+  Quay,2027-01-10,king,2027-01-10,150.00
+  Quay,2027-01-10,twin,2027-01-10,89.00
+
+  """
+
+const monday = "Quay,2027-01-11,twin,2027-01-12,79.00\n"
+
+// Runs a test's commands on a machine that has the snapshots, and an archive of the first two.
 fn with_archive(scene: fn()) {
   scenarios.run(main, autostart: false, () => {
     write_file("friday.csv", header + friday)
     write_file("saturday.csv", header + saturday)
+    write_file("sunday.csv", header + sunday)
+    write_file("monday.csv", header + monday)
     expect run_command("pack saturday.csv friday.csv -o both") == CommandResult {}
     scene()
   })
@@ -77,6 +88,16 @@ test "an archive doesn't depend on how its lines arrived" with scenarios {
   })
 }
 
+test "adding snapshots, in any order, gives what packing them all would" with scenarios {
+  with_archive(() => {
+    expect run_command("pack friday.csv saturday.csv sunday.csv monday.csv -o all")
+      == CommandResult {}
+    expect run_command("add monday.csv --to both") == CommandResult {}
+    expect run_command("add - --to both", input: header + sunday) == CommandResult {}
+    expect read_file_bytes("both") == read_file_bytes("all")
+  })
+}
+
 test "a history with no prices" with scenarios {
   with_archive(() => {
     expect run_command("pack - -o empty", input: header) == CommandResult {}
@@ -87,20 +108,23 @@ test "a history with no prices" with scenarios {
 test "a run that's refused says why, and leaves the archive alone" with scenarios {
   with_archive(() => {
     before = read_file_bytes("both")
-    expect run_command("pack - -o both", input: header + friday + "Quay,x\n")
+    twice =
+      "the snapshot of 2027-01-08 already has a line for Quay, twin, on the night of 2027-01-08"
+    expect run_command("add - --to both", input: header + sunday + "Quay,x\n")
       == refusal(1, "-:5: expected five cells")
-    expect run_command("pack friday.csv friday.csv -o both") == refusal(
-      1,
-      "friday.csv: the snapshot of 2027-01-08 has two lines for Quay, twin, on the night of 2027-01-08",
-    )
+    expect run_command("pack friday.csv friday.csv -o new") == refusal(1, "friday.csv: {twice}")
+    expect run_command("add sunday.csv friday.csv --to both") == refusal(1, "both: {twice}")
+    expect run_command("add lost.csv --to both")
+      == refusal(2, "\"lost.csv\": no such file or folder")
+    expect run_command("add sunday.csv --to new")
+      == refusal(2, "new doesn't exist; `pack` starts an archive")
     expect run_command("pack sunday.csv -o both")
-      == refusal(2, "\"sunday.csv\": no such file or folder")
-    expect run_command("pack both -o both") == refusal(2, "the output would overwrite an input")
+      == refusal(2, "both already exists; `add` adds to an archive")
     expect run_command("unpack both -o both") == refusal(2, "the output would overwrite an input")
     expect run_command("unpack friday.csv -o both")
       == refusal(1, "friday.csv: not an archive that this version can read")
     expect run_command("pack friday.csv -o nowhere/both").exit_code == 3
-    expect read_file_bytes("both") == before
+    expect read_file_bytes("both") == before and read_file_bytes("new") is none
   })
 }
 
@@ -125,18 +149,22 @@ test "an archive that's changed, cut short or added to anywhere is refused" with
       }
 
       expect run_command("unpack bad -o all.csv") == refusal(1, "bad: {reason}")
-      expect read_file("all.csv") is none
+      expect run_command("add monday.csv --to bad") == refusal(1, "bad: {reason}")
+      expect read_file("all.csv") is none and read_file_bytes("bad") == bytes
     }
   })
 }
 
 test "whatever fails, the archive is the old one or the new one" with scenarios {
-  with_archive(() => check_all_or_nothing("pack friday.csv -o both", reads: ["unpack both"]))
+  command = each("add sunday.csv --to both", "pack sunday.csv -o new")
+  with_archive(() => check_all_or_nothing(command, reads: ["unpack both", "unpack new"]))
 }
 
 table Concurrent | arguments: Str {
-  pack_friday    | "pack friday.csv -o both"
-  pack_saturday  | "pack saturday.csv -o both"
+  pack_friday    | "pack friday.csv -o new"
+  pack_saturday  | "pack saturday.csv -o new"
+  add_sunday     | "add sunday.csv --to both"
+  add_monday     | "add monday.csv --to both"
   unpack         | "unpack both"
 }
 
