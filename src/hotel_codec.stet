@@ -87,6 +87,8 @@ pub data CodedSheet { number: SheetNumber, bytes: [u8] }
 pub fn read_records(bytes: [u8]) -> List<Record> fails Damaged {
   var input = cursor.new(bytes), records = List<Record>()
   while not input.is_at_end() {
+    decreases input.remaining()
+
     records.push(read_record(edit input) catch _ { fail Damaged {} })
   }
 
@@ -94,8 +96,11 @@ pub fn read_records(bytes: [u8]) -> List<Record> fails Damaged {
 }
 
 fn read_record(edit input: Cursor) -> Record {
+  claim if succeeds { input.remaining() < old input.remaining() }
+
   start = input.position()
   name = input.length_prefixed().utf8() else fail Damaged {}
+  prove input.remaining() < old input.remaining()
   nearest = Lead.of(input.varint()) else fail Damaged {}
   furthest = Lead.of(input.varint()) else fail Damaged {}
   basis = read_basis(edit input)
@@ -146,7 +151,9 @@ pub fn forest_of(records: [Record]) -> Forest fails Damaged {
   // Every link that's accepted is in a Forest, which can't hold a circle.
   claim if succeeds {
     result.nodes.size == records.size and every room in 0..records.size {
-      if records[room].basis is :linked(link) { result.nodes[room].parent == link.parent }
+      if records[room].basis is :linked(link) {
+        link.parent < records.size and result.nodes[room].parent == link.parent
+      }
     }
   }
 
@@ -161,6 +168,10 @@ pub fn forest_of(records: [Record]) -> Forest fails Damaged {
 
 // Decodes just the sheets that have any of those nights.
 pub fn decode_rooms(bytes: [u8], nights: Nights) -> List<Room> fails Damaged {
+  // Even bytes that were forged to pass the checksum can't crash it or make it loop forever.
+  claim never panics
+  claim terminates
+
   records = read_records(bytes)
   var rooms = records.map(record => Room { name: record.name })
   var ladders = List.filled(records.size, Ladder.of([]))

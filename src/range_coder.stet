@@ -147,7 +147,9 @@ pub fn Decoder.number(edit self, edit odds: NumberOdds) -> Number {
   var width = 0
   while width < max_width and @bit(edit odds.is_wider[width]) { width += 1 }
   var number = min(width, 1)
-  for _ in 1..width {
+  for known in 1..width {
+    invariant 0 <= number < 1 << known
+
     var unlearned = even
     bit = if number < 1 << learned_bits {
       @bit(edit odds.leading[width][number])

@@ -42,6 +42,8 @@ pub fn encode(sheet: Sheet, number: SheetNumber, plan: Plan, guide: Guide?) -> L
 
 // Returns none if the bytes have an impossible move.
 pub fn decode(bytes: [u8], number: SheetNumber, plan: Plan, guide: Guide?) -> Sheet? {
+  claim never panics
+
   var decoder = Decoder.new(bytes), model = Model {}, forecast = Forecast.new(plan.ladder)
   var sheet = Sheet.new()
   for row in 0..sheet_rows {
