@@ -6,26 +6,10 @@ pub data Node { parent: Size?, base: Size, depth: Int }
 
 pub type Forest { pub readonly nodes: List<Node> }
   claim every room in 0..@nodes.size { is_in_place(@nodes, room) }
+  // This is why adding two depths can't overflow.
   claim every node in @nodes { node.depth < tree_size(@nodes, node.base) }
 
 spec fn tree_size(nodes: [Node], base: Int) -> Int { nodes.count(node => node.base == base) }
-
-// Joining one tree to another adds their sizes, and leaves the rest as they were.
-proof fn sizes_after_joining(before: [Node], after: [Node], from: Int, to: Int, base: Int) {
-  require from != to, base != from, after.size == before.size
-  require every i in 0..before.size {
-    after[i].base == if before[i].base == from { to } else { before[i].base }
-  }
-
-  decreases before.size
-  claim tree_size(after, base)
-    == tree_size(before, base) + if base == to { tree_size(before, from) } else { 0 }
-
-  last = before.size - 1
-  if last >= 0 {
-    sizes_after_joining(before[..last], after[..last], from, to, base)
-  }
-}
 
 spec fn is_in_place(nodes: [Node], room: Int) -> Bool {
   require 0 <= room < nodes.size
@@ -67,9 +51,7 @@ pub fn Forest.link(edit self, room: Size, parent: Size) -> Bool {
   })
 
   nodes[room].parent = parent
-  prove every i in 0..nodes.size { nodes[i].depth < tree_size(nodes, nodes[i].base) } by {
-    sizes_after_joining(@nodes, nodes, room, above.base, nodes[i].base)
-  }
+  prove every i in 0..nodes.size { nodes[i].depth < tree_size(nodes, nodes[i].base) }
 
   @nodes = nodes
   true

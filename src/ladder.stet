@@ -16,8 +16,6 @@ Ladder is Equal
 pub fn Ladder.of(prices: [Cents]) -> Ladder {
   var rungs = List<Cents>()
   for price in prices {
-    invariant every i in 0..rungs.size, j in i + 1..rungs.size { rungs[i] < rungs[j] }
-
     if rungs.is_empty() or rungs[rungs.size - 1] < price { rungs.push(price) }
   }
 

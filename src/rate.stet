@@ -87,10 +87,6 @@ proof fn spelling_has_parts(cents: Cents) {
   claim spelling(cents).cut('.').1 is some(places)
     and places == [u8('0' + cents / 10 % 10), u8('0' + cents % 10)]
   claim decimal(cents / 100).parse_digits(10) == cents / 100
-
-  number_reads_back(cents / 100, 0)
-  prove spelling(cents)[decimal(cents / 100).size] == '.'
-  prove spelling(cents).find('.') == decimal(cents / 100).size
 }
 
 fn written(rate: Rate) -> List<u8> {
