@@ -1,6 +1,8 @@
-import arrays
-
-fn row_of(rates: [Rate]) -> Row { arrays.filled_by(i => rates.get(i) else missing) }
+fn row_of(rates: [Rate]) -> Row {
+  var row = [missing; sheet_nights]
+  row[..rates.size].copy_from(rates)
+  row
+}
 
 fn priced(prices: [Cents]) -> List<Rate> { prices.map(cents => Rate.of(cents)) }
 
