@@ -6,7 +6,8 @@
 //                                             its action
 //                                             for each night until it ends:  does it go on?
 //
-// Each answer is a bit with odds of its own, which are chosen by what both sides know by then.
+// Each answer is a bit with odds of its own, which are chosen by what both sides know by then. So
+// the odds and the forecast are part of the format, and changing either needs a new version of it.
 import ./forecast { Action, Cue, Edge, Forecast, Move, Offset, Span }
 import ./history { Column, Leads, Row, RowNumber, Sheet, SheetNumber, lead_at, sheet_rows }
 import ./ladder { Ladder }

@@ -11,3 +11,10 @@ END
 
 cat rates.csv | "$PROGRAM" pack - -o rates.pack
 "$PROGRAM" unpack rates.pack | cmp - rates.csv
+
+# This line is longer than the blocks that the input is read in.
+name=$(head -c 9000000 /dev/zero | tr '\0' x)
+echo "Quay,2027-01-10,$name,2027-01-10,1.00" > line
+cat line >> rates.csv
+head -n 1 rates.csv | cat - line | "$PROGRAM" add - --to rates.pack
+"$PROGRAM" unpack rates.pack | cmp - rates.csv
