@@ -172,6 +172,13 @@ pub fn decode_rooms(bytes: [u8], nights: Nights) -> List<Room> fails Damaged {
   claim never panics
   claim terminates
 
+  // Nothing is unpacked unless its links have been found to have no circle.
+  claim if succeeds {
+    any read_records(input) returned found {
+      input == bytes and forest_of(records: found) returned _
+    }
+  }
+
   records = read_records(bytes)
   var rooms = records.map(record => Room { name: record.name })
   var ladders = List.filled(records.size, Ladder.of([]))
