@@ -16,4 +16,19 @@
 4. A pricing link is kept only when it saves more than its exceptions cost.
 5. One night's history is complete, and I don't wait for the other nights to be unpacked.
 6. A damaged archive is refused. It never gives me wrong prices.
-7. A run that fails leaves my files as they were.
+7. A run that's refused leaves my archive as it was, and one that's cut off never leaves half of one.
+
+## Other rules
+- Names are compared and sorted byte by byte, so `Twin` and `twin` are two rooms.
+- Blank lines are skipped. A column beyond the five is refused, since it couldn't come back.
+- A price that's in an archive can't be corrected by `add`, and a repeated line is refused even if
+  its price is the same.
+- `add` needs an archive that exists, and gives the bytes that packing everything at once would.
+- A night with no prices gives just the header, and exits with 0.
+- Damage to one hotel stops a command when it gets there, so standard output may have the hotels
+  before it. The other hotels can still be read with `--hotel`.
+- A link is to a room of the same hotel that's no dearer. A percentage is in hundredths of a percent,
+  up to 10,000%, and is rounded to 0.01, 0.05, 0.10, 0.50, 1, 5, 10, 100 or 1,000.
+- Of the parents that fit a room about equally well, the cheapest is tried. If that link doesn't save
+  bytes, the room gets none.
+- A price is a rung once four changes have led to it, unless it's far rarer than the room's others.
