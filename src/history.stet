@@ -19,7 +19,7 @@ pub type Lead = Int where 0 <= it <= max_lead
 // number of weeks from a Monday, so a column gives the weekday and no weekend is cut in two.
 pub const sheet_nights = 13 * 7
 pub const sheet_rows = max_lead + sheet_nights
-const first_monday = first_day - 5
+pub const first_monday = first_day - 5
 
 pub type SheetNumber = Int where 0 <= it <= (last_day - first_monday) / sheet_nights
 pub type Column = Int where 0 <= it < sheet_nights
@@ -79,12 +79,14 @@ pub data Hotel { name: Text, rooms: List<Room> }
 
 // Returns the days on which any of the rooms has a rate, in order.
 pub fn Hotel.snapshots(self) -> List<Day> {
+  Set.of(@rooms.flat_map(room => room.snapshots())).keys().sorted()
+}
+
+pub fn Room.snapshots(self) -> List<Day> {
   var days = Set<Day>()
-  for room in @rooms {
-    for number, sheet in room.sheets {
-      for row, rates in sheet.rows {
-        if rates is not none { days.add(snapshot_at(number, row)) }
-      }
+  for number, sheet in @sheets {
+    for row, rates in sheet.rows {
+      if rates is not none { days.add(snapshot_at(number, row)) }
     }
   }
 
@@ -124,6 +126,10 @@ pub fn Room.sheet_numbers(self) -> List<SheetNumber> { @sheets.keys().sorted() }
 
 // How far ahead a room's snapshots look.
 pub data Leads { nearest: Lead, furthest: Lead }
+
+pub fn Leads.joined(self, other: Leads) -> Leads {
+  Leads { nearest: min(@nearest, other.nearest), furthest: max(@furthest, other.furthest) }
+}
 
 pub fn Room.leads(self) -> Leads {
   var nearest = max_lead, furthest = 0

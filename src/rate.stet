@@ -33,6 +33,17 @@ pub fn Rate.cents(self) -> Cents? {
   if @code >= 0 { @code } else { none }
 }
 
+// Every rate has a number of its own, for storing it in fewer bits than an Int's.
+pub type RateNumber = Int where 0 <= it <= max_cents + 2
+
+pub fn Rate.number(self) -> RateNumber {
+  claim Rate.numbered(result) == self
+
+  @code + 2
+}
+
+pub fn Rate.numbered(number: RateNumber) -> Rate { Rate { code: number - 2 } }
+
 // Reads `closed`, or an amount with up to two decimal places. It never rounds.
 pub fn parse(text: [u8]) -> Rate? {
   claim (result == closed) == (text == "closed".bytes)

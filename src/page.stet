@@ -1,0 +1,96 @@
+// Four weeks of one room's nights, as the rate that each opened at and the changes since.
+//
+// Like a sheet, a page has a column for each night, and a row for each day on which a snapshot
+// could have priced one of them. But few rates change from one row to the next, and it only keeps
+// those.
+import ./history { first_day, first_monday, last_day, max_lead }
+import ./rate { Rate, missing }
+
+// Wider pages pack better, and narrower ones make it quicker to pull out a night.
+pub const page_nights = 4 * 7
+pub const page_rows = max_lead + page_nights
+
+// A snapshot that's taken near the end of the calendar looks past it, though it finds no rates
+// there.
+pub type Night = Int where first_day <= it <= last_day + max_lead
+
+pub type PageNumber = Int where 0 <= it <= (last_day + max_lead - first_monday) / page_nights
+pub type Column = Int where 0 <= it < page_nights
+
+pub fn page_of(night: Night) -> PageNumber { (night - first_monday) / page_nights }
+
+pub fn first_night(number: PageNumber) -> Int { first_monday + number * page_nights }
+
+pub fn column_of(night: Night) -> Column {
+  claim first_night(page_of(night)) + result == night
+
+  (night - first_monday) % page_nights
+}
+
+// A row and a column. Cells are in order of their snapshots, and then of their nights.
+pub type Cell = Int where 0 <= it < cell_count
+const cell_count = 1 << 14
+
+// This leaves room for a few columns that aren't used, so that finding one takes no division.
+pub const row_stride = 32
+
+pub fn cell_at(column: Column, lead: history.Lead) -> Cell {
+  claim result % row_stride == column and lead_at(result) == lead
+
+  (column + max_lead - lead) * row_stride + column
+}
+
+pub fn lead_at(cell: Cell) -> Int { cell % row_stride + max_lead - cell / row_stride }
+
+// A cell in the low 14 bits, and its new rate's number in the rest. A rate that's too dear for that
+// is in its page's list, and the numbers from `first_dear` on are places in that list.
+pub type Change { bits: u32 }
+
+Change is Equal
+
+const first_dear = (1 << 32) / cell_count - cell_count
+
+pub fn Change.cell(self) -> Cell { Int(@bits) % cell_count }
+
+pub type Page {
+  pub readonly number: PageNumber,
+  pub openings: [Rate; page_nights] = [missing; page_nights],
+  pub readonly changes: List<Change> = [],  // in order of their cells
+  dear: List<Rate> = [],
+}
+
+Page is Equal
+
+pub fn Page.new(number: PageNumber) -> Page { Page { number } }
+
+// The cell has to come after those of the changes so far.
+pub inline fn Page.push(edit self, cell: Cell, rate: Rate) {
+  var number = rate.number()
+  if number >= first_dear {
+    number = first_dear + @dear.size
+    @dear.push(rate)
+  }
+
+  @changes.push(Change { bits: u32(number * cell_count + cell) })
+}
+
+// The change has to be one of this page's.
+pub inline fn Page.rate_of(self, change: Change) -> Rate {
+  number = Int(change.bits) / cell_count
+  if number < first_dear { Rate.numbered(number) } else { @dear[number - first_dear] }
+}
+
+// Returns the rate that a night had, that many days ahead.
+pub fn Page.rate(self, column: Column, lead: history.Lead) -> Rate {
+  cell = cell_at(column, lead)
+  so_far = @changes[..@changes.partition_point(change => change.cell() <= cell)]
+  last =
+    so_far.last_where(change => change.cell() % row_stride == column) else return @openings[column]
+  @rate_of(last)
+}
+
+// Gives back the room that was kept for more changes.
+pub fn Page.shrink(edit self) {
+  @changes.shrink_to_fit()
+  @dear.shrink_to_fit()
+}

@@ -1,0 +1,219 @@
+// A room's history, as just its changes. It says what a history.Room does, in far less memory.
+import masks
+import ./history { Day, Lead, Leads, Quote, Room, last_day, max_lead, sheet_nights }
+import ./page { Page, cell_at, column_of, first_night, page_nights, page_of, row_stride }
+import ./rate { Rate, missing }
+
+// Days in a row, including both ends.
+pub data Days { first: Day, last: Day }
+
+pub data Track {
+  name: Text,
+
+  // Every snapshot is taken to cover these, so a night that it has no line for changes to
+  // `missing`. A night's opening is its rate in the first snapshot that covers it.
+  leads: Leads,
+  snapshots: List<Days> = [],  // in order
+  pages: List<Page> = [],      // in order, and one for each that a snapshot covers any of
+}
+
+// Its rooms are in order of their names.
+pub data Hotel { name: Text, tracks: List<Track> }
+
+pub fn Track.last_snapshot(self) -> Day? { @snapshots.last()?.last }
+
+pub fn Track.has_snapshot(self, day: Int) -> Bool {
+  @snapshots.get(@snapshots.partition_point(days => days.last < day)) is some(days)
+    and days.first <= day
+}
+
+pub fn Track.page(self, number: Int) -> read Page? {
+  found = try @pages.get(@pages.partition_point(page => page.number < number))
+  if found.number == number { found } else { none }
+}
+
+pub fn Track.rate(self, night: Day, lead: Lead) -> Rate {
+  if not (@leads.nearest <= lead <= @leads.furthest and @has_snapshot(night - lead)) {
+    return missing
+  }
+
+  found = @page(page_of(night)) else return missing
+  found.rate(column_of(night), lead)
+}
+
+// Goes through a track's snapshots, and may skip any. It only needs the pages that those cover.
+pub type Replay {
+  rates: List<Rate>,     // for each night of each page
+  made: List<u16>,       // for each page, how many of its changes are in `rates`
+  first_page: Size = 0,  // Those before it have gone by.
+}
+
+pub fn Replay.new(track: Track) -> Replay {
+  var rates = List<Rate>()
+  rates.reserve_exact(track.pages.size * page_nights)
+  for page in track.pages { rates.extend(page.openings) }
+  Replay { rates, made: List.filled(track.pages.size, u16(0)) }
+}
+
+// Goes on to one of the track's snapshots, and returns its rates from the nearest night on.
+pub fn Replay.advance(edit self, track: Track, day: Day) -> edit [Rate] {
+  nearest = day + track.leads.nearest
+  while track.pages[@first_page].number < page_of(nearest) { @first_page += 1 }
+  page_count = page_of(day + track.leads.furthest) + 1 - page_of(nearest)
+  for index in @first_page..@first_page + page_count {
+    page = track.pages[index]
+    end = (day + max_lead + 1 - first_night(page.number)) * row_stride
+    edit rates = @rates.chunk(index, page_nights)
+    var made = Int(@made[index])
+    while page.changes.get(made) is some(change) and change.cell() < end {
+      rates[change.cell() % row_stride] = page.rate_of(change)
+      made += 1
+    }
+
+    @made[index] = u16(made)
+  }
+
+  start = @first_page * page_nights + column_of(nearest)
+  @rates[start..start + track.leads.furthest + 1 - track.leads.nearest]
+}
+
+// One snapshot's rates for a room, by lead.
+pub type Snapshot = [Rate; max_lead + 1]
+
+pub const blank: Snapshot = [missing; max_lead + 1]
+
+// Makes a track from snapshots that come in order of their days.
+pub type Builder { pub readonly track: Track, latest: Snapshot = blank }
+
+pub fn Builder.new(name: Text) -> Builder {
+  Builder { track: Track { name, leads: Leads { nearest: max_lead, furthest: 0 } } }
+}
+
+// The track only needs the pages that its last snapshot covers, as long as its leads stay the same.
+pub fn Builder.resume(take track: Track) -> Builder {
+  var latest = blank
+  if track.last_snapshot() is some(day) {
+    var replay = Replay.new(track)
+    latest[track.leads.nearest..track.leads.furthest + 1].copy_from(replay.advance(track, day))
+  }
+
+  Builder { track, latest }
+}
+
+// The day has to be after the last one.
+pub fn Builder.add(edit self, day: Day, rates: Snapshot) {
+  nearest = rates.find_where(rate => rate != missing) else return
+  furthest = rates.find_last_where(rate => rate != missing) else return
+  leads = @track.leads.joined(Leads { nearest, furthest })
+  if leads != @track.leads { @widen(leads) }
+  @append(day, rates)
+}
+
+// A night's opening depends on the leads, so this starts again.
+fn Builder.widen(edit self, leads: Leads) {
+  narrow = replace(edit @track, Track { name: @track.name, leads })
+  narrow.each_snapshot((day, rates) => @append(day, rates))
+}
+
+fn Builder.append(edit self, day: Day, rates: Snapshot) {
+  Leads { nearest, furthest } = @track.leads
+  gap = if @track.last_snapshot() is some(last) { day - last } else { max_lead + 1 }
+  if gap == 1 and edit @track.snapshots.last() is some(days) {
+    days.last = day
+  } else {
+    @track.snapshots.push(Days { first: day, last: day })
+  }
+
+  edit pages = @track.pages
+  (first_page, last_page) = (page_of(day + nearest), page_of(day + furthest))
+  unmade = if pages.last() is some(last) { max(last.number + 1, first_page) } else { first_page }
+  for number in unmade..=last_page {
+    pages.push(Page.new(number))
+
+    // No snapshot that covers the new page can reach this far back.
+    if edit pages.get(pages.size - 2 - page.page_rows / page_nights) is some(done) { done.shrink() }
+  }
+
+  edit covered = pages.last_items(last_page + 1 - first_page)
+  first_new = max(furthest + 1 - gap, nearest)
+  if first_new > nearest {
+    before = @latest[nearest + gap..first_new + gap]
+    push_changes(edit covered, day, nearest, rates[nearest..first_new], before)
+  }
+
+  for lead in first_new..=furthest {
+    covered[page_of(day + lead) - first_page].openings[column_of(day + lead)] = rates[lead]
+  }
+
+  @latest = rates
+}
+
+// `now` and `before` are for the same nights, from the one that's `nearest` days ahead.
+simd fn push_changes(edit pages: [Page], day: Day, nearest: Lead, now: [Rate], before: [Rate]) {
+  require now.size == before.size
+
+  first_column = column_of(day + nearest)
+  for start in 0..now.size by 64 {
+    var differing = differences(now[start..], before[start..])
+    while differing != 0 {
+      at = start + masks.first_set_bit(differing)
+      differing = masks.clear_first_set_bit(differing)
+      place = u32(first_column + at)
+      pages[place / page_nights].push(cell_at(place % page_nights, nearest + at), now[at])
+    }
+  }
+}
+
+// Returns a bit for each of the first 64 places, which is set if they differ there.
+inline fn differences(a: [Rate], b: [Rate]) -> u64 {
+  require a.size == b.size
+
+  if a.size >= 64 { return masks.bitmask_x64(k => a[k] != b[k]) }
+  var bits: u64 = 0
+  for k in 0..a.size { bits |= u64(a[k] != b[k]) << k }
+  bits
+}
+
+pub fn Builder.finish(take self) -> Track { take @track }
+
+pub fn Track.each_snapshot<E>(self, visit: fn(Day, Snapshot) fails E) {
+  var replay = Replay.new(self), rates = blank
+  for days in @snapshots {
+    for day in days.first..=days.last {
+      rates[@leads.nearest..@leads.furthest + 1].copy_from(replay.advance(self, day))
+      visit(day, rates)
+    }
+  }
+}
+
+pub fn Track.of(room: Room) -> Track {
+  var builder = Builder.new(room.name)
+  builder.widen(room.leads())
+  for day in room.snapshots() { builder.add(day, snapshot_of(room, day)) }
+  builder.finish()
+}
+
+fn snapshot_of(room: Room, day: Day) -> Snapshot {
+  var rates = blank
+  last = min(day + max_lead, last_day)
+  for number in history.sheet_of(day)..=history.sheet_of(last) {
+    sheet = room.sheets.get(number) else continue
+    nights = history.Nights.of_sheet(number).overlap(day, last)
+    row = sheet.rows[history.row_of(nights.first, nights.first - day)] else continue
+    columns = row.value[history.column_of(nights.first)..history.column_of(nights.last) + 1]
+    rates[nights.first - day..nights.last + 1 - day].copy_from(columns)
+  }
+
+  rates
+}
+
+pub fn Track.room(self) -> Room {
+  var room = Room { name: @name }
+  @each_snapshot((day, rates) => {
+    for lead, rate in rates.first_items(last_day + 1 - day) {
+      if rate != missing { _ = room.add(Quote { night: day + lead, lead, rate }) }
+    }
+  })
+
+  room
+}

@@ -1,0 +1,46 @@
+import ./rate { max_cents }
+import ./samples { Run, busy_room, monday, room_from, room_of }
+
+test "a track has just the rates of the room that it was made from" (runs: List<Run>) {
+  room = room_from("double", runs)
+  track = Track.of(room)
+  expect track.room() == room
+  for day in room.snapshots().flat_map(day => [day - 1, day]) {
+    for lead in [0, 1, 2, 7, 14, 15, 100, 351, 358, 364, 365] {
+      night = Day.of(day + lead) else continue
+      expect track.rate(night, lead) == room.rate(night, lead)
+    }
+  }
+}
+
+test "it's the same if the leads only come to light as it's built" (runs: List<Run>) {
+  room = room_from("double", runs)
+  var builder = Builder.new("double")
+  for day in room.snapshots() {
+    builder = Builder.resume(builder.finish())
+    builder.add(day, snapshot_of(room, day))
+  }
+
+  expect builder.finish() == Track.of(room)
+}
+
+test "only changes are kept" {
+  track = Track.of(room_of("double", 50, 365, (day, night) => Rate.of(night + Int(day >= 49))))
+  expect track.snapshots == [Days { first: monday, last: monday + 49 }]
+  expect track.pages.sum(page => page.changes.size) == 364
+}
+
+test "rates on each side of the dearest that fits in a change" {
+  lowest = each(245_750, max_cents - 20)
+  room = room_of("double", 10, 10, (day, night) => Rate.of(lowest + day + night % 10))
+  expect Track.of(room).room() == room
+}
+
+test "a replay may skip snapshots" {
+  room = busy_room("double", 1, 100, 70)
+  track = Track.of(room)
+  var replay = Replay.new(track)
+  for day in [monday + 3, monday + 4, monday + 99] {
+    expect replay.advance(track, day) == snapshot_of(room, day)[..70]
+  }
+}
