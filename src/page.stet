@@ -80,9 +80,14 @@ pub inline fn Page.rate_of(self, change: Change) -> Rate {
   if number < first_dear { Rate.numbered(number) } else { @dear[number - first_dear] }
 }
 
-// Returns the rate that a night had, that many days ahead.
-pub fn Page.rate(self, column: Column, lead: history.Lead) -> Rate {
-  cell = cell_at(column, lead)
+// Returns none if the rate doesn't change in that cell.
+pub fn Page.change_in(self, cell: Cell) -> Rate? {
+  found = try @changes.get(@changes.partition_point(change => change.cell() < cell))
+  if found.cell() == cell { @rate_of(found) } else { none }
+}
+
+pub fn Page.rate_in(self, cell: Cell) -> Rate {
+  column = cell % row_stride
   so_far = @changes[..@changes.partition_point(change => change.cell() <= cell)]
   last =
     so_far.last_where(change => change.cell() % row_stride == column) else return @openings[column]

@@ -38,7 +38,7 @@ pub fn Track.rate(self, night: Day, lead: Lead) -> Rate {
   }
 
   found = @page(page_of(night)) else return missing
-  found.rate(column_of(night), lead)
+  found.rate_in(cell_at(column_of(night), lead))
 }
 
 // Goes through a track's snapshots, and may skip any. It only needs the pages that those cover.
