@@ -56,6 +56,14 @@ pub fn Ladder.steps(self, from: Cents, to: Cents) -> Int? {
   if to > from { place + 1 - @count_up_to(from) } else { place - @count_up_to(from - 1) }
 }
 
+// Returns how many rungs are below the price, or none if it isn't one itself.
+pub fn Ladder.place_of(self, price: Cents) -> Size? {
+  claim if result is some(place) { @rungs.get(place) == price } else { not @rungs.has(price) }
+
+  place = @count_up_to(price - 1)
+  if @rungs.get(place) == price { place } else { none }
+}
+
 fn Ladder.count_up_to(self, price: Int) -> Size {
   claim result <= @rungs.size
   claim every i in 0..@rungs.size { (i < result) == (@rungs[i] <= price) }
