@@ -13,7 +13,8 @@ import cursor { Cursor }
 import io
 import parallel
 import ./history { Hotel, all_nights }
-import ./hotel_codec { Damaged }
+import ./basis { Damaged }
+import ./version1/hotel_codec
 import ./packer
 
 const signature = "RATEPAK\u{1}"

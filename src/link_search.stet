@@ -2,7 +2,7 @@
 import parallel
 import ./forest { Forest }
 import ./history { Change, Room }
-import ./hotel_codec { Link }
+import ./basis { Link }
 import ./markup { Pair }
 
 const sample_size = 256

@@ -7,7 +7,8 @@ import ./archive { NotAnArchive }
 import ./csv_input { BadLine, Parser }
 import ./csv_output
 import ./history { Duplicate, Group, Hotel, Nights, all_nights }
-import ./hotel_codec { Damaged }
+import ./basis { Damaged }
+import ./version1/hotel_codec
 import ./summary
 
 // Packs daily snapshots of room prices.

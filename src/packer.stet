@@ -1,7 +1,8 @@
 // Decides how to code each of a hotel's rooms.
 import parallel
 import ./history { Room, all_nights }
-import ./hotel_codec { Basis, Link, encode_room }
+import ./basis { Basis, Link }
+import ./version1/hotel_codec { encode_room }
 import ./ladder { Ladder }
 import ./link_search
 

@@ -1,6 +1,7 @@
 import random
 import ./history { Nights, sheet_of }
-import ./hotel_codec { Damaged, decode_rooms, read_records }
+import ./basis { Damaged }
+import ./version1/hotel_codec { decode_rooms, read_records }
 import ./markup { Markup, Percent }
 import ./rate { Cents, Rate }
 import ./samples { Run, busy_room, levels, monday, room_from, room_of }

@@ -1,7 +1,8 @@
 // Describes what the packer found in a hotel: each room's size, and its ladder or its link.
 import printf
 import unicode
-import ./hotel_codec { Record }
+import ./basis
+import ./version1/hotel_codec { Record }
 import ./ladder { Ladder }
 import ./rate { cents_text }
 
@@ -10,7 +11,7 @@ const max_rungs_listed = 30
 
 pub fn describe_hotel(name: Str, part: [u8]) -> Text {
   records = hotel_codec.read_records(part)
-  order = hotel_codec.forest_of(records).parents_first()
+  order = basis.forest_of(records.map(record => record.basis)).parents_first()
   names = records.map(record => printf.replace_control_chars(record.name))
   name_width = names.map(room => unicode.display_width(room)).max() else 0
   total = part.size.with_commas()

@@ -1,4 +1,5 @@
-import ./hotel_codec { Basis, Link, encode_room }
+import ./basis { Basis, Link }
+import ./version1/hotel_codec { encode_room }
 import ./history { Room }
 import ./markup { Percent }
 

@@ -1,5 +1,7 @@
-import ./history { all_nights }
-import ./samples { Run, busy_room, levels, room_from }
+import /src/basis { Link }
+import /src/markup { Markup }
+import /src/history { all_nights }
+import /src/samples { Run, busy_room, levels, room_from }
 
 fn linked(parent: Size) -> Basis { :linked(Link { parent, markup: :amount(2000) }) }
 

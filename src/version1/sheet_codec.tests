@@ -1,6 +1,6 @@
-import ./history { Room }
-import ./rate { Rate }
-import ./samples { Run, busy_room, levels, room_from, room_of }
+import /src/history { Room }
+import /src/rate { Rate }
+import /src/samples { Run, busy_room, levels, room_from, room_of }
 
 // Returns the room's size in bytes, having checked that each of its sheets comes back.
 fn checked_size(room: Room, rungs: [Cents]) -> Int {

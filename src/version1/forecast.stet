@@ -4,10 +4,10 @@
 // expected to stay as it was. One that has just gone on sale is expected to be like the same night
 // of the week before. A linked room's price is expected to move with its parent's, so its moves are
 // just the exceptions.
-import ./history { Column, Row, sheet_nights }
-import ./ladder { Ladder }
-import ./markup { Markup }
-import ./rate { Cents, Rate, closed, max_cents, missing }
+import /src/history { Column, Row, sheet_nights }
+import /src/ladder { Ladder }
+import /src/markup { Markup }
+import /src/rate { Cents, Rate, closed, max_cents, missing }
 
 pub type Offset = Int where -max_cents <= it <= max_cents
 

@@ -9,11 +9,11 @@
 // Each answer is a bit with odds of its own, which are chosen by what both sides know by then. So
 // the odds and the forecast are part of the format, and changing either needs a new version of it.
 import ./forecast { Action, Cue, Edge, Forecast, Move, Offset, Span }
-import ./history { Column, Leads, Row, RowNumber, Sheet, SheetNumber, lead_at, sheet_rows }
-import ./ladder { Ladder }
-import ./markup { Markup }
+import /src/history { Column, Leads, Row, RowNumber, Sheet, SheetNumber, lead_at, sheet_rows }
+import /src/ladder { Ladder }
+import /src/markup { Markup }
 import ./range_coder { Decoder, Encoder, NumberOdds, Odds, even, unlikely }
-import ./rate { Cents }
+import /src/rate { Cents }
 
 // What all the sheets of a room have in common.
 pub data Plan { leads: Leads, ladder: Ladder }
