@@ -1,7 +1,9 @@
 // A room's history, as just its changes. It says what a history.Room does, in far less memory.
 import masks
 import ./history { Day, Lead, Leads, Quote, Room, last_day, max_lead, sheet_nights }
-import ./page { Page, cell_at, column_of, first_night, page_nights, page_of, row_stride }
+import ./page {
+  Page, PageNumber, cell_at, column_of, first_night, page_nights, page_of, row_stride,
+}
 import ./rate { Rate, missing }
 
 // Days in a row, including both ends.
@@ -25,6 +27,21 @@ pub fn Track.last_snapshot(self) -> Day? { @snapshots.last()?.last }
 pub fn Track.has_snapshot(self, day: Int) -> Bool {
   @snapshots.get(@snapshots.partition_point(days => days.last < day)) is some(days)
     and days.first <= day
+}
+
+// Returns the numbers of the pages that its snapshots cover, whether or not it has them to hand.
+pub fn Track.page_numbers(self) -> List<PageNumber> {
+  var numbers = List<PageNumber>(), unlisted = 0
+  for days in @snapshots {
+    last = page_of(days.last + @leads.furthest)
+    for number in max(page_of(days.first + @leads.nearest), unlisted)..=last {
+      numbers.push(number)
+    }
+
+    unlisted = last + 1
+  }
+
+  numbers
 }
 
 pub fn Track.page(self, number: Int) -> read Page? {

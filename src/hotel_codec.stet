@@ -1,0 +1,240 @@
+// A hotel's part of an archive, which is a record for each of its rooms. Numbers are LEB128.
+//
+//   limit      see Record. It's 0 if there's none.
+//   name       its size, and then UTF-8
+//   leads      the nearest and the furthest
+//   snapshots  a count of runs of days, and then for each: its distance from the last, and its length
+//   basis      as basis.stet describes
+//   odds       a bit for each context that has its own, and then for each of those: the first and the
+//              last symbol whose level isn't 0, and the levels from one to the other, at 4 bits each
+//   pages      their size, and then for each page that a snapshot covers: its size, and its bytes
+//
+// The last three are the room's coding.
+import cursor { Cursor }
+import parallel
+import ./basis { Basis, Damaged, forest_of, put, put_all, put_basis, read_basis }
+import ./history { Day, Lead, Leads, Nights, first_day, last_day, max_lead }
+import ./ladder { Ladder }
+import ./moves { Columns, Guide, all_columns }
+import ./page { Page, PageNumber, column_of, page_of }
+import ./page_codec { Context, Counts, Levels, Model, context_count, usual_model }
+import ./symbol_coder { Level, Odds, symbol_count }
+import ./track { Days, Track }
+
+// For each context, its levels if they aren't the usual ones.
+pub type OwnOdds = [Levels?; context_count]
+
+pub data Coding {
+  basis: Basis,
+  odds: OwnOdds,
+  pages: List<u8>,  // each with its size before it
+}
+
+fn model_of(odds: OwnOdds) -> Model {
+  var model = usual_model
+  for context, own in odds {
+    if own is some(levels) { model[context] = Odds.of(levels) }
+  }
+
+  model
+}
+
+fn guide_for(basis: Basis, tracks: [Track], number: PageNumber) -> Guide? {
+  :linked(link) = basis else return none
+  Guide { page: try tracks[link.parent].page(number), markup: link.markup }
+}
+
+// Codes one of `tracks`, with odds that suit its first `studied` pages.
+pub fn code_room(
+  track: Track,
+  studied: Size,
+  basis: Basis,
+  tracks: [Track],
+  ladders: [Ladder],
+) -> Coding {
+  ladder = basis.ladder(ladders)
+  tokens = parallel.map(track.pages, page => {
+    page_codec.tokens_of(page, ladder, guide_for(basis, tracks, page.number))
+  })
+
+  var counts: Counts = [[0; symbol_count]; context_count + 1]
+  for some_tokens in tokens[..studied] { page_codec.count(some_tokens, edit counts) }
+  var coding = Coding { basis, odds: odds_for(counts), pages: [] }
+  model = model_of(coding.odds)
+  for bytes in parallel.map(tokens, some_tokens => page_codec.encode(some_tokens, model)) {
+    cursor.put_length_prefixed(edit coding.pages, bytes)
+  }
+
+  coding
+}
+
+fn odds_for(counts: Counts) -> OwnOdds {
+  var odds: OwnOdds = [none; context_count]
+  for context, edit own in odds {
+    levels = symbol_coder.levels_for(counts[context])
+    var listed = List<u8>()
+    put_levels(edit listed, levels)
+    saved = usual_model[context].cost(counts[context]) - Odds.of(levels).cost(counts[context])
+    if saved > F64(8 * listed.size) { own = levels }
+  }
+
+  odds
+}
+
+// Returns all that the coding costs, with its basis.
+pub fn Coding.size(self) -> Size { @head().size + @pages.size }
+
+fn Coding.head(self) -> List<u8> {
+  var out = List<u8>(), listed = 0
+  put_basis(edit out, @basis)
+  for context, own in @odds { listed += Int(own is not none) << context }
+  put(edit out, listed)
+  for own in @odds {
+    if own is some(levels) { put_levels(edit out, levels) }
+  }
+
+  put(edit out, @pages.size)
+  out
+}
+
+fn put_levels(edit out: List<u8>, levels: Levels) {
+  first = levels.find_where(level => level > 0) else 0
+  last = levels.find_last_where(level => level > 0) else 0
+  out.push(u8(first * 16 + last))
+  for pair in levels[first..last + 1].chunks(2) { out.push(pair[0] * 16 + (pair.get(1) else 0)) }
+}
+
+pub fn put_record(edit out: List<u8>, track: Track, coding: Coding, limit: Size?) {
+  put(edit out, limit else 0)
+  cursor.put_length_prefixed(edit out, track.name)
+  put_all(edit out, [track.leads.nearest, track.leads.furthest, track.snapshots.size])
+  var free: Int = first_day
+  for days in track.snapshots {
+    put_all(edit out, [days.first - free, days.last - days.first])
+    free = days.last + 2
+  }
+
+  out.extend(coding.head())
+  out.extend(coding.pages)
+}
+
+// A room whose pages haven't been decoded yet.
+pub data Record {
+  // If another basis was tried, it lost, and would still lose to a coding that's smaller than this.
+  limit: Size?,
+  track: Track,  // with no pages
+  basis: Basis,
+  odds: OwnOdds,
+  pages: [u8],
+  size: Size,  // apart from the limit's
+}
+
+pub fn read_records(bytes: [u8]) -> List<Record> fails Damaged {
+  var input = cursor.new(bytes), records = List<Record>()
+  while not input.is_at_end() {
+    decreases input.remaining()
+
+    records.push(read_record(edit input) catch _ { fail Damaged {} })
+  }
+
+  records
+}
+
+fn read_record(edit input: Cursor) -> Record {
+  claim if succeeds { input.remaining() < old input.remaining() }
+
+  limit = input.varint_size()
+  start = input.position()
+  name = input.length_prefixed().utf8() else fail Damaged {}
+  nearest = Lead.of(input.varint()) else fail Damaged {}
+  furthest = Lead.of(input.varint()) else fail Damaged {}
+  snapshots = read_snapshots(edit input)
+  if nearest > furthest and not snapshots.is_empty() { fail Damaged {} }
+  Record {
+    limit: if limit > 0 { limit } else { none },
+    track: Track { name, leads: Leads { nearest, furthest }, snapshots },
+    basis: read_basis(edit input),
+    odds: read_odds(edit input),
+    pages: input.length_prefixed(),
+    size: input.position() - start,
+  }
+}
+
+fn read_snapshots(edit input: Cursor) -> List<Days> {
+  var snapshots = List<Days>(), free: Int = first_day
+  for _ in 0..input.varint_size() {
+    first = Day.of(free + input.varint_size()) else fail Damaged {}
+    last = Day.of(first + input.varint_size()) else fail Damaged {}
+    snapshots.push(Days { first, last })
+    free = last + 2
+  }
+
+  snapshots
+}
+
+fn read_odds(edit input: Cursor) -> OwnOdds {
+  listed = input.varint()
+  if listed >> context_count != 0 { fail Damaged {} }
+  var odds: OwnOdds = [none; context_count]
+  for context in 0..context_count {
+    if (listed >> context) & 1 == 0 { continue }
+    ends = input.bytes(1)[0]
+    var levels = [Level(0); symbol_count]
+    for symbol in Int(ends / 16)..=Int(ends % 16) by 2 {
+      pair = input.bytes(1)[0]
+      levels[symbol] = pair / 16
+      if symbol + 1 < symbol_count { levels[symbol + 1] = pair % 16 }
+    }
+
+    odds[context] = levels
+  }
+
+  odds
+}
+
+// Decodes just the pages that have any of those nights. For one night, it leaves out the changes to
+// the others.
+pub fn decode_tracks(bytes: [u8], nights: Nights) -> List<Track> fails Damaged {
+  // Even bytes that were forged to pass the checksum can't crash it or make it loop forever.
+  tested claim never panics
+
+  records = read_records(bytes)
+  var tracks = records.map(record => record.track)
+  var ladders = List.filled(records.size, Ladder.of([]))
+  for index in forest_of(records.map(record => record.basis)).parents_first() {
+    ladders[index] = records[index].basis.ladder(ladders)
+    tracks[index].pages = decode_pages(records[index], nights, ladders[index], tracks)
+  }
+
+  tracks
+}
+
+fn decode_pages(record: Record, nights: Nights, ladder: Ladder, tracks: [Track]) -> List<Page> {
+  column = column_of(nights.first)
+  columns = if nights.first == nights.last {
+    Columns { start: column, end: column + 1 }
+  } else {
+    all_columns
+  }
+
+  model = model_of(record.odds)
+  parallel.map(record.coded_pages(nights), ((number, bytes)) => {
+    guide = guide_for(record.basis, tracks, number)
+    page_codec.decode(bytes, number, columns, model, ladder, guide) else fail Damaged {}
+  })
+}
+
+// Returns the pages that have any of those nights. The calendar's last night stands for any after
+// it.
+fn Record.coded_pages(self, nights: Nights) -> List<(PageNumber, [u8])> fails Damaged {
+  last = page_of(if nights.last == last_day { last_day + max_lead } else { nights.last })
+  var input = cursor.new(@pages), found = List<(PageNumber, [u8])>()
+  for number in @track.page_numbers() {
+    if number > last { return found }
+    bytes = input.length_prefixed() catch _ { fail Damaged {} }
+    if number >= page_of(nights.first) { found.push((number, bytes)) }
+  }
+
+  if not input.is_at_end() { fail Damaged {} }
+  found
+}
