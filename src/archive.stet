@@ -16,6 +16,7 @@ import ./history { Hotel, all_nights }
 import ./basis { Damaged }
 import ./version1/hotel_codec
 import ./packer
+import ./track
 
 const signature = "RATEPAK\u{1}"
 const header_size = 16
@@ -86,6 +87,11 @@ fn Source.read_exact(self, at: Int, size: Int) -> List<u8>? {
 
 // Where a hotel's part is.
 pub type Entry { pub readonly name: Text, offset: Size, size: Size, checksum: u32 }
+
+// Decodes at least those nights of the hotel's part.
+pub fn Entry.decode(self, part: [u8], nights: history.Nights) -> track.Hotel {
+  track.Hotel.of(Hotel { name: @name, rooms: hotel_codec.decode_rooms(part, nights) })
+}
 
 pub fn read_directory(source: Source) -> List<Entry> {
   header = source.read_exact(0, header_size) else fail NotAnArchive {}

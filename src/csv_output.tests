@@ -1,11 +1,71 @@
+import time
 import ./csv_input
-import ./history { Group, all_nights }
+import ./history { Group, Nights, Room, all_nights }
+import ./samples { Run, busy_room, monday, room_from }
+
+fn written(hotels: [Hotel], nights: Nights) -> Text {
+  var out = List<u8>(), writer = Writer.new(), lines = Lines.new()
+  for hotel in hotels {
+    if nights == all_nights {
+      writer.write(hotel, text => out.extend(text))
+    } else {
+      lines.fill_with_night(hotel, nights.first)
+      out.extend(lines.text())
+    }
+  }
+
+  out.into_text() else panic("the output is UTF-8")
+}
 
 fn rewritten(lines: [u8], nights: Nights) -> Text {
-  var group = Group.new(), parser = csv_input.Parser.new(header), out = List<u8>()
+  var group = Group.new(), parser = csv_input.Parser.new(header)
   parser.add_lines(lines, edit group)
-  for hotel in group.into_hotels() { write_hotel(hotel, nights, text => out.extend(text)) }
-  out.into_text() else panic("the output is UTF-8")
+  written(group.into_hotels().map(hotel => Hotel.of(hotel)), nights)
+}
+
+// The plain version, which looks up each price and has the library spell each line.
+fn plainly_written(rooms: [Room], nights: Nights) -> Text {
+  var out = ""
+  for day in Set.of(rooms.flat_map(room => room.snapshots())).keys().sorted() {
+    for room in rooms {
+      for night in max(day, nights.first)..=min(day + max_lead, nights.last) {
+        price = room.rate(night, night - day)
+        if price == missing { continue }
+        (snapshot, date) = (time.Date.from_day_number(day), time.Date.from_day_number(night))
+        cell = if price.cents() is some(cents) { rate.cents_text(cents) } else { "closed" }
+        csv.add_exact_row(
+          edit out,
+          ["Quay", "{snapshot}", room.name, "{date}", cell],
+          ',',
+          line_ending: :lf,
+        )
+      }
+    }
+  }
+
+  out
+}
+
+fn expect_plain_lines(rooms: [Room], nights: Nights) {
+  hotel = Hotel { name: "Quay", tracks: rooms.map(room => Track.of(room)) }
+  expect written([hotel, hotel], nights) == plainly_written(rooms, nights).repeat(2)
+}
+
+test "any rooms are written as the plain version writes them" (runs: [List<Run>; 2], padding: u8) {
+  rooms = [room_from("a", runs[0]), room_from("b, {"b".repeat(padding % 64)}", runs[1])]
+  expect_plain_lines(rooms, all_nights)
+  for day in rooms[0].snapshots().first_items(4) {
+    for lead in [0, 3, 360] {
+      if Day.of(day + lead) is some(night) {
+        expect_plain_lines(rooms, Nights { first: night, last: night })
+      }
+    }
+  }
+}
+
+test "so is a history that takes several batches" {
+  rooms = [busy_room("double", 1, 100, 365), busy_room("twin", 2, 95, 365)]
+  expect_plain_lines(rooms, each(all_nights, Nights { first: monday + 200, last: monday + 200 }))
 }
 
 const in_order = """

@@ -77,11 +77,7 @@ pub data Room { name: Text, sheets: Map<SheetNumber, Sheet> = Map() }
 // Its rooms are in order of their names.
 pub data Hotel { name: Text, rooms: List<Room> }
 
-// Returns the days on which any of the rooms has a rate, in order.
-pub fn Hotel.snapshots(self) -> List<Day> {
-  Set.of(@rooms.flat_map(room => room.snapshots())).keys().sorted()
-}
-
+// Returns the days on which it has a rate, in order.
 pub fn Room.snapshots(self) -> List<Day> {
   var days = Set<Day>()
   for number, sheet in @sheets {

@@ -3,12 +3,11 @@ import cli
 import io
 import system
 import time
-import ./archive { NotAnArchive }
+import ./archive { Entry, NotAnArchive }
 import ./csv_input { BadLine, Parser }
-import ./csv_output
-import ./history { Duplicate, Group, Hotel, Nights, all_nights }
+import ./csv_output { Lines }
+import ./history { Day, Duplicate, Group, Hotel, Nights, all_nights }
 import ./basis { Damaged }
-import ./version1/hotel_codec
 import ./summary
 
 // Packs daily snapshots of room prices.
@@ -139,7 +138,8 @@ fn reading<T: Owned>(
   }
 }
 
-fn write_prices(path: Path, nights: Nights, output: Output) {
+// Writes one night's prices, or all of them.
+fn write_prices(path: Path, night: Day?, output: Output) {
   refuse_to_overwrite(path, output.out?.path())
   file = reading(path, () => io.open(path))
   var entries = reading(path, () => archive.read_directory(:file(file)))
@@ -152,13 +152,46 @@ fn write_prices(path: Path, nights: Nights, output: Output) {
 
   io.save_or_print(output.out?.path(), add => {
     add(csv_output.header)
-    for entry in entries {
-      rooms =
-        reading(path, () => hotel_codec.decode_rooms(archive.read_part(:file(file), entry), nights))
-      csv_output.write_hotel(Hotel { name: entry.name, rooms }, nights, add)
+    if night is some(day) {
+      write_night(path, file, entries, day, add)
+    } else {
+      write_hotels(path, file, entries, add)
     }
   }) catch io.Error(reason) {
     fail failure(:write_failed, "{reason}")
+  }
+}
+
+fn write_hotels(path: Path, file: io.File, entries: [Entry], add: fn([u8]) fails io.Error) {
+  var writer = csv_output.Writer.new()
+  for entry in entries {
+    hotel = reading(path, () => entry.decode(archive.read_part(:file(file), entry), all_nights))
+    writer.write(hotel, add)
+  }
+}
+
+const hotels_at_once = 8
+
+fn write_night(
+  path: Path,
+  file: io.File,
+  entries: [Entry],
+  night: Day,
+  add: fn([u8]) fails io.Error,
+) {
+  var made = List.filled(hotels_at_once, Lines.new())
+  for batch in entries.chunks(hotels_at_once) {
+    reading(path, () => {
+      parts = batch.map(entry => archive.read_part(:file(file), entry))
+      made[..batch.size].parallel_each((i, edit lines) => {
+        lines.fill_with_night(
+          batch[i].decode(parts[i], Nights { first: night, last: night }),
+          night,
+        )
+      })
+    })
+
+    for lines in made[..batch.size] { add(lines.text()) }
   }
 }
 
@@ -176,11 +209,8 @@ fn run(command: Command) {
     :pack(files, options) => pack(files, options.out.path())
     :add(files, options) => add_to_archive(files, options.to.path())
     :inspect(file) => inspect(file.path())
-    :unpack(file, output) => write_prices(file.path(), all_nights, output)
-    :night(file, date, output) => {
-      night = date.day_number()
-      write_prices(file.path(), Nights { first: night, last: night }, output)
-    }
+    :unpack(file, output) => write_prices(file.path(), none, output)
+    :night(file, date, output) => write_prices(file.path(), date.day_number(), output)
   }
 }
 

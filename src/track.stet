@@ -22,6 +22,21 @@ pub data Track {
 // Its rooms are in order of their names.
 pub data Hotel { name: Text, tracks: List<Track> }
 
+pub fn Hotel.of(plain: history.Hotel) -> Hotel {
+  Hotel { name: plain.name, tracks: plain.rooms.map(room => Track.of(room)) }
+}
+
+// Returns the days on which any of the rooms has a snapshot, in order.
+pub fn Hotel.snapshots(self) -> List<Day> {
+  var days = List<Day>(), unlisted: Int = history.first_day
+  for run in @tracks.flat_map(track => track.snapshots).sorted_by(run => run.first) {
+    for day in max(run.first, unlisted)..=run.last { days.push(day) }
+    unlisted = max(unlisted, run.last + 1)
+  }
+
+  days
+}
+
 pub fn Track.last_snapshot(self) -> Day? { @snapshots.last()?.last }
 
 pub fn Track.has_snapshot(self, day: Int) -> Bool {
