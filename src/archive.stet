@@ -7,18 +7,21 @@
 //   4 bytes    the CRC-32C of everything above
 //   the parts  in the directory's order, as hotel_codec describes
 //
-// Numbers of a fixed size are little-endian.
+// Numbers of a fixed size are little-endian. Only the parts differ in the format's first version,
+// which is still read, by the code in version1/.
 import crc
 import cursor { Cursor }
 import io
 import parallel
 import ./history { Hotel, all_nights }
 import ./basis { Damaged }
-import ./version1/hotel_codec
+import ./hotel_codec
+import ./version1/hotel_codec as first_codec
 import ./packer
 import ./track
 
-const signature = "RATEPAK\u{1}"
+const signature = "RATEPAK"
+const version = 2
 const header_size = 16
 const checksum_size = 4
 
@@ -27,29 +30,34 @@ pub data NotAnArchive {}
 pub fn pack(hotels: [Hotel]) -> List<u8> {
   assemble(parallel.map(hotels, hotel => Part {
     name: hotel.name,
-    bytes: packer.pack_rooms(hotel.rooms),
+    bytes: packer.pack_tracks(track.Hotel.of(hotel).tracks),
   }))
 }
 
 // Returns the archive with more rates in it. A hotel that has any is packed afresh, since they may
-// change its ladders and links.
+// change its ladders and links. So is every hotel, if the archive is of the first version.
 pub fn add(archive: [u8], hotels: [Hotel]) -> List<u8> {
   source = Source.memory(archive)
-  var parts = Map<Text, List<u8>>()
-  for entry in read_directory(source) { parts[entry.name] = read_part(source, entry) }
+  var parts = Map<Text, (Entry, List<u8>)>()
+  for entry in read_directory(source) { parts[entry.name] = (entry, read_part(source, entry)) }
 
-  repacked = parallel.map(hotels, more => {
-    var hotel = Hotel { name: more.name, rooms: [] }
-    if parts.get(more.name) is some(part) {
-      hotel.rooms = hotel_codec.decode_rooms(part, all_nights)
+  additions = Map.of(hotels, hotel => (hotel.name, hotel.rooms))
+  names = Set.of(parts.keys() + additions.keys()).keys().sorted()
+  assemble(parallel.map(names, name => {
+    var hotel = Hotel { name, rooms: [] }
+    if parts.get(name) is some((entry, part)) {
+      if not (entry.is_first_version or additions.has(name)) {
+        Part { name, bytes: part }
+      } else {
+        hotel.rooms = entry.decode(part, all_nights).tracks.map(track => track.room())
+        if additions.get(name) is some(rooms) { hotel.merge(rooms) }
+        Part { name, bytes: packer.pack_tracks(track.Hotel.of(hotel).tracks) }
+      }
+    } else {
+      hotel.merge(additions[name])
+      Part { name, bytes: packer.pack_tracks(track.Hotel.of(hotel).tracks) }
     }
-
-    hotel.merge(more.rooms)
-    packer.pack_rooms(hotel.rooms)
-  })
-
-  for i, bytes in take repacked { parts[hotels[i].name] = bytes }
-  assemble(parts.map((name, bytes) => Part { name, bytes }).sorted_by(part => part.name[..]))
+  }))
 }
 
 data Part { name: Text, bytes: List<u8> }
@@ -62,7 +70,7 @@ fn assemble(parts: [Part]) -> List<u8> {
     directory.put_le32(crc.crc32c(0, part.bytes))
   }
 
-  var out = concat([signature, u64(directory.size).le_bytes(), directory])
+  var out = concat([signature, [u8(version)], u64(directory.size).le_bytes(), directory])
   out.put_le32(crc.crc32c(0, out))
   for part in parts { out.extend(part.bytes) }
   out
@@ -86,16 +94,26 @@ fn Source.read_exact(self, at: Int, size: Int) -> List<u8>? {
 }
 
 // Where a hotel's part is.
-pub type Entry { pub readonly name: Text, offset: Size, size: Size, checksum: u32 }
+pub type Entry {
+  pub readonly name: Text,
+  offset: Size,
+  size: Size,
+  checksum: u32,
+  pub readonly is_first_version: Bool,
+}
 
 // Decodes at least those nights of the hotel's part.
 pub fn Entry.decode(self, part: [u8], nights: history.Nights) -> track.Hotel {
-  track.Hotel.of(Hotel { name: @name, rooms: hotel_codec.decode_rooms(part, nights) })
+  if @is_first_version {
+    return track.Hotel.of(Hotel { name: @name, rooms: first_codec.decode_rooms(part, nights) })
+  }
+
+  track.Hotel { name: @name, tracks: hotel_codec.decode_tracks(part, nights) }
 }
 
 pub fn read_directory(source: Source) -> List<Entry> {
   header = source.read_exact(0, header_size) else fail NotAnArchive {}
-  if not header.starts_with(signature) { fail NotAnArchive {} }
+  if not header.starts_with(signature) or not 1 <= header[7] <= version { fail NotAnArchive {} }
   file_size = source.size()
   directory_size = header.load_le64(8)
   if directory_size > file_size { fail Damaged {} }
@@ -106,7 +124,7 @@ pub fn read_directory(source: Source) -> List<Entry> {
 
   var input = cursor.new(front[header_size..end]), entries = List<Entry>(), offset = front.size
   while not input.is_at_end() {
-    entry = read_entry(edit input, offset) catch _ { fail Damaged {} }
+    entry = read_entry(edit input, offset, header[7] == 1) catch _ { fail Damaged {} }
     if entry.size > file_size - offset { fail Damaged {} }
     offset += entry.size
     entries.push(entry)
@@ -116,10 +134,10 @@ pub fn read_directory(source: Source) -> List<Entry> {
   entries
 }
 
-fn read_entry(edit input: Cursor, offset: Size) -> Entry {
+fn read_entry(edit input: Cursor, offset: Size, is_first_version: Bool) -> Entry {
   name = input.length_prefixed().utf8() else fail Damaged {}
   size = Size.of(input.le64()) else fail Damaged {}
-  Entry { name, offset, size, checksum: input.le32() }
+  Entry { name, offset, size, checksum: input.le32(), is_first_version }
 }
 
 pub fn read_part(source: Source, entry: Entry) -> List<u8> {

@@ -1,6 +1,6 @@
 // A hotel's part of an archive, which is a record for each of its rooms. Numbers are LEB128.
 //
-//   limit      see Record. It's 0 if there's none.
+//   limit      one byte: see Limit
 //   name       its size, and then UTF-8
 //   leads      the nearest and the furthest
 //   snapshots  a count of runs of days, and then for each: its distance from the last, and its length
@@ -104,8 +104,24 @@ fn put_levels(edit out: List<u8>, levels: Levels) {
   for pair in levels[first..last + 1].chunks(2) { out.push(pair[0] * 16 + (pair.get(1) else 0)) }
 }
 
-pub fn put_record(edit out: List<u8>, track: Track, coding: Coding, limit: Size?) {
-  put(edit out, limit else 0)
+// If another basis was tried for the room, it lost, and would still lose to any coding that's
+// smaller than this. It's a size to four bits, so that it takes one byte whichever basis wins.
+pub type Limit { code: u8 }
+
+pub const no_limit = Limit { code: 255 }
+
+pub fn Limit.size(self) -> Size { ((8 + Int(@code) % 8) << (Int(@code) / 8)) / 16 }
+
+pub fn Limit.at_most(size: Size) -> Limit {
+  claim result.size() <= size
+
+  var limit = no_limit
+  while limit.size() > size { limit.code -= 1 }
+  limit
+}
+
+pub fn put_record(edit out: List<u8>, track: Track, coding: Coding, limit: Limit) {
+  out.push(limit.code)
   cursor.put_length_prefixed(edit out, track.name)
   put_all(edit out, [track.leads.nearest, track.leads.furthest, track.snapshots.size])
   var free: Int = first_day
@@ -120,13 +136,12 @@ pub fn put_record(edit out: List<u8>, track: Track, coding: Coding, limit: Size?
 
 // A room whose pages haven't been decoded yet.
 pub data Record {
-  // If another basis was tried, it lost, and would still lose to a coding that's smaller than this.
-  limit: Size?,
+  limit: Limit,
   track: Track,  // with no pages
   basis: Basis,
   odds: OwnOdds,
   pages: [u8],
-  size: Size,  // apart from the limit's
+  size: Size,
 }
 
 pub fn read_records(bytes: [u8]) -> List<Record> fails Damaged {
@@ -143,15 +158,15 @@ pub fn read_records(bytes: [u8]) -> List<Record> fails Damaged {
 fn read_record(edit input: Cursor) -> Record {
   claim if succeeds { input.remaining() < old input.remaining() }
 
-  limit = input.varint_size()
   start = input.position()
+  limit = Limit { code: input.bytes(1)[0] }
   name = input.length_prefixed().utf8() else fail Damaged {}
   nearest = Lead.of(input.varint()) else fail Damaged {}
   furthest = Lead.of(input.varint()) else fail Damaged {}
   snapshots = read_snapshots(edit input)
   if nearest > furthest and not snapshots.is_empty() { fail Damaged {} }
   Record {
-    limit: if limit > 0 { limit } else { none },
+    limit,
     track: Track { name, leads: Leads { nearest, furthest }, snapshots },
     basis: read_basis(edit input),
     odds: read_odds(edit input),

@@ -10,7 +10,7 @@ fn encoded(tracks: [Track], bases: [Basis], ladders: [Ladder]) -> List<u8> {
   var out = List<u8>()
   for i, basis in bases {
     coding = code_room(tracks[i], tracks[i].pages.size, basis, tracks, ladders)
-    put_record(edit out, tracks[i], coding, none)
+    put_record(edit out, tracks[i], coding, no_limit)
   }
 
   out

@@ -22,16 +22,52 @@ pub fn Ladder.of(prices: [Cents]) -> Ladder {
   Ladder { rungs }
 }
 
-// Finds the ladder from the price that each change led to. One-off prices are left out, since each
-// would cost its place in the list, and would lengthen every step that passed it.
+// Finds the ladder from the price that each change led to.
 pub fn discover(changed_to: [Cents]) -> Ladder {
-  var uses = Map<Cents, Int>()
-  for price in changed_to { uses.increment(price) }
+  var tally = Tally.new()
+  for price in changed_to { tally.add(price, 1) }
+  tally.ladder()
+}
+
+// Counts how often each price is used. Most are counted in a slot, and only reach the Map when
+// another price needs it.
+pub type Tally { uses: Map<Cents, Int> = Map(), slots: List<(Cents, Int)> }
+
+const slot_bits = 10
+
+pub fn Tally.new() -> Tally { Tally { slots: List.filled(1 << slot_bits, (0, 0)) } }
+
+pub inline fn Tally.add(edit self, price: Cents, count: Int) {
+  edit slot = @slots[(u64(price) *% 0x9e37_79b9_7f4a_7c15) >> (64 - slot_bits)]
+  if slot.0 != price {
+    if slot.1 > 0 { @uses.get_or_insert(slot.0, 0) += slot.1 }
+    slot = (price, 0)
+  }
+
+  slot.1 += count
+}
+
+// One-off prices are left out, since each would cost its place in the list, and would lengthen
+// every step that passed it.
+pub fn Tally.ladder(take self) -> Ladder {
+  for (price, count) in @slots {
+    if count > 0 { @uses.get_or_insert(price, 0) += count }
+  }
 
   // This is the average, over all changes, of how often their price is used.
-  typical = changed_to.sum(price => uses[price]) / max(changed_to.size, 1)
-  least = max(least_uses, typical / rarity)
-  Ladder.of(uses.keys().filter(price => uses[price] >= least).sorted())
+  counts = @uses.values()
+  typical = counts.sum(count => i128(count) * count) / max(counts.sum(), 1)
+  least = max(least_uses, Int(typical) / rarity)
+  Ladder.of(@uses.keys().filter(price => @uses[price] >= least).sorted())
+}
+
+// Returns whether nearly every whole amount in the middle of a long ladder is a rung, and no other
+// is. Counting such rungs says no more than the amount does, and takes longer.
+pub fn Ladder.is_every_amount(self) -> Bool {
+  middle = @rungs[@rungs.size / 4..@rungs.size - @rungs.size / 4]
+  middle.size >= 16
+    and middle.all(rung => rung % 100 == 0)
+    and middle[middle.size - 1] - middle[0] <= 110 * middle.size
 }
 
 // Returns the rung that's `steps` above the price, or below it if that's negative. The price

@@ -1,9 +1,11 @@
 // Proposes a parent for each room that seems to have one. The packer decides which are worth it.
 import parallel
 import ./forest { Forest }
-import ./history { Change, Room }
+import ./history { Change, Day }
 import ./basis { Link }
 import ./markup { Pair }
+import ./page { Page, first_night, lead_at, page_nights, row_stride }
+import ./track { Track }
 
 const sample_size = 256
 
@@ -13,11 +15,44 @@ const least_share = 0.125
 // Shares that are this close to a room's best could be in either order in another sample.
 const sampling_error = 0.06
 
-// Returns changes from all through a room's history. It's the changes that a link can save, so they
-// tell more than the many nights that stay as they were.
-pub fn sample(changes: [Change]) -> List<Change> {
-  size = min(changes.size, sample_size)
-  List.filled_by(size, i => changes[i * changes.size / size])
+// Returns changes from all through a track's first `studied` pages. It's the changes that a link
+// can save, so they tell more than the many nights that stay as they were.
+pub fn sample(track: Track, studied: Size) -> List<Change> {
+  pages = track.pages[..studied]
+  total = pages.sum(page => page_nights + page.changes.size)
+  size = min(total, sample_size)
+  var changes = List<Change>(), taken = 0, passed = 0
+  for page in pages {
+    while taken < size and taken * total / size < passed + page_nights + page.changes.size {
+      if change_at(track, page, taken * total / size - passed) is some(change) {
+        changes.push(change)
+      }
+
+      taken += 1
+    }
+
+    passed += page_nights + page.changes.size
+  }
+
+  changes
+}
+
+// A page's openings are counted first, and then its changes. Returns none unless it's to a price.
+fn change_at(track: Track, page: Page, index: Size) -> Change? {
+  if index < page_nights {
+    night = try Day.of(first_night(page.number) + index)
+    cents = try page.openings[index].cents()
+    earliest = night - track.leads.furthest
+    days = try track.snapshots.get(track.snapshots.partition_point(run => run.last < earliest))
+    return Change { night, lead: night - max(days.first, earliest), cents }
+  }
+
+  change = page.changes[index - page_nights]
+  Change {
+    night: first_night(page.number) + change.cell() % row_stride,
+    lead: lead_at(change.cell()),
+    cents: try page.rate_of(change).cents(),
+  }
 }
 
 data Candidate { room: Size, link: Link, share: F64, total_gap: i128 }
@@ -27,7 +62,7 @@ pub data Proposal { links: List<Link?>, forest: Forest }
 
 // `samples` has one for each room. The best links are taken first, and one that would close a
 // circle gives way to that room's next best.
-pub fn propose(rooms: [Room], samples: [List<Change>]) -> Proposal {
+pub fn propose(rooms: [Track], samples: [List<Change>]) -> Proposal {
   by_room = parallel.filled_by(rooms.size, room => candidates_for(room, rooms, samples[room]))
 
   // In a tie, the cheapest parent wins, which gives a hotel's usual list of supplements.
@@ -41,7 +76,7 @@ pub fn propose(rooms: [Room], samples: [List<Change>]) -> Proposal {
   Proposal { links, forest }
 }
 
-fn candidates_for(room: Size, rooms: [Room], changes: [Change]) -> List<Candidate> {
+fn candidates_for(room: Size, rooms: [Track], changes: [Change]) -> List<Candidate> {
   var candidates = List<Candidate>()
   for parent, other in rooms {
     if parent == room { continue }

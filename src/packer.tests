@@ -1,8 +1,9 @@
 import random
-import ./history { Nights, sheet_of }
+import ./history { Nights, Room }
 import ./basis { Damaged }
-import ./version1/hotel_codec { decode_rooms, read_records }
+import ./hotel_codec { decode_tracks, read_records }
 import ./markup { Markup, Percent }
+import ./page { page_of }
 import ./rate { Cents, Rate }
 import ./samples { Run, busy_room, levels, monday, room_from, room_of }
 
@@ -16,10 +17,12 @@ fn derived(name: Text, other: Room, rate: fn(Cents, Int, Int) -> Rate) -> Room {
   })
 }
 
+fn pack_rooms(rooms: [Room]) -> List<u8> { pack_tracks(rooms.map(room => Track.of(room))) }
+
 // Packs the rooms, checks the rules on what was written, and returns each room's link.
 fn checked_links(rooms: List<Room>) -> List<Link?> {
   bytes = pack_rooms(rooms)
-  expect decode_rooms(bytes, all_nights) == rooms
+  expect decode_tracks(bytes, all_nights).map(track => track.room()) == rooms
 
   records = read_records(bytes)
   links: List<Link?> =
@@ -112,16 +115,17 @@ test "a link whose exceptions cost more than it saves is dropped" {
   )
   suite = room_of("suite", days, nights_ahead, (_, _) => Rate.of(levels[0] + 2000))
 
-  samples = [base, suite].map(room => link_search.sample(room.price_changes()))
-  expect link_search.propose([base, suite], samples).links[1]
-    == Link { parent: 0, markup: :amount(2000) }
+  tracks = [base, suite].map(room => Track.of(room))
+  samples = tracks.map(track => link_search.sample(track, track.pages.size))
+  expect link_search.propose(tracks, samples).links[1] == Link { parent: 0, markup: :amount(2000) }
   expect checked_links([base, suite]) == [none, none]
 }
 
 test "the packer's own check tells a free night from a closed one" {
   free = room_of("double", 1, 1, (_, _) => Rate.of(0))
   shut = room_of("double", 1, 1, (_, _) => rate.closed)
-  expect unpacks_to(pack_rooms([free]), [free]) and not unpacks_to(pack_rooms([free]), [shut])
+  expect unpacks_to(pack_rooms([free]), [Track.of(free)])
+  expect not unpacks_to(pack_rooms([free]), [Track.of(shut)])
 }
 
 test "the ladder is found" {
@@ -129,11 +133,11 @@ test "the ladder is found" {
   expect read_records(bytes)[0].basis == :own(Ladder.of(levels))
 }
 
-test "one night is complete after decoding one sheet" {
+test "one night is complete after decoding one page" {
   rooms = [busy_room("double", 1, 100, 365), busy_room("twin", 1, 90, 300)]
-  night = monday + each(0, 90, 91, 200, 463)
-  for index, pulled in decode_rooms(pack_rooms(rooms), Nights { first: night, last: night }) {
-    expect pulled.sheet_numbers().all(number => number == sheet_of(night))
+  night = monday + each(0, 27, 28, 90, 91, 200, 463)
+  for index, pulled in decode_tracks(pack_rooms(rooms), Nights { first: night, last: night }) {
+    expect pulled.pages.all(page => page.number == page_of(night))
     for lead in 0..=365 {
       expect pulled.rate(night, lead) == rooms[index].rate(night, lead)
     }
@@ -145,5 +149,5 @@ test "a changed or missing byte never causes a panic" (position: u16, new_byte: 
   var bytes = pack_rooms([busy_room("double", 1, 10, 10), busy_room("twin", 1, 10, 10)])
   at = Int(position) % bytes.size
   if new_byte is some(byte) { bytes[at] = byte } else { bytes.truncate(at) }
-  _ = decode_rooms(bytes, all_nights) catch Damaged(_) { return }
+  _ = decode_tracks(bytes, all_nights) catch Damaged(_) { return }
 }
