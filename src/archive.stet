@@ -13,12 +13,12 @@ import crc
 import cursor { Cursor }
 import io
 import parallel
-import ./history { Hotel, all_nights }
+import ./history { all_nights }
 import ./basis { Damaged }
 import ./hotel_codec
 import ./version1/hotel_codec as first_codec
 import ./packer
-import ./track
+import ./track { Hotel, Track }
 
 const signature = "RATEPAK"
 const version = 2
@@ -30,7 +30,7 @@ pub data NotAnArchive {}
 pub fn pack(hotels: [Hotel]) -> List<u8> {
   assemble(parallel.map(hotels, hotel => Part {
     name: hotel.name,
-    bytes: packer.pack_tracks(track.Hotel.of(hotel).tracks),
+    bytes: packer.pack_tracks(hotel.tracks),
   }))
 }
 
@@ -41,23 +41,25 @@ pub fn add(archive: [u8], hotels: [Hotel]) -> List<u8> {
   var parts = Map<Text, (Entry, List<u8>)>()
   for entry in read_directory(source) { parts[entry.name] = (entry, read_part(source, entry)) }
 
-  additions = Map.of(hotels, hotel => (hotel.name, hotel.rooms))
+  additions = Map.of_pairs(List.filled_by(hotels.size, i => (hotels[i].name, i)))
   names = Set.of(parts.keys() + additions.keys()).keys().sorted()
   assemble(parallel.map(names, name => {
-    var hotel = Hotel { name, rooms: [] }
-    if parts.get(name) is some((entry, part)) {
-      if not (entry.is_first_version or additions.has(name)) {
-        Part { name, bytes: part }
-      } else {
-        hotel.rooms = entry.decode(part, all_nights).tracks.map(track => track.room())
-        if additions.get(name) is some(rooms) { hotel.merge(rooms) }
-        Part { name, bytes: packer.pack_tracks(track.Hotel.of(hotel).tracks) }
-      }
+    more: [Track] = if additions.get(name) is some(i) { hotels[i].tracks } else { [] }
+    bytes = if parts.get(name) is some((entry, part)) {
+      entry.with_more(part, more)
     } else {
-      hotel.merge(additions[name])
-      Part { name, bytes: packer.pack_tracks(track.Hotel.of(hotel).tracks) }
+      packer.pack_tracks(more)
     }
+
+    Part { name, bytes }
   }))
+}
+
+fn Entry.with_more(self, part: [u8], more: [Track]) -> List<u8> {
+  if more.is_empty() and not @is_first_version { return part }
+  var hotel = @decode(part, all_nights)
+  hotel.merge(more)
+  packer.pack_tracks(hotel.tracks)
 }
 
 data Part { name: Text, bytes: List<u8> }
@@ -103,12 +105,15 @@ pub type Entry {
 }
 
 // Decodes at least those nights of the hotel's part.
-pub fn Entry.decode(self, part: [u8], nights: history.Nights) -> track.Hotel {
+pub fn Entry.decode(self, part: [u8], nights: history.Nights) -> Hotel {
   if @is_first_version {
-    return track.Hotel.of(Hotel { name: @name, rooms: first_codec.decode_rooms(part, nights) })
+    return Hotel {
+      name: @name,
+      tracks: parallel.map(first_codec.decode_rooms(part, nights), room => Track.of(room)),
+    }
   }
 
-  track.Hotel { name: @name, tracks: hotel_codec.decode_tracks(part, nights) }
+  Hotel { name: @name, tracks: hotel_codec.decode_tracks(part, nights) }
 }
 
 pub fn read_directory(source: Source) -> List<Entry> {

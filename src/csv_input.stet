@@ -3,7 +3,8 @@
 import csv
 import parallel
 import time
-import ./history { Day, Duplicate, Group, Lead, Quote }
+import ./group { Group, RoomName }
+import ./history { Day, Duplicate, Lead, Quote }
 import ./rate
 
 const piece_bytes = 128 * 1024
@@ -55,11 +56,10 @@ pub fn Parser.add_lines(edit self, lines: [u8], edit group: Group) fails BadLine
     if batch.problem is some(problem) { fail BadLine { number: @line_count, problem } }
     for hotel, rooms in batch.quotes {
       for name, quotes in rooms {
-        group.edit_room(hotel, name, (edit room) => {
-          for quote in quotes {
-            if not room.add(quote) { fail Duplicate { hotel, room: name, quote } }
-          }
-        })
+        place = group.place_of(RoomName { hotel, room: name })
+        for quote in quotes {
+          group.add(place, quote.night - quote.lead, quote.lead, [quote.rate])
+        }
       }
     }
   }

@@ -1,5 +1,5 @@
-import ./history { Hotel }
 import ./rate { Rate }
+import ./track { Hotel }
 
 const header = "hotel,snapshot,room,night,price"
 const new_year = 20_819  // 2027-01-01
@@ -17,7 +17,7 @@ test "each line lands on its room, snapshot and night" {
     Quay,2026-12-30,twin,2027-01-01,99.5
     """)
 
-  [king, twin] = hotels[0].rooms else panic("expected two rooms")
+  [king, twin] = hotels[0].tracks else panic("expected two rooms")
   expect king.rate(new_year + 365, 365) == Rate.of(0)
   expect twin.rate(new_year, 0) == rate.closed and twin.rate(new_year, 2) == Rate.of(9950)
   expect twin.rate(new_year, 1) == rate.missing
@@ -29,8 +29,8 @@ test "columns in any order, quotes, CR LF and blank lines" {
     "\r\n\"12\",2027-01-02,\"6\"\" bed\",2027-01-01,\"Zoë, Quay\"\r\n\n",
   )
 
-  expect hotels[0].name == "Zoë, Quay" and hotels[0].rooms[0].name == "6\" bed"
-  expect hotels[0].rooms[0].rate(new_year + 1, 1) == Rate.of(1200)
+  expect hotels[0].name == "Zoë, Quay" and hotels[0].tracks[0].name == "6\" bed"
+  expect hotels[0].tracks[0].rate(new_year + 1, 1) == Rate.of(1200)
 }
 
 test "a name is read the same with or without quotes in its line" {

@@ -1,6 +1,7 @@
 import time
 import ./csv_input
-import ./history { Group, Nights, Room, all_nights }
+import ./group { Group }
+import ./history { Nights, Room, all_nights }
 import ./samples { Run, busy_room, monday, room_from }
 
 fn written(hotels: [Hotel], nights: Nights) -> Text {
@@ -20,7 +21,7 @@ fn written(hotels: [Hotel], nights: Nights) -> Text {
 fn rewritten(lines: [u8], nights: Nights) -> Text {
   var group = Group.new(), parser = csv_input.Parser.new(header)
   parser.add_lines(lines, edit group)
-  written(group.into_hotels().map(hotel => Hotel.of(hotel)), nights)
+  written(group.into_hotels(), nights)
 }
 
 // The plain version, which looks up each price and has the library spell each line.

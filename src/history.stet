@@ -74,9 +74,6 @@ pub fn Sheet.new() -> Sheet { Sheet { rows: List.filled_by(sheet_rows, _ => none
 
 pub data Room { name: Text, sheets: Map<SheetNumber, Sheet> = Map() }
 
-// Its rooms are in order of their names.
-pub data Hotel { name: Text, rooms: List<Room> }
-
 // Returns the days on which it has a rate, in order.
 pub fn Room.snapshots(self) -> List<Day> {
   var days = Set<Day>()
@@ -175,45 +172,3 @@ pub fn Room.price_changes(self) -> List<Change> {
 
 // There's already a rate for the quote's snapshot and night.
 pub data Duplicate { hotel: Text, room: Text, quote: Quote }
-
-// Adds the rates in `more`, and any rooms that are new.
-pub fn Hotel.merge(edit self, more: [Room]) fails Duplicate {
-  for other in more {
-    at = @rooms.partition_point(room => room.name < other.name)
-    if @rooms.get(at)?.name != other.name { @rooms.insert(at, Room { name: other.name }) }
-    for number in other.sheet_numbers() {
-      for row, slot in other.sheets[number].rows {
-        rates = slot else continue
-        for column, rate in rates.value {
-          if rate == missing { continue }
-          quote = Quote { night: night_at(number, column), lead: lead_at(row, column), rate }
-          if not @rooms[at].add(quote) { fail Duplicate { hotel: @name, room: other.name, quote } }
-        }
-      }
-    }
-  }
-}
-
-// Gathers the rooms of a group's hotels, in whatever order they turn up.
-pub type Group { hotels: Map<Text, Map<Text, Room>> = Map() }
-
-pub fn Group.new() -> Group { Group {} }
-
-pub fn Group.edit_room<E>(edit self, hotel: Str, name: Str, change: fn(edit Room) fails E) {
-  edit rooms = @hotels.get_or_insert_by(hotel, () => Map())
-  change(edit rooms.get_or_insert_by(name, () => Room { name }))
-}
-
-// Returns the hotels in order of their names.
-pub fn Group.into_hotels(take self) -> List<Hotel> {
-  var hotels = List<Hotel>()
-  for name, by_name in take @hotels {
-    var rooms = List<Room>()
-    for _, room in take by_name { rooms.push(room) }
-    rooms.sort_by(room => room.name[..])
-    hotels.push(Hotel { name, rooms })
-  }
-
-  hotels.sort_by(hotel => hotel.name[..])
-  hotels
-}

@@ -21,16 +21,6 @@ test "a second rate for the same snapshot and night is refused" {
   expect room.rate(night, 0) == rate.closed and room.rate(night, 1) == missing
 }
 
-test "hotels and rooms come out in order of their names" {
-  var group = Group.new()
-  for (hotel, room) in [("Quay", "twin"), ("Alp", "suite"), ("Quay", "king"), ("Quay", "twin")] {
-    group.edit_room(hotel, room, (edit _) => {})
-  }
-
-  names = group.into_hotels().flat_map(hotel => hotel.rooms.map(room => "{hotel.name} {room.name}"))
-  expect names == ["Alp suite", "Quay king", "Quay twin"]
-}
-
 test "a change to several nights at once is one change" {
   var room = Room { name: "double" }
   monday = night_at(8000, 0)

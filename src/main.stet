@@ -6,9 +6,11 @@ import time
 import ./archive { Entry, NotAnArchive }
 import ./csv_input { BadLine, Parser }
 import ./csv_output { Lines }
-import ./history { Day, Duplicate, Group, Hotel, Nights, all_nights }
+import ./group { Group }
+import ./history { Day, Duplicate, Nights, all_nights }
 import ./basis { Damaged }
 import ./summary
+import ./track { Hotel }
 
 // Packs daily snapshots of room prices.
 data Options { command: Command }

@@ -8,7 +8,7 @@ import ./link_search
 import ./rate { missing }
 import ./track { Track }
 
-pub fn pack_tracks(tracks: List<Track>) -> List<u8> {
+pub fn pack_tracks(tracks: [Track]) -> List<u8> {
   claim unpacks_to(result, tracks)
 
   own_ladders = parallel.map(tracks, track => ladder_for(track, track.pages.size))
@@ -88,6 +88,6 @@ fn cheapest(
   alone
 }
 
-fn unpacks_to(bytes: [u8], tracks: List<Track>) -> Bool {
+fn unpacks_to(bytes: [u8], tracks: [Track]) -> Bool {
   (hotel_codec.decode_tracks(bytes, all_nights) catch _ { return false }) == tracks
 }

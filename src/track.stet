@@ -1,6 +1,6 @@
 // A room's history, as just its changes. It says what a history.Room does, in far less memory.
 import masks
-import ./history { Day, Lead, Leads, Quote, Room, last_day, max_lead, sheet_nights }
+import ./history { Day, Duplicate, Lead, Leads, Quote, Room, last_day, max_lead, sheet_nights }
 import ./page {
   Page, PageNumber, cell_at, column_of, first_night, page_nights, page_of, row_stride,
 }
@@ -19,17 +19,73 @@ pub data Track {
   pages: List<Page> = [],      // in order, and one for each that a snapshot covers any of
 }
 
+fn Track.new(name: Text) -> Track {
+  Track { name, leads: Leads { nearest: max_lead, furthest: 0 } }
+}
+
 // Its rooms are in order of their names.
 pub data Hotel { name: Text, tracks: List<Track> }
 
-pub fn Hotel.of(plain: history.Hotel) -> Hotel {
-  Hotel { name: plain.name, tracks: plain.rooms.map(room => Track.of(room)) }
+// Adds the rates in `more`, and any rooms that are new.
+pub fn Hotel.merge(edit self, more: [Track]) fails Duplicate {
+  for other in more {
+    at = @tracks.partition_point(track => track.name < other.name)
+    if @tracks.get(at)?.name != other.name {
+      @tracks.insert(at, other)
+      continue
+    }
+
+    edit track = @tracks[at]
+    track = merged(replace(edit track, Track.new("")), other) catch Quote(quote) {
+      fail Duplicate { hotel: @name, room: other.name, quote }
+    }
+  }
+}
+
+// Fails with the first of `more`'s rates that's for a snapshot and night that the track has.
+fn merged(take track: Track, more: Track) -> Track fails Quote {
+  if track.is_followed_by(more) {
+    var builder = Builder.resume(track)
+    more.each_snapshot((day, rates) => builder.add(day, rates))
+    return builder.finish()
+  }
+
+  var builder = Builder.new(track.name), replay = Replay.new(track), other = Replay.new(more)
+  builder.widen(track.leads.joined(more.leads))
+  for day in days_in(track.snapshots + more.snapshots) {
+    var rates = blank
+    if track.has_snapshot(day) {
+      rates[track.leads.nearest..track.leads.furthest + 1].copy_from(replay.advance(track, day))
+    }
+
+    if more.has_snapshot(day) {
+      for i, rate in other.advance(more, day) {
+        if rate == missing { continue }
+        lead = more.leads.nearest + i
+        if rates[lead] != missing { fail Quote { night: day + lead, lead, rate } }
+        rates[lead] = rate
+      }
+    }
+
+    builder.add(day, rates)
+  }
+
+  builder.finish()
+}
+
+// Returns whether `more` only has later snapshots, and they cover no other leads.
+pub fn Track.is_followed_by(self, more: Track) -> Bool {
+  @leads.joined(more.leads) == @leads
+    and @last_snapshot() is some(last)
+    and more.snapshots.all(days => days.first > last)
 }
 
 // Returns the days on which any of the rooms has a snapshot, in order.
-pub fn Hotel.snapshots(self) -> List<Day> {
+pub fn Hotel.snapshots(self) -> List<Day> { days_in(@tracks.flat_map(track => track.snapshots)) }
+
+fn days_in(runs: [Days]) -> List<Day> {
   var days = List<Day>(), unlisted: Int = history.first_day
-  for run in @tracks.flat_map(track => track.snapshots).sorted_by(run => run.first) {
+  for run in runs.sorted_by(run => run.first) {
     for day in max(run.first, unlisted)..=run.last { days.push(day) }
     unlisted = max(unlisted, run.last + 1)
   }
@@ -117,9 +173,7 @@ pub const blank: Snapshot = [missing; max_lead + 1]
 // Makes a track from snapshots that come in order of their days.
 pub type Builder { pub readonly track: Track, latest: Snapshot = blank }
 
-pub fn Builder.new(name: Text) -> Builder {
-  Builder { track: Track { name, leads: Leads { nearest: max_lead, furthest: 0 } } }
-}
+pub fn Builder.new(name: Text) -> Builder { Builder { track: Track.new(name) } }
 
 // The track only needs the pages that its last snapshot covers, as long as its leads stay the same.
 pub fn Builder.resume(take track: Track) -> Builder {

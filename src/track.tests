@@ -44,3 +44,23 @@ test "a replay may skip snapshots" {
     expect replay.advance(track, day) == snapshot_of(room, day)[..70]
   }
 }
+
+test "merging gives the track of all the rates, unless one is given twice" (
+  first: List<Run>,
+  second: List<Run>,
+) {
+  (a, b, both) =
+    (room_from("twin", first), room_from("twin", second), room_from("twin", first + second))
+  var hotel = Hotel { name: "Quay", tracks: [Track.of(a)] }
+  if rate_count(both) < rate_count(a) + rate_count(b) {
+    expect hotel.merge([Track.of(b)]) fails Duplicate(twice)
+      and [a, b].all(room => room.rate(twice.quote.night, twice.quote.lead) != missing)
+  } else {
+    hotel.merge([Track.of(b)])
+    expect hotel.tracks == [Track.of(both)]
+  }
+}
+
+fn rate_count(room: Room) -> Int {
+  room.snapshots().sum(day => snapshot_of(room, day).count(rate => rate != missing))
+}
