@@ -1,13 +1,13 @@
 // Reads snapshots from CSV. A row is always one line, so the input can be cut at any line's end,
 // and the pieces parsed on all cores.
 import csv
-import parallel
+import masks
 import time
-import ./group { Group, RoomName }
-import ./history { Day, Duplicate, Lead, Quote }
-import ./rate
-
-const piece_bytes = 128 * 1024
+import ./dates { month_day_size, rest_of_year }
+import ./group { Group }
+import ./history { Day, Duplicate, Lead, max_lead }
+import ./rate { Rate }
+import ./rate_words
 
 pub table Problem | message: Str {
   bad_header      | "the header must name hotel, snapshot, room, night and price, and nothing else"
@@ -24,18 +24,14 @@ pub table Problem | message: Str {
 pub data BadLine { number: Int, problem: Problem }
 
 // Where each column is in a line.
-type Layout { hotel: Place, snapshot: Place, room: Place, night: Place, price: Place }
+pub type Layout { hotel: Place, snapshot: Place, room: Place, night: Place, price: Place }
 type Place = Int where 0 <= it < 5
 
-// Reads one file.
-pub type Parser { layout: Layout, line_count: Size }
-
-pub fn Parser.new(header: [u8]) -> Parser fails BadLine {
-  bad_header = BadLine { number: 1, problem: :bad_header }
+// Returns none if the header is bad.
+pub fn Layout.of(header: [u8]) -> Layout? {
   var reader = csv.line_reader(',')
-  if reader.add_line(header) is not :row or reader.row.size != 5 { fail bad_header }
-  layout = find_columns(reader.row) else fail bad_header
-  Parser { layout, line_count: 1 }
+  if reader.add_line(header) is not :row or reader.row.size != 5 { return none }
+  find_columns(reader.row)
 }
 
 fn find_columns(names: [Text]) -> Layout? {
@@ -48,66 +44,101 @@ fn find_columns(names: [Text]) -> Layout? {
   }
 }
 
-// Adds the file's next lines, which have to be whole, to the group.
-pub fn Parser.add_lines(edit self, lines: [u8], edit group: Group) fails BadLine | Duplicate {
-  layout = @layout
-  for batch in parallel.map(cut_into_pieces(lines), piece => parse_piece(piece, layout)) {
-    @line_count += batch.line_count
-    if batch.problem is some(problem) { fail BadLine { number: @line_count, problem } }
-    for hotel, rooms in batch.quotes {
-      for name, quotes in rooms {
-        place = group.place_of(RoomName { hotel, room: name })
-        for quote in quotes {
-          group.add(place, quote.night - quote.lead, quote.lead, [quote.rate])
-        }
-      }
-    }
+// Lines in a row that are for one room and snapshot, and for nights in a row.
+data Run { key_start: Size, key_end: Size, day: Day, lead: Lead, first_rate: Size }
+
+// What's in a piece of a file. If there's a problem, it's in the last line that was counted.
+pub type Batch {
+  keys: List<u8> = [],  // as Group.place_of takes them
+  runs: List<Run> = [],
+  rates: List<Rate> = [],
+  pub readonly line_count: Size = 0,
+  pub readonly problem: Problem? = none,
+}
+
+pub fn Batch.new() -> Batch { Batch {} }
+
+pub fn Batch.with_bad_header() -> Batch { Batch { problem: :bad_header } }
+
+// Makes room for the lines that there usually are in that many bytes.
+pub fn Batch.reserve(edit self, byte_count: Size) { @rates.reserve(byte_count / 32) }
+
+pub fn Batch.add_to(self, edit group: Group) fails Duplicate {
+  for i, run in @runs {
+    place = group.place_of(@keys[run.key_start..run.key_end])
+    end = @runs.get(i + 1)?.first_rate else @rates.size
+    group.add(place, run.day, run.lead, @rates[run.first_rate..end])
   }
 }
 
-// The pieces don't include the line breaks between them.
-fn cut_into_pieces(lines: [u8]) -> List<[u8]> {
-  var pieces = List<[u8]>(), rest = lines
-  while not rest.is_empty() {
-    from = min(piece_bytes, rest.size - 1)
-    end = from + rest[from..].find_or_end('\n')
-    pieces.push(rest[..end])
-    rest = rest[min(end + 1, rest.size)..]
-  }
-
-  pieces
-}
-
-// What's in one piece. If there's a problem, it's in the last line that was counted.
-type Batch {
-  quotes: Map<Text, Map<Text, List<Quote>>> = Map(),  // by hotel, and then by room
-  line_count: Size = 0,
-  problem: Problem? = none,
-
-  // Most lines are for the same room as the line before, so its quotes wait here.
-  hotel: Text = "",
-  room: Text = "",
-  waiting: List<Quote> = [],
-}
-
-fn parse_piece(piece: [u8], layout: Layout) -> Batch {
-  var batch = Batch {}, reader = csv.line_reader(',')
+// Reads more lines, which have to be whole, unless there has been a problem.
+pub fn Batch.add_lines(edit self, lines: [u8], layout: Layout, finds_runs: Bool = true) {
+  var reader = csv.line_reader(',')
 
   // A reader drops a byte-order mark from its first line, but here that would be part of a name.
   _ = reader.add_line("")
 
-  for ended in piece.split('\n') {
-    batch.line_count += 1
+  var at = 0
+  while at < lines.size and @problem is none {
+    ended = lines[at..at + lines[at..].find_or_end('\n')]
+    at += ended.size + 1
+    @line_count += 1
     line = ended.strip_suffix("\r") else ended
     if line.is_empty() { continue }
-    batch.add_line(line, layout, edit reader) catch problem {
-      batch.problem = problem
-      break
+    @add_line(line, layout, edit reader) catch problem {
+      @problem = problem
+      return
+    }
+
+    if finds_runs and layout.night == 3 and layout.price == 4 and at < lines.size {
+      at += @add_followers(line, lines[at..])
     }
   }
+}
 
-  batch.file_waiting()
-  batch
+// Most lines are like the one before, but for the next night. This reads as many of those as begin
+// `rest`, and returns their size. It leaves any that it isn't sure of to `add_line`.
+fn Batch.add_followers(edit self, line: [u8], rest: [u8]) -> Size {
+  // The line is good, so its last comma comes after the night.
+  comma = line.find_last(',') else panic("a line has five cells")
+  if line[comma - 1] == '"' { return 0 }
+  start = line[..comma + 1 - month_day_size]
+  if not rest.starts_with(start) { return 0 }
+
+  run = @runs[@runs.size - 1]
+  lead = run.lead + @rates.size - run.first_rate - 1
+  nights = rest_of_year(run.day + lead).month_days[1..].first_items(max_lead - lead)
+  before = @rates.size
+  size = read_followers(rest, start, nights, edit @rates)
+  @line_count += @rates.size - before
+  size
+}
+
+// A line's start is compared as a block of this size, and any more of it by itself.
+const block_size = 64
+
+// Reads lines that have `start`, then each of the nights in turn, and then a price.
+simd fn read_followers(text: [u8], start: [u8], month_days: [u64], edit rates: List<Rate>) -> Size {
+  var block = [u8(0); block_size]
+  shared = min(start.size, block_size)
+  block[..shared].copy_from(start[..shared])
+  compared = ~u64(0) >> (block_size - shared)
+
+  var at = 0
+  for month_day in month_days {
+    // The last few lines are left, so that these reads stay inside the text.
+    if at + start.size + block_size > text.size { break }
+    line = text[at..at + block_size]
+    end = text[at + start.size..at + start.size + block_size]
+    differing = masks.bitmask_x64(k => line[k] != block[k]) & compared
+    if differing | ((end.load_le64(0) ^ month_day) <<% 16) != 0 { break }
+    if start.size > block_size and not text[at..].starts_with(start) { break }
+    (price, size) = rate_words.read_line_end(end[month_day_size..]) else break
+    rates.push(price)
+    at += start.size + month_day_size + size
+  }
+
+  at
 }
 
 const needs_csv_reader = ascii_set("\"\r")
@@ -140,23 +171,27 @@ fn Batch.add_cells(edit self, cells: [[u8]; 5], layout: Layout) fails Problem {
   hotel = cells[layout.hotel]
   room = cells[layout.room]
   if hotel.is_empty() or room.is_empty() { fail :empty_name }
-  if hotel != @hotel.bytes or room != @room.bytes {
-    @file_waiting()
-    @hotel = hotel.utf8() else fail :not_utf8
-    @room = room.utf8() else fail :not_utf8
+  last = @runs.last()
+  is_same_room =
+    last is some(run) and group.is_key_of(@keys[run.key_start..run.key_end], hotel, room)
+  key_start = if is_same_room and last is some(run) { run.key_start } else { @keys.size }
+  if not is_same_room {
+    group.put_key(edit @keys, hotel.utf8() else fail :not_utf8, room.utf8() else fail :not_utf8)
   }
 
-  snapshot = parse_day(cells[layout.snapshot]) else fail :bad_snapshot
+  day = parse_day(cells[layout.snapshot]) else fail :bad_snapshot
   night = parse_day(cells[layout.night]) else fail :bad_night
-  lead = Lead.of(night - snapshot) else fail :bad_lead
-  @waiting.push(Quote { night, lead, rate: rate.parse(cells[layout.price]) else fail :bad_price })
-}
+  lead = Lead.of(night - day) else fail :bad_lead
+  price = rate.parse(cells[layout.price]) else fail :bad_price
+  is_next = is_same_room
+    and last is some(run)
+    and run.day == day
+    and run.lead + @rates.size - run.first_rate == lead
+  if not is_next {
+    @runs.push(Run { key_start, key_end: @keys.size, day, lead, first_rate: @rates.size })
+  }
 
-fn Batch.file_waiting(edit self) {
-  if @waiting.is_empty() { return }
-  edit rooms = @quotes.get_or_insert_by(@hotel, () => Map())
-  rooms.get_or_insert(@room, []).extend(@waiting)
-  @waiting.clear()
+  @rates.push(price)
 }
 
 fn parse_day(text: [u8]) -> Day? { (try time.Date.parse(text)).day_number() }

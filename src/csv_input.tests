@@ -1,12 +1,21 @@
-import ./rate { Rate }
+import random
 import ./track { Hotel }
 
 const header = "hotel,snapshot,room,night,price"
 const new_year = 20_819  // 2027-01-01
 
+fn read(first_line: Str, lines: [u8], finds_runs: Bool) -> Batch {
+  layout = Layout.of(first_line) else panic("the header is good")
+  var batch = Batch.new()
+  batch.add_lines(lines, layout, finds_runs)
+  batch
+}
+
 fn parse(first_line: Str, lines: [u8]) -> List<Hotel> {
-  var group = Group.new(), parser = Parser.new(first_line)
-  parser.add_lines(lines, edit group)
+  var group = Group.new()
+  batch = read(first_line, lines, true)
+  if batch.problem is some(problem) { fail BadLine { number: 1 + batch.line_count, problem } }
+  batch.add_to(edit group)
   group.into_hotels()
 }
 
@@ -40,7 +49,7 @@ test "a name is read the same with or without quotes in its line" {
 
 test "a header with a column too few or too many is refused" {
   line = each("", "hotel,snapshot,room,night", "{header},currency", "hotel,hotel,room,night,price")
-  expect Parser.new(line) fails BadLine { number: 1, problem: :bad_header }
+  expect Layout.of(line) is none
 }
 
 test "a bad line is refused, with its number" {
@@ -67,10 +76,33 @@ test "a name that isn't UTF-8 is refused" {
   expect parse(header, line) fails BadLine { number: 2, problem: :not_utf8 }
 }
 
-test "lines are counted across pieces" {
-  blank_count = piece_bytes + each(-1, 0, 1, 2, piece_bytes + 5)
-  expect parse(header, "\n".repeat(blank_count) + "x\n") fails BadLine(bad)
-    and bad.number == blank_count + 2
+// Returns a snapshot's lines for a room, which go on for a night too long.
+fn long_run(room: Str, day: Day, line_break: Str, edit rng: random.Rng) -> List<u8> {
+  prices = ["79.00", "129.50", "0.00", "1999.99", "25000.00", "closed", "85", "7.5", "\"1.00\""]
+  var text = ""
+  for lead in 340..=366 {
+    (snapshot, night) = (time.Date.from_day_number(day), time.Date.from_day_number(day + lead))
+    text.add("Quay,{snapshot},{room},{night},{prices[rng.below(prices.size)]}{line_break}")
+  }
+
+  text.into_bytes()
+}
+
+test "runs are read as single lines are, even with a byte changed" (seed: Int, new_byte: u8?) {
+  var rng = random.new(seed)
+  room = ["twin", "\"twin, \"\"large\"\"\"", "x".repeat(38 + rng.below(12))][rng.below(3)]
+  day = new_year + [-360, 10, 70, 200][rng.below(4)]
+  var lines = long_run(room, day, ["\n", "\r\n"][rng.below(2)], edit rng) + List.filled(200, u8(10))
+  if new_byte is some(byte) {
+    at = rng.below(lines.size)
+    lines[at] = if byte < 128 {
+      lines[at] ^ (u8(1) << (byte % 8))
+    } else {
+      "0123456789,.-\n\r\"".bytes[byte % 16]
+    }
+  }
+
+  expect read(header, lines, true) == read(header, lines, false)
 }
 
 test "two lines for the same snapshot, room and night are refused" {

@@ -19,8 +19,9 @@ fn written(hotels: [Hotel], nights: Nights) -> Text {
 }
 
 fn rewritten(lines: [u8], nights: Nights) -> Text {
-  var group = Group.new(), parser = csv_input.Parser.new(header)
-  parser.add_lines(lines, edit group)
+  var group = Group.new(), batch = csv_input.Batch.new()
+  batch.add_lines(lines, csv_input.Layout.of(header) else panic("the header is good"))
+  batch.add_to(edit group)
   written(group.into_hotels(), nights)
 }
 

@@ -51,17 +51,34 @@ fn Recorder.finish(take self) -> Track {
   }
 }
 
-pub data RoomName { hotel: Text, room: Text }
+data RoomName { hotel: Text, room: Text }
 
-pub type Group { places: Map<RoomName, Size> = Map(), rooms: List<(RoomName, Recorder)> = [] }
+// A room's key is its hotel's name and its own, with a line feed between, which no name can have.
+pub fn put_key(edit out: List<u8>, hotel: Str, room: Str) {
+  out.extend(hotel)
+  out.push('\n')
+  out.extend(room)
+}
+
+pub fn is_key_of(key: [u8], hotel: [u8], room: [u8]) -> Bool {
+  key.size == hotel.size + 1 + room.size
+    and key[hotel.size] == '\n'
+    and key.ends_with(room)
+    and key.starts_with(hotel)
+}
+
+pub type Group { places: Map<List<u8>, Size> = Map(), rooms: List<(RoomName, Recorder)> = [] }
 
 pub fn Group.new() -> Group { Group {} }
 
 // Returns the room's place in the group, which `add` takes.
-pub fn Group.place_of(edit self, name: RoomName) -> Size {
-  if @places.get(name) is some(place) { return place }
+pub fn Group.place_of(edit self, key: [u8]) -> Size {
+  if @places.get(key) is some(place) { return place }
+  (hotel, some(room)) =
+    (key.utf8() else panic("names are text")).cut('\n') else panic("a key has two names")
+  name = RoomName { hotel, room }
   ordered = InOrder { builder: Builder.new(name.room), day: history.first_day }
-  @places[name] = @rooms.size
+  @places[copy key] = @rooms.size
   @rooms.push((name, :in_order(Box.of(ordered))))
   @rooms.size - 1
 }

@@ -12,10 +12,8 @@ fn quotes_of(room: Room) -> List<Quote> {
   quotes
 }
 
-const twin = RoomName { hotel: "Quay", room: "twin" }
-
-fn Group.add_quote(edit self, name: RoomName, quote: Quote) {
-  place = @place_of(name)
+fn Group.add_quote(edit self, quote: Quote) {
+  place = @place_of("Quay\ntwin")
   @add(place, quote.night - quote.lead, quote.lead, [quote.rate])
 }
 
@@ -25,19 +23,19 @@ test "lines in any order make one track, and none can be given twice" (runs: Lis
   if quotes.is_empty() { return }
   rng.shuffle(edit quotes[rng.below(quotes.size)..])
   for quote in quotes {
-    group.add_quote(twin, quote)
-    expect group.add_quote(twin, Quote { ..quote, rate: Rate.of(1) }) fails Duplicate(twice)
+    group.add_quote(quote)
+    expect group.add_quote(Quote { ..quote, rate: Rate.of(1) }) fails Duplicate(twice)
       and (twice.quote.night, twice.quote.lead) == (quote.night, quote.lead)
   }
 
-  expect group.add_quote(twin, quotes[0]) fails Duplicate { room: "twin", .. }
+  expect group.add_quote(quotes[0]) fails Duplicate { room: "twin", .. }
   expect group.into_hotels() == [Hotel { name: "Quay", tracks: [Track.of(room)] }]
 }
 
 test "hotels and rooms come out in order of their names" {
   var group = Group.new()
   for (hotel, room) in [("Quay", "twin"), ("Alp", "suite"), ("Quay", "king"), ("Quay", "twin")] {
-    _ = group.place_of(RoomName { hotel, room })
+    _ = group.place_of("{hotel}\n{room}")
   }
 
   names =

@@ -4,11 +4,10 @@ import io
 import system
 import time
 import ./archive { Entry, NotAnArchive }
-import ./csv_input { BadLine, Parser }
 import ./csv_output { Lines }
-import ./group { Group }
 import ./history { Day, Duplicate, Nights, all_nights }
 import ./basis { Damaged }
+import ./intake { Refused }
 import ./summary
 import ./track { Hotel }
 
@@ -61,24 +60,6 @@ fn refuse_to_overwrite(input: Path, output: Path?) {
   }
 }
 
-const block_bytes = 8 << 20
-
-fn read_snapshots(file: cli.FileOrDash, edit group: Group) {
-  var input = io.reader_or_stdin(file.path())
-  var parser = Parser.new(input.read_line() else [])
-  var wanted = block_bytes
-  while input.fill(wanted) >= wanted {
-    if input.buffered().find_last('\n') is some(last) {
-      parser.add_lines(input.buffered()[..last + 1], edit group)
-      input.skip(last + 1)
-    } else {
-      wanted *= 2
-    }
-  }
-
-  parser.add_lines(input.buffered(), edit group)
-}
-
 fn describe_duplicate(twice: Duplicate) -> Text {
   night = time.Date.from_day_number(twice.quote.night)
   snapshot = time.Date.from_day_number(twice.quote.night - twice.quote.lead)
@@ -86,18 +67,15 @@ fn describe_duplicate(twice: Duplicate) -> Text {
 }
 
 fn read_hotels(files: Inputs) -> List<Hotel> {
-  var group = Group.new()
-  for file in files {
-    read_snapshots(file, edit group) catch e {
-      fail match e {
-        BadLine(bad) => failure(:bad_data, "{file.text()}:{bad.number}: {bad.problem.message}")
-        Duplicate(twice) => failure(:bad_data, "{file.text()}: {describe_duplicate(twice)}")
-        io.Error(reason) => failure(:read_failed, "{reason}")
-      }
+  intake.read_files(files.map(file => file.path())) catch e {
+    fail match e {
+      Refused { file, cause: :bad_line(bad) } =>
+        failure(:bad_data, "{files[file].text()}:{bad.number}: {bad.problem.message}")
+      Refused { file, cause: :duplicate(twice) } =>
+        failure(:bad_data, "{files[file].text()}: {describe_duplicate(twice)}")
+      io.Error(reason) => failure(:read_failed, "{reason}")
     }
   }
-
-  group.into_hotels()
 }
 
 // It never replaces a file, or packing one morning's snapshot could wipe out the whole history.

@@ -174,3 +174,27 @@ test "two commands at once act as if one ran after the other" (
 ) with scenarios {
   with_archive(() => check_concurrent(first.arguments, second.arguments))
 }
+
+test "lines are counted across pieces, from a file or a pipe" with scenarios {
+  set_time_limit(120s)
+  name = "x".repeat(intake.piece_bytes + each(-1, 0, 1, 2) - header.size - 34)
+  text = "{header}Quay,2027-01-08,{name},2027-01-08,1.00\n\n{friday}x\n"
+  scenarios.run(main, autostart: false, () => {
+    write_file("long.csv", text)
+    expect run_command("pack long.csv -o new") == refusal(1, "long.csv:7: expected five cells")
+    expect run_command("pack - -o new", input: text) == refusal(1, "-:7: expected five cells")
+  })
+}
+
+test "of several files' faults, the first is reported" with scenarios {
+  with_archive(() => {
+    write_file("bad.csv", "hotel,room\n")
+    write_file("empty.csv", "")
+    bad_header = "1: the header must name hotel, snapshot, room, night and price, and nothing else"
+    expect run_command("pack friday.csv bad.csv lost.csv -o new")
+      == refusal(1, "bad.csv:{bad_header}")
+    expect run_command("pack empty.csv bad.csv -o new") == refusal(1, "empty.csv:{bad_header}")
+    expect run_command("pack friday.csv lost.csv bad.csv -o new")
+      == refusal(2, "\"lost.csv\": no such file or folder")
+  })
+}

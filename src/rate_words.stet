@@ -1,4 +1,4 @@
-// Spells rates as rate.stet does, but a word of eight bytes at a time.
+// Spells and reads rates as rate.stet does, but a word of eight bytes at a time.
 import ./rate { Cents, Rate }
 
 // The four digits of each number below 10,000, as a little-endian word.
@@ -59,4 +59,48 @@ fn eight_digits(number: Int) -> u64 {
   require 0 <= number < 100_000_000
 
   u64(digit_groups[number / 10_000]) | u64(digit_groups[number % 10_000]) << 32
+}
+
+// Reads a rate and the line break after it, and returns them with their size. Returns none if they
+// aren't that, and may if the rate has more than 20 bytes.
+pub inline fn read_line_end(text: [u8]) -> (Rate, Size)? {
+  require text.size >= 24
+
+  // Digits and a point all have one of these two bits, and a line break's bytes have neither.
+  word = text.load_le64(0)
+  size = (~(word | word >> 1) & 0x1010_1010_1010_1010).trailing_zeros() / 8
+  if 4 <= size < 8 and text[size] == '\n' and short_price(word, size) is some(price) {
+    return (price, size + 1)
+  }
+
+  read_other_line_end(text)
+}
+
+// Reads the first `size` bytes of the word, if they're digits with a point before the last two.
+inline fn short_price(word: u64, size: Int) -> Rate? {
+  require 4 <= size <= 8
+
+  // Each byte is now a digit's value, with zeros before them and for the point.
+  shift = 64 - 8 * size
+  digits = (word <<% shift) ^ ((u64(0x3030_2e30_3030_3030) >> shift) <<% shift)
+  if (digits | (digits +% 0x7676_7f76_7676_7676)) & 0x8080_8080_8080_8080 != 0 { return none }
+
+  // This closes the point's gap, and then adds up pairs, fours and all eight.
+  packed = (digits & 0xffff_0000_0000_0000) | (digits & 0x0000_00ff_ffff_ffff) << 8
+  pairs = ((packed *% 2561) >> 8) & 0x00ff_00ff_00ff_00ff
+  fours = ((pairs *% 6_553_601) >> 16) & 0x0000_ffff_0000_ffff
+  Rate.of(Int((fours *% 42_949_672_960_001) >> 32))
+}
+
+fn read_other_line_end(text: [u8]) -> (Rate, Size)? {
+  require text.size >= 24
+
+  if text.starts_with("closed\n") { return (rate.closed, 7) }
+  size = try text[..24].find('\n')
+  cell = text[..size].strip_suffix("\r") else text[..size]
+  if 4 <= cell.size <= 8 and short_price(text.load_le64(0), cell.size) is some(price) {
+    return (price, size + 1)
+  }
+
+  (try rate.parse(cell), size + 1)
 }
