@@ -34,8 +34,8 @@ pub fn pack(hotels: [Hotel]) -> List<u8> {
   }))
 }
 
-// Returns the archive with more rates in it. A hotel that has any is packed afresh, since they may
-// change its ladders and links. So is every hotel, if the archive is of the first version.
+// Returns the archive with more rates in it. It's what packing them all at once would give, so an
+// archive of the first version comes out in the second.
 pub fn add(archive: [u8], hotels: [Hotel]) -> List<u8> {
   source = Source.memory(archive)
   var parts = Map<Text, (Entry, List<u8>)>()
@@ -56,7 +56,11 @@ pub fn add(archive: [u8], hotels: [Hotel]) -> List<u8> {
 }
 
 fn Entry.with_more(self, part: [u8], more: [Track]) -> List<u8> {
-  if more.is_empty() and not @is_first_version { return part }
+  if not @is_first_version {
+    if more.is_empty() { return part }
+    if packer.extend(part, more) is some(extended) { return extended }
+  }
+
   var hotel = @decode(part, all_nights)
   hotel.merge(more)
   packer.pack_tracks(hotel.tracks)

@@ -120,6 +120,22 @@ pub fn Limit.at_most(size: Size) -> Limit {
   limit
 }
 
+// No later snapshot changes the first `studied` pages, so the coding can't get smaller than they
+// are.
+pub fn Coding.limit(self, studied: Size) -> Limit {
+  Limit.at_most(size_of_pages(@pages, studied) else panic("the pages were just coded"))
+}
+
+// Returns how many bytes the first few pages take.
+fn size_of_pages(pages: [u8], count: Size) -> Size? {
+  var input = cursor.new(pages)
+  for _ in 0..count {
+    _ = input.length_prefixed() catch _ { return none }
+  }
+
+  input.position()
+}
+
 pub fn put_record(edit out: List<u8>, track: Track, coding: Coding, limit: Limit) {
   out.push(limit.code)
   cursor.put_length_prefixed(edit out, track.name)
@@ -142,6 +158,26 @@ pub data Record {
   odds: OwnOdds,
   pages: [u8],
   size: Size,
+}
+
+// Keeps the record's basis, its odds and its pages before `first`. `track` has the rest.
+pub fn Record.recoded_from(
+  self,
+  first: PageNumber,
+  track: Track,
+  tracks: [Track],
+  ladder: Ladder,
+) -> Coding fails Damaged {
+  kept = size_of_pages(@pages, @track.page_numbers().count(number => number < first))
+    else fail Damaged {}
+  var coding = Coding { basis: @basis, odds: @odds, pages: @pages[..kept] }
+  model = model_of(@odds)
+  for page in track.pages {
+    tokens = page_codec.tokens_of(page, ladder, guide_for(@basis, tracks, page.number))
+    cursor.put_length_prefixed(edit coding.pages, page_codec.encode(tokens, model))
+  }
+
+  coding
 }
 
 pub fn read_records(bytes: [u8]) -> List<Record> fails Damaged {

@@ -5,6 +5,7 @@ import ./hotel_codec { decode_tracks, read_records }
 import ./markup { Markup, Percent }
 import ./page { page_of }
 import ./rate { Cents, Rate }
+import ./track { Builder }
 import ./samples { Run, busy_room, levels, monday, room_from, room_of }
 
 const days = 60
@@ -124,8 +125,8 @@ test "a link whose exceptions cost more than it saves is dropped" {
 test "the packer's own check tells a free night from a closed one" {
   free = room_of("double", 1, 1, (_, _) => Rate.of(0))
   shut = room_of("double", 1, 1, (_, _) => rate.closed)
-  expect unpacks_to(pack_rooms([free]), [Track.of(free)])
-  expect not unpacks_to(pack_rooms([free]), [Track.of(shut)])
+  expect unpacks_to(pack_rooms([free]), all_nights, [Track.of(free)])
+  expect not unpacks_to(pack_rooms([free]), all_nights, [Track.of(shut)])
 }
 
 test "the ladder is found" {
@@ -150,4 +151,69 @@ test "a changed or missing byte never causes a panic" (position: u16, new_byte: 
   at = Int(position) % bytes.size
   if new_byte is some(byte) { bytes[at] = byte } else { bytes.truncate(at) }
   _ = decode_tracks(bytes, all_nights) catch Damaged(_) { return }
+}
+
+// Returns the snapshots from one day up to another, counting from `monday`.
+fn Track.between(self, start: Int, end: Int) -> Track {
+  var builder = Builder.new(@name)
+  @each_snapshot((day, rates) => if start <= day - monday < end { builder.add(day, rates) })
+  builder.finish()
+}
+
+// Adds each of those days' snapshots to the ones before, and returns how many didn't need packing
+// afresh.
+fn count_extended(rooms: [Room], start: Int, end: Int) -> Int {
+  tracks = rooms.map(room => Track.of(room))
+  var part = pack_tracks(tracks.map(track => track.between(0, start))), count = 0
+  for day in start..end {
+    more =
+      tracks.map(track => track.between(day, day + 1)).filter(track => not track.pages.is_empty())
+    extended = extend(part, more)
+    part = pack_tracks(tracks.map(track => track.between(0, day + 1)))
+    expect extended is none or extended == part
+    count += Int(extended is not none)
+  }
+
+  count
+}
+
+test "a long history is extended to the bytes that packing it gives, and studied every eight weeks" {
+  set_time_limit(120s)
+  base = busy_room("double", 1, 400, 10)
+  suite = room_of("suite", 397, 10, (day, night) => {
+    cents = base.rate(monday + night, night - day).cents() else panic("it's always open")
+    if night % 9 == 0 and day % 4 == 0 { rate.closed } else { Rate.of(cents + 2000) }
+  })
+
+  // The first study is on day 365, and the next on day 392.
+  expect count_extended([base, suite], 364, 369) == 3
+  expect count_extended([base, suite], 390, 400) == 9
+}
+
+test "a link that stops saving bytes between two studies is dropped that morning" {
+  set_time_limit(120s)
+
+  // The suite follows for a year. Then it stays put, while half of the base's nights move daily.
+  var rng = random.new(1)
+  base = room_of("double", 390, 10, (day, night) => {
+    Rate.of(levels[if day > 368 { rng.below(2) } else { night / 100 % 2 }])
+  })
+
+  suite = room_of("suite", 390, 10, (_, night) => Rate.of(levels[night / 100 % 2] + 2000))
+  tracks = [Track.of(base), Track.of(suite)]
+  expect read_records(pack_tracks(tracks.map(track => track.between(0, 367))))[1].basis
+    is :linked(_)
+  expect read_records(pack_tracks(tracks))[1].basis is :own(_)
+  expect count_extended([base, suite], 367, 390) > 0
+}
+
+test "a new room, a further night or an earlier day needs packing afresh" {
+  track = Track.of(busy_room("double", 1, 380, 10))
+  more = each(
+    Track.of(busy_room("twin", 1, 380, 10)).between(375, 376),
+    Track.of(busy_room("double", 1, 380, 11)).between(375, 376),
+    track.between(0, 1),
+  )
+
+  expect extend(pack_tracks([track.between(1, 375)]), [more]) is none
 }
