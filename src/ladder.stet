@@ -7,7 +7,11 @@ const least_uses = 4
 // A level is also left off if it's used this many times less than the typical one.
 const rarity = 24
 
-pub type Ladder { pub readonly rungs: List<Cents> }
+pub type Ladder {
+  pub readonly rungs: List<Cents>,
+  // By a hash of a price, the place of a rung that it may be. That saves a search.
+  hints: List<u16>,
+}
   claim every i in 0..@rungs.size, j in i + 1..@rungs.size { @rungs[i] < @rungs[j] }
 
 Ladder is Equal
@@ -19,7 +23,18 @@ pub fn Ladder.of(prices: [Cents]) -> Ladder {
     if rungs.is_empty() or rungs[rungs.size - 1] < price { rungs.push(price) }
   }
 
-  Ladder { rungs }
+  var hints = List.filled(if rungs.is_empty() { 0 } else { 8 * rungs.size + 64 }, u16(0))
+  for place, rung in rungs.first_items(1 << 16) {
+    if edit hints.get(hint_for(rung, hints.size)) is some(hint) { hint = u16(place) }
+  }
+
+  Ladder { rungs, hints }
+}
+
+inline fn hash(price: Cents) -> u64 { u64(price) *% 0x9e37_79b9_7f4a_7c15 }
+
+inline fn hint_for(price: Cents, hint_count: Size) -> Int {
+  Int.wrap(hash(price).mul_high(u64(hint_count)))
 }
 
 // Finds the ladder from the price that each change led to.
@@ -38,7 +53,7 @@ const slot_bits = 10
 pub fn Tally.new() -> Tally { Tally { slots: List.filled(1 << slot_bits, (0, 0)) } }
 
 pub inline fn Tally.add(edit self, price: Cents, count: Int) {
-  edit slot = @slots[(u64(price) *% 0x9e37_79b9_7f4a_7c15) >> (64 - slot_bits)]
+  edit slot = @slots[hash(price) >> (64 - slot_bits)]
   if slot.0 != price {
     if slot.1 > 0 { @uses.get_or_insert(slot.0, 0) += slot.1 }
     slot = (price, 0)
@@ -72,32 +87,47 @@ pub fn Ladder.is_every_amount(self) -> Bool {
 
 // Returns the rung that's `steps` above the price, or below it if that's negative. The price
 // needn't be on the ladder, and then the nearest rung each way is one step away.
-pub fn Ladder.climb(self, price: Cents, steps: Int) -> Cents? {
+pub inline fn Ladder.climb(self, price: Cents, steps: Int) -> Cents? {
   claim if result is some(rung) {
     @rungs.has(rung) and (rung > price) == (steps > 0) and rung != price
   }
 
   if steps == 0 { return none }
-  start = if steps > 0 { @count_up_to(price) - 1 } else { @count_up_to(price - 1) }
-  @rungs.get(try start.checked_add(steps))
+  (below, is_rung) = @locate(price)
+  @rungs.get(try (below - Int((steps > 0) & (not is_rung))).checked_add(steps))
 }
 
 // Returns none if `to` isn't a rung, or is where it starts.
-pub fn Ladder.steps(self, from: Cents, to: Cents) -> Int? {
+pub inline fn Ladder.steps(self, from: Cents, to: Cents) -> Int? {
   claim (result is not none) == (@rungs.has(to) and to != from)
   claim if result is some(steps) { @climb(from, steps) == to }
 
-  place = @count_up_to(to - 1)
-  if to == from or @rungs.get(place) != to { return none }
-  if to > from { place + 1 - @count_up_to(from) } else { place - @count_up_to(from - 1) }
+  if @rungs.is_empty() or to == from { return none }
+  place = try @place_of(to)
+  (below, is_rung) = @locate(from)
+  place - below + Int((to > from) & (not is_rung))
 }
 
 // Returns how many rungs are below the price, or none if it isn't one itself.
-pub fn Ladder.place_of(self, price: Cents) -> Size? {
+pub inline fn Ladder.place_of(self, price: Cents) -> Size? {
   claim if result is some(place) { @rungs.get(place) == price } else { not @rungs.has(price) }
 
-  place = @count_up_to(price - 1)
-  if @rungs.get(place) == price { place } else { none }
+  (below, is_rung) = @locate(price)
+  if is_rung { below } else { none }
+}
+
+// Returns how many rungs are below the price, and whether it's one itself.
+inline fn Ladder.locate(self, price: Cents) -> (Size, Bool) {
+  claim result.0 <= @rungs.size
+  claim every i in 0..@rungs.size { (i < result.0) == (@rungs[i] < price) }
+  claim result.1 == (@rungs.get(result.0) == price)
+
+  if @hints.get(hint_for(price, @hints.size)) is some(hint) and @rungs.get(hint) == price {
+    return (Int(hint), true)
+  }
+
+  below = @count_up_to(price - 1)
+  (below, @rungs.get(below) == price)
 }
 
 fn Ladder.count_up_to(self, price: Int) -> Size {

@@ -44,23 +44,39 @@ Markup is Shown {
 }
 
 // Returns none if the result is more than any price can be.
-pub fn Markup.apply(self, price: Cents) -> Cents? {
+pub inline fn Markup.apply(self, price: Cents) -> Cents? {
   match self {
     :amount(cents) => Cents.of(price + cents)
-    :percent(percent) => {
-      exact = i128(price) * (hundred_percent + percent.points)
-      step = percent.unit.cents * hundred_percent
-      var steps = (exact + bias(percent.rounding, step)) / step
-      is_odd_tie =
-        percent.rounding is :half_even and steps % 2 == 1 and steps * step - exact == step / 2
-      if is_odd_tie { steps -= 1 }
-      Cents.of(steps * percent.unit.cents)
+    :percent(percent) => if price < 1 << 40 {
+      percent.apply_to_small(price)
+    } else {
+      percent.apply(price)
     }
   }
 }
 
+fn Percent.apply(self, price: Cents) -> Cents? {
+  exact = i128(price) * (hundred_percent + @points)
+  step = @unit.cents * hundred_percent
+  var steps = (exact + bias(@rounding, step)) / step
+  if @rounding is :half_even and steps % 2 == 1 and steps * step - exact == step / 2 { steps -= 1 }
+  Cents.of(steps * @unit.cents)
+}
+
+// For nearly any real price, one word is enough.
+inline fn Percent.apply_to_small(self, price: Cents) -> Cents? {
+  require price < 1 << 40
+  claim result == @apply(price)
+
+  exact = price * (hundred_percent + @points)
+  step = @unit.cents * hundred_percent
+  var steps = Int(u64(exact + bias(@rounding, step)) / u64(step))
+  if @rounding is :half_even and steps % 2 == 1 and steps * step - exact == step / 2 { steps -= 1 }
+  Cents.of(steps * @unit.cents)
+}
+
 // What to add before rounding down.
-fn bias(rounding: Rounding, step: Int) -> Int {
+inline fn bias(rounding: Rounding, step: Int) -> Int {
   match rounding {
     :half_up | :half_even => step / 2
     :up => step - 1

@@ -141,7 +141,7 @@ pub fn count(tokens: [Token], edit counts: Counts) {
 pub simd fn encode(tokens: [Token], model: Model) -> List<u8> {
   var encoder = Encoder.new(tokens.size)
   for Token { packed } in tokens {
-    encoder.put(model[packed >> 4 & 15], packed & 15, packed >> 8 & 31, packed >> 16)
+    encoder.put(model[packed >> 4 & 15], packed & 15, packed >> 8 & 31, u16(packed >> 16))
   }
 
   encoder.finish()
@@ -212,8 +212,13 @@ pub simd fn decode(
   guide: Guide?,
 ) -> Page? {
   var decoder = Decoder.new(bytes)
-  (header, opened) = decoder.get(model[Int(Context.header)], symbol => header_width(symbol))
-  opening_count = if header & opens_in_part != 0 { opened } else { page_nights }
+  header = decoder.symbol(model[Int(Context.header)])
+  opening_count = if header & opens_in_part != 0 {
+    decoder.bits(header_width(header))
+  } else {
+    page_nights
+  }
+
   if opening_count > page_nights { return none }
 
   var player = Player.new(number, columns, guide, header & shares_closures != 0)
@@ -232,9 +237,9 @@ pub simd fn decode(
   var done: Size = 0
   last = :hold
   loop {
-    (width, low_bits) = decoder.get(model[gap_context(done)], symbol => number_width(symbol))
+    width = decoder.symbol(model[gap_context(done)])
     if width == 0 { return player.finish() }
-    gap = (1 << (width - 1)) + low_bits
+    gap = (1 << (width - 1)) + decoder.bits(width - 1)
     start = try cell_of(done + gap - 1)
     last = try get_action(edit decoder, model, action_context(gap), last, ladder)
     nights = get_span(edit decoder, model[span_context(last)])
@@ -293,7 +298,7 @@ inline fn get_action(
   last: Action,
   ladder: Ladder,
 ) -> Action? {
-  match Code.all[decoder.get(model[context], _ => 0).0] {
+  match Code.all[decoder.symbol(model[context])] {
     :add_whole => Action.add(try Offset.of(100 * get_signed(edit decoder, model, :units)))
     :up => Action.climb(1)
     :down => Action.climb(-1)
@@ -328,8 +333,8 @@ inline fn put_span(edit tokens: List<Token>, context: Int, nights: Int) {
 }
 
 inline fn get_span(edit decoder: Decoder, odds: Odds) -> Int {
-  (symbol, more) = decoder.get(odds, symbol => span_width(symbol))
-  1 + symbol + more
+  symbol = decoder.symbol(odds)
+  if symbol < 15 { 1 + symbol } else { 1 + symbol + decoder.bits(span_width(symbol)) }
 }
 
 inline fn span_width(symbol: Symbol) -> Width {
@@ -357,11 +362,12 @@ inline fn put_number(edit tokens: List<Token>, context: Int, number: Number) {
 }
 
 inline fn get_number(edit decoder: Decoder, model: Model, context: Context) -> Number {
-  (symbol, low_bits) = decoder.get(model[Int(context)], symbol => number_width(symbol))
+  symbol = decoder.symbol(model[Int(context)])
+  low_bits = decoder.bits(number_width(symbol))
   if symbol < 15 { return ((1 << symbol) >> 1) + low_bits }
   var number = low_bits
   for shift in 14..max_number_bits by 3 {
-    digit = decoder.get(model[plain], _ => 0).0
+    digit = decoder.symbol(model[plain])
     number += (digit % 8) << shift
     if digit < 8 { break }
   }

@@ -1,9 +1,11 @@
 // A range coder for symbols from 0 to 15, whose odds are fixed beforehand.
 //
 // The coded bytes are a fraction between 0 and 1. Each symbol narrows the range that the fraction
-// lies in, by that symbol's odds, and up to 16 plain bits that come with it narrow it further.
-// Zeros at the end are left out, and so any bytes at all can be decoded.
-import masks
+// lies in, by that symbol's odds. It may come with up to 16 plain bits, which are packed from the
+// last byte backward, so that reading them doesn't hold up the next symbol. There are taken to be
+// zeros beyond both ends, and so any bytes at all can be decoded.
+
+import hint
 
 pub const symbol_count = 16
 pub type Symbol = Int where 0 <= it < symbol_count
@@ -20,9 +22,16 @@ pub type Odds {
   starts: [u16; symbol_count],
   shares: [Share; symbol_count],
   usual: Symbol? = none,  // one that's so likely that the decoder tries it first
+
+  // For each stretch of the numbers, the symbol that has its first.
+  firsts: [SmallSymbol; stretch_count + 1] = [symbol_count - 1; stretch_count + 1],
 }
 
 type Share = u16 where 0 < it <= certain
+type SmallSymbol = u8 where it < symbol_count
+
+const stretch_count = 128
+const stretch_size = certain / stretch_count
 
 pub fn Odds.of(levels: [Level; symbol_count]) -> Odds {
   var total = 0
@@ -35,6 +44,7 @@ pub fn Odds.of(levels: [Level; symbol_count]) -> Odds {
     end = ((below * scale) >> 16) + symbol + 1  // Each gets at least one number.
     odds.starts[symbol] = u16(start)
     odds.shares[symbol] = u16(end - start)
+    odds.firsts[start.ceil_div(stretch_size)..end.ceil_div(stretch_size)].fill(u8(symbol))
     if end - start > certain / 8 * 7 { odds.usual = symbol }
     start = end
   }
@@ -77,23 +87,37 @@ type Range = Int where least_range <= it < full_range
 
 // Returns how many bits have to be shifted out, in whole bytes, to make a Range of this again.
 inline fn shortfall(range: Int) -> Int {
-  require 1 << 16 <= range < full_range
+  require 1 << 32 <= range < full_range
 
   (u64(range).leading_zeros() - (64 - range_bits)) & 56
 }
 
-// `out` has 0 and then the bytes so far, up to `size`, and room for eight more.
-pub type Encoder { out: List<u8>, size: Size = 1, low: Int = 0, range: Range = full_range - 1 }
+pub type Encoder {
+  out: List<u8>,  // 0, and then the fraction so far, up to `size`
+  size: Size = 1,
+  low: Int = 0,
+  range: Range = full_range - 1,
 
-pub fn Encoder.new(most_symbols: Size) -> Encoder {
-  Encoder { out: List.filled(4 * most_symbols + 10, u8(0)) }
+  plain: List<u8>,  // the plain bits, from the first byte forward
+  plain_count: Size = 0,
+  unfinished: u64 = 0,  // those in the last byte
 }
 
-pub inline fn Encoder.put(edit self, odds: Odds, symbol: Symbol, width: Width, bits: Int) {
+pub inline fn Encoder.new(most_symbols: Size) -> Encoder {
+  room = 2 * most_symbols + 16
+  Encoder { out: List.filled(room, u8(0)), plain: List.filled(room, u8(0)) }
+}
+
+pub inline fn Encoder.put(edit self, odds: Odds, symbol: Symbol, width: Width, bits: u16) {
   unit = @range >> odds_bits
-  range = (unit * odds.shares[symbol]) >> width
-  @shift_out(@low + unit * odds.starts[symbol] + range * bits, shortfall(range))
+  range = unit * odds.shares[symbol]
+  @shift_out(@low + unit * odds.starts[symbol], shortfall(range))
   @range = range << shortfall(range)
+
+  word = @unfinished | u64(bits) << (@plain_count % 8)
+  @plain.store_le64(@plain_count / 8, word)
+  @unfinished = word >> ((@plain_count % 8 + width) & 56)
+  @plain_count += width
 }
 
 inline fn Encoder.shift_out(edit self, low: Int, shift: Int) {
@@ -112,53 +136,68 @@ inline fn Encoder.shift_out(edit self, low: Int, shift: Int) {
   @low = Int((top <<% shift) >> 8)
 }
 
-pub fn Encoder.finish(take self) -> List<u8> {
-  // Some multiple of least_range is in the range, so one more byte is enough.
-  whole = @low.round_up(full_range)
-  @shift_out(if whole < @low + @range { whole } else { @low.round_up(least_range) }, 8)
-  while @size > 1 and @out[@size - 1] == 0 { @size -= 1 }
-  copy @out[1..@size]
+pub inline fn Encoder.finish(take self) -> List<u8> {
+  var plain = @plain.take()
+  plain.truncate(@plain_count.ceil_div(8))
+  plain.reverse()
+
+  // The plain bits are read as more of the fraction. Whatever they are, one byte before them is
+  // enough to bring it into the range, and none may be.
+  tail = Int(word_at(plain, 0) >> 8)
+  without = (@low - tail + full_range).round_up(full_range) - full_range
+  if without + tail < @low + @range {
+    @shift_out(without, 0)
+  } else {
+    @shift_out((@low - (tail >> 8) + least_range).round_up(least_range) - least_range, 8)
+  }
+
+  concat([@out[1..@size], plain])
 }
 
-// `offset` is how far the fraction is above the bottom of the range. `at` may be past the end.
-pub type Decoder { bytes: [u8], at: Size, offset: Int, range: Range } where 0 <= offset < range
+// `offset` is how far the fraction is above the bottom of the range.
+pub type Decoder { bytes: [u8], at: Size, offset: Int, range: Range, plain_count: Size }
+  where 0 <= offset < range
 
 pub inline fn Decoder.new(bytes: [u8]) -> Decoder {
   offset = min(Int(word_at(bytes, 0) >> 8), full_range - 2)
-  Decoder { bytes, at: min(7, bytes.size), offset, range: full_range - 1 }
+  Decoder { bytes, at: 7, offset, range: full_range - 1, plain_count: 0 }
 }
 
-inline fn word_at(bytes: [u8], at: Size) -> u64 {
-  if at + 8 <= bytes.size {
-    bytes.load_be64(at)
-  } else {
-    bytes[at..].load_le64_padded().swap_bytes()
-  }
+// Returns the eight bytes from `at` on, which may be beyond either end.
+inline fn word_at(bytes: [u8], at: Int) -> u64 {
+  if 0 <= at <= bytes.size - 8 { bytes.load_be64(at) } else { word_at_end(bytes, at) }
 }
 
-// Returns the next symbol and its plain bits. `width` says how many of those a symbol has.
-pub inline fn Decoder.get(edit self, odds: Odds, width: fn(Symbol) -> Width) -> (Symbol, Int) {
+fn word_at_end(bytes: [u8], at: Int) -> u64 {
+  hint.no_inline()
+  if at <= -8 or at >= bytes.size { return 0 }
+  from = max(at, 0)
+  bytes[from..].first_items(8).load_le64_padded().swap_bytes() >> (8 * (from - at))
+}
+
+pub inline fn Decoder.symbol(edit self, odds: Odds) -> Symbol {
   unit = @range >> odds_bits
   symbol = find_symbol(odds, @offset, unit)
-  var offset = @offset - unit * odds.starts[symbol], range = unit * odds.shares[symbol], bits = 0
-  count = width(symbol)
-  if count > 0 {
-    range >>= count
-    bits = min(Int(u64(offset) / u64(range)), (1 << count) - 1)
-    offset -= bits * range
-  }
+  range = unit * odds.shares[symbol]
 
   // Rounding leaves a sliver of the range that stands for nothing. Only forged bytes are in it.
-  offset = min(offset, range - 1)
+  offset = min(@offset - unit * odds.starts[symbol], range - 1)
   shift = shortfall(range)
   self = Decoder {
-    bytes: @bytes,
-    at: min(@at + shift / 8, @bytes.size),
-    offset: (offset << shift) + Int((word_at(@bytes, @at) >> 1) >> (63 - shift)),
-    range: range << shift,
+    ..self,
+    at: @at + shift / 8,
+    offset: Int(u64(offset) <<% shift | (word_at(@bytes, @at) >> 1) >> (63 - shift)),
+    range: Int(u64(range) <<% shift),
   }
 
-  (symbol, bits)
+  symbol
+}
+
+// Returns the plain bits that came with the last symbol.
+pub inline fn Decoder.bits(edit self, width: Width) -> Int {
+  word = word_at(@bytes, @bytes.size - 8 - @plain_count / 8) >> (@plain_count % 8)
+  @plain_count += width
+  Int(word & ((u64(1) << width) - 1))
 }
 
 inline fn find_symbol(odds: Odds, offset: Int, unit: Int) -> Symbol {
@@ -167,6 +206,15 @@ inline fn find_symbol(odds: Odds, offset: Int, unit: Int) -> Symbol {
     return usual
   }
 
-  point = u16(u64(offset) / u64(unit))
-  masks.bitmask_x16(k => odds.starts[k] <= point).count_ones() - 1
+  point = Int(u64(offset) / u64(unit))
+  first = Int(odds.firsts[point / stretch_size])
+  if point - odds.starts[first] < odds.shares[first] { first } else { search(odds, first, point) }
+}
+
+fn search(odds: Odds, from: Symbol, point: Int) -> Symbol {
+  hint.no_inline()
+  hint.cold_path()
+  var symbol = from
+  while symbol < symbol_count - 1 and odds.starts[symbol + 1] <= point { symbol += 1 }
+  symbol
 }

@@ -11,13 +11,16 @@ fn Item.parts(self) -> (Symbol, Int) { (@symbol, Int(@bits) % (1 << width_of(@sy
 
 fn encoded(items: [(Symbol, Int)], odds: Odds) -> List<u8> {
   var encoder = Encoder.new(items.size)
-  for (symbol, bits) in items { encoder.put(odds, symbol, width_of(symbol), bits) }
+  for (symbol, bits) in items { encoder.put(odds, symbol, width_of(symbol), u16(bits)) }
   encoder.finish()
 }
 
 fn decoded(bytes: [u8], count: Int, odds: Odds) -> List<(Symbol, Int)> {
   var decoder = Decoder.new(bytes)
-  List.filled_by(count, _ => decoder.get(odds, symbol => width_of(symbol)))
+  List.filled_by(count, _ => {
+    symbol = decoder.symbol(odds)
+    (symbol, decoder.bits(width_of(symbol)))
+  })
 }
 
 test "decoding undoes encoding, whatever the odds" (items: List<Item>, levels: [Level; 16]) {
