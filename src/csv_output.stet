@@ -1,10 +1,13 @@
 // Writes a hotel's history as CSV, in order of snapshot, room and night.
 import csv
+import io
+import parallel
 import ./dates { month_day_size, rest_of_year }
 import ./history { Day, max_lead }
 import ./page { column_of, page_of, row_stride }
 import ./rate { Rate, missing }
 import ./rate_words
+import ./sink { Sink }
 import ./track { Hotel, Replay, Snapshot, Track, blank }
 
 pub const header = "hotel,snapshot,room,night,price\n"
@@ -12,8 +15,6 @@ pub const header = "hotel,snapshot,room,night,price\n"
 // Text that's written in whole words, which may run past its end. It's kept from one use to the
 // next.
 pub type Lines { bytes: List<u8> = [], size: Size = 0 }
-
-pub fn Lines.new() -> Lines { Lines {} }
 
 pub fn Lines.text(self) -> [u8] { @bytes[..@size] }
 
@@ -72,8 +73,8 @@ inline fn put_end(edit out: [u8], at: Size, month_day: u64, price: Rate) -> Size
   at + month_day_size + rate_words.put_line_end(price, edit end[month_day_size..])
 }
 
-// Replaces the lines with the hotel's for one night. Its tracks only need that night's changes.
-pub simd fn Lines.fill_with_night(edit self, hotel: Hotel, night: Day) {
+// Returns the hotel's lines for one night. Its tracks only need that night's changes.
+pub simd fn night_lines(hotel: Hotel, night: Day) -> Lines {
   hotel_cell = quoted(hotel.name)
   date = rest_of_year(night)
   rooms = hotel.tracks.map(track => {
@@ -82,12 +83,9 @@ pub simd fn Lines.fill_with_night(edit self, hotel: Hotel, night: Day) {
     (start, history_of(track, night))
   })
 
-  @bytes.grow_to(
+  most =
     rooms.sum(((start, rates)) => rates.count(rate => rate != missing) * (start.size + end_size))
-      + block_size,
-    0,
-  )
-  edit out = @bytes[..]
+  var out = List.filled(most + block_size, u8(0))
   var at = 0, day = max(night - max_lead, history.first_day)
   while day <= night {
     days = rest_of_year(day)
@@ -105,7 +103,7 @@ pub simd fn Lines.fill_with_night(edit self, hotel: Hotel, night: Day) {
     }
   }
 
-  @size = at
+  Lines { bytes: out, size: at }
 }
 
 // Returns a night's rates, by lead.
@@ -141,14 +139,19 @@ const lane_count = 4
 // Goes through a hotel's snapshots, and writes some of them.
 type Lane { replays: List<Replay> = [], starts: List<Start> = [], lines: Lines = Lines {} }
 
-// Writes whole hotels, making several days' lines at once.
-pub type Writer { lanes: List<Lane> }
+// Writes whole hotels. While one batch of lines is written, the lanes make the next.
+pub type Writer { lanes: List<Lane>, made: List<Lines> }
 
-pub fn Writer.new() -> Writer { Writer { lanes: List.filled(lane_count, Lane {}) } }
+pub fn Writer.new() -> Writer {
+  Writer { lanes: List.filled(lane_count, Lane {}), made: List.filled(lane_count, Lines {}) }
+}
 
-pub fn Writer.write<E>(edit self, hotel: Hotel, add: fn([u8]) fails E) {
+// The last batch is left for the next call, or for `finish`.
+pub fn Writer.write(edit self, hotel: Hotel, edit out: Sink, flush: fn([u8]) fails io.Error) {
   hotel_cell = quoted(hotel.name)
-  for edit lane in @lanes {
+  edit lanes = @lanes
+  edit made = @made
+  for edit lane in lanes {
     lane.replays = hotel.tracks.map(track => Replay.new(track))
     lane.starts = hotel.tracks.map(track => Start.new(hotel_cell, track.name))
   }
@@ -156,12 +159,21 @@ pub fn Writer.write<E>(edit self, hotel: Hotel, add: fn([u8]) fails E) {
   widest = hotel.tracks.sum(track => max(track.leads.furthest + 1 - track.leads.nearest, 0))
   days_at_once = lines_at_once.ceil_div(max(widest, 1))
   for batch in hotel.snapshots().chunks(lane_count * days_at_once) {
-    edit busy = @lanes[..batch.size.ceil_div(days_at_once)]
-    busy.parallel_each(
-      (number, edit lane) => lane.fill(hotel, batch.chunk_up_to(number, days_at_once))
+    shares = batch.chunks(days_at_once).list()
+    _ = parallel.both_complete(
+      () => for lines in made { out.add(lines.text()) },
+      () => lanes.parallel_each(
+        (number, edit lane) => lane.fill(hotel, shares.get(number) else [])
+      ),
     )
-    for lane in busy { add(lane.lines.text()) }
+
+    out.flush(flush)
+    for number, edit lane in lanes { swap(edit lane.lines, edit made[number]) }
   }
+}
+
+pub fn Writer.finish(take self, edit out: Sink) {
+  for lines in @made { out.add(lines.text()) }
 }
 
 fn Lane.fill(edit self, hotel: Hotel, days: [Day]) {
@@ -202,10 +214,25 @@ simd fn put_lines(
   require month_days.size == rates.size
 
   var at = from
+  if start.size > block_size {
+    for i, price in rates {
+      if price == missing { continue }
+      put_start(edit out, at, start)
+      at = put_end(edit out, at + start.size, month_days[i], price)
+    }
+
+    return at
+  }
+
+  // This is the same, but the block stays in registers, and one test shows that a line fits.
+  var block = [u8(0); block_size]
+  block.copy_from(start.bytes[..block_size])
+  start_size = start.size
   for i, price in rates {
     if price == missing { continue }
-    put_start(edit out, at, start)
-    at = put_end(edit out, at + start.size, month_days[i], price)
+    edit line = out[at..][..block_size + end_size]
+    line[..block_size].copy_from(block)
+    at += put_end(edit line, start_size, month_days[i], price)
   }
 
   at

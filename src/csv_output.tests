@@ -5,17 +5,18 @@ import ./history { Nights, Room, all_nights }
 import ./samples { Run, busy_room, monday, room_from }
 
 fn written(hotels: [Hotel], nights: Nights) -> Text {
-  var out = List<u8>(), writer = Writer.new(), lines = Lines.new()
+  var out = Sink.kept([]), writer = Writer.new(), text = List<u8>()
   for hotel in hotels {
     if nights == all_nights {
-      writer.write(hotel, text => out.extend(text))
+      writer.write(hotel, edit out, bytes => text.extend(bytes))
     } else {
-      lines.fill_with_night(hotel, nights.first)
-      out.extend(lines.text())
+      out.add(night_lines(hotel, nights.first).text())
     }
   }
 
-  out.into_text() else panic("the output is UTF-8")
+  writer.finish(edit out)
+  out.flush(bytes => text.extend(bytes))
+  text.into_text() else panic("the output is UTF-8")
 }
 
 fn rewritten(lines: [u8], nights: Nights) -> Text {

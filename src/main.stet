@@ -1,13 +1,15 @@
 // ratepack: packs daily snapshots of room prices into an archive, and takes them out again.
 import cli
+import cores
 import io
 import system
 import time
 import ./archive { Entry, NotAnArchive }
-import ./csv_output { Lines }
+import ./csv_output
 import ./history { Day, Duplicate, Nights, all_nights }
 import ./basis { Damaged }
 import ./intake { Refused }
+import ./sink { Sink }
 import ./summary
 import ./track { Hotel }
 
@@ -130,49 +132,62 @@ fn write_prices(path: Path, night: Day?, output: Output) {
     }
   }
 
-  io.save_or_print(output.out?.path(), add => {
-    add(csv_output.header)
+  sink.save_or_print(output.out?.path(), (take out, flush) => {
+    out.add(csv_output.header)
     if night is some(day) {
-      write_night(path, file, entries, day, add)
+      write_night(path, file, entries, day, out, flush)
     } else {
-      write_hotels(path, file, entries, add)
+      write_hotels(path, file, entries, out, flush)
     }
   }) catch io.Error(reason) {
     fail failure(:write_failed, "{reason}")
   }
 }
 
-fn write_hotels(path: Path, file: io.File, entries: [Entry], add: fn([u8]) fails io.Error) {
-  var writer = csv_output.Writer.new()
-  for entry in entries {
-    hotel = reading(path, () => entry.decode(archive.read_part(:file(file), entry), all_nights))
-    writer.write(hotel, add)
-  }
+fn read_hotel(path: Path, file: io.File, entry: Entry, nights: Nights) -> Hotel {
+  reading(path, () => entry.decode(archive.read_part(:file(file), entry), nights))
 }
 
-const hotels_at_once = 8
+fn write_hotels(
+  path: Path,
+  file: io.File,
+  entries: [Entry],
+  take out: Sink,
+  flush: fn([u8]) fails io.Error,
+) -> Sink {
+  var writer = csv_output.Writer.new()
+  for entry in entries {
+    writer.write(read_hotel(path, file, entry, all_nights), edit out, flush)
+  }
+
+  writer.finish(edit out)
+  out
+}
+
+const hotels_between_flushes = 128
 
 fn write_night(
   path: Path,
   file: io.File,
   entries: [Entry],
   night: Day,
-  add: fn([u8]) fails io.Error,
-) {
-  var made = List.filled(hotels_at_once, Lines.new())
-  for batch in entries.chunks(hotels_at_once) {
-    reading(path, () => {
-      parts = batch.map(entry => archive.read_part(:file(file), entry))
-      made[..batch.size].parallel_each((i, edit lines) => {
-        lines.fill_with_night(
-          batch[i].decode(parts[i], Nights { first: night, last: night }),
-          night,
-        )
-      })
-    })
+  take out: Sink,
+  flush: fn([u8]) fails io.Error,
+) -> Sink {
+  nights = Nights { first: night, last: night }
+  for batch in entries.chunks(hotels_between_flushes) {
+    out = cores.fold(
+      batch,
+      :in_order,
+      out,
+      entry => csv_output.night_lines(read_hotel(path, file, entry, nights), night),
+      (edit so_far, take lines) => so_far.add(lines.text()),
+    )
 
-    for lines in made[..batch.size] { add(lines.text()) }
+    out.flush(flush)
   }
+
+  out
 }
 
 fn inspect(path: Path) {

@@ -12,9 +12,19 @@ END
 cat rates.csv | "$PROGRAM" pack - -o rates.pack
 "$PROGRAM" unpack rates.pack | cmp - rates.csv
 
+# Standard input may be a file, and the output may be a named pipe.
+"$PROGRAM" pack - -o again.pack < rates.csv
+cmp again.pack rates.pack
+mkfifo pipe
+cmp pipe rates.csv &
+"$PROGRAM" unpack rates.pack -o pipe
+wait $!
+
 # This line is longer than the blocks that the input is read in.
 name=$(head -c 9000000 /dev/zero | tr '\0' x)
 echo "Quay,2027-01-10,$name,2027-01-10,1.00" > line
 cat line >> rates.csv
 head -n 1 rates.csv | cat - line | "$PROGRAM" add - --to rates.pack
+"$PROGRAM" pack rates.csv -o long.pack
+cmp long.pack rates.pack
 "$PROGRAM" unpack rates.pack | cmp - rates.csv

@@ -1,0 +1,49 @@
+// Where output goes, in a form that can be written to while the other cores make more. The function
+// that io.save_or_print hands out can't be.
+import file_changes { Writer }
+import io
+
+pub type Sink =
+  | stdout
+  | file(Writer)
+  | kept(List<u8>)  // For any other output, such as a named pipe, the bytes wait here for a flush.
+
+pub fn Sink.add(edit self, bytes: [u8]) {
+  match edit self {
+    :stdout => Stdout.write(bytes)
+    :file(writer) => writer.add(bytes)
+    :kept(waiting) => waiting.extend(bytes)
+  }
+}
+
+// Passes on any bytes that are waiting, and fails if output has been lost.
+pub fn Sink.flush(edit self, add: fn([u8]) fails io.Error) {
+  :kept(waiting) = edit self else return add([])
+  add(waiting)
+  waiting.clear()
+}
+
+// Does what io.save_or_print does. `fill` gets the sink and the function to flush it with, and has
+// to give the sink back.
+pub fn save_or_print<E>(
+  out: Path?,
+  fill: fn(take Sink, fn([u8]) fails io.Error) -> Sink fails E | io.Error,
+) {
+  if out is some(path) and is_plain_file(path) {
+    return file_changes.save_by_writer(path, f: (edit writer) => {
+      :file(filled) = fill(:file(writer.take()), _ => {}) else panic("the sink was swapped")
+      writer = filled
+    })
+  }
+
+  io.save_or_print(out, add => {
+    var filled = fill(if out is none { :stdout } else { :kept([]) }, add)
+    filled.flush(add)
+  })
+}
+
+// A name that's free counts as one.
+fn is_plain_file(path: Path) -> Bool {
+  stat = io.stat_no_follow(path) catch _ { return false }
+  stat is none or stat?.kind == :file
+}
