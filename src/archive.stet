@@ -28,57 +28,63 @@ const checksum_size = 4
 pub data NotAnArchive {}
 
 pub fn pack(hotels: [Hotel]) -> List<u8> {
-  assemble(parallel.map(hotels, hotel => Part {
-    name: hotel.name,
-    bytes: packer.pack_tracks(hotel.tracks),
-  }))
+  assemble(parallel.map(hotels, hotel => Part.of(hotel.name, packer.pack_tracks(hotel.tracks))))
 }
 
 // Returns the archive with more rates in it. It's what packing them all at once would give, so an
 // archive of the first version comes out in the second.
-pub fn add(archive: [u8], hotels: [Hotel]) -> List<u8> {
-  source = Source.memory(archive)
-  var parts = Map<Text, (Entry, List<u8>)>()
-  for entry in read_directory(source) { parts[entry.name] = (entry, read_part(source, entry)) }
-
-  additions = Map.of_pairs(List.filled_by(hotels.size, i => (hotels[i].name, i)))
-  names = Set.of(parts.keys() + additions.keys()).keys().sorted()
-  assemble(parallel.map(names, name => {
-    more: [Track] = if additions.get(name) is some(i) { hotels[i].tracks } else { [] }
-    bytes = if parts.get(name) is some((entry, part)) {
-      entry.with_more(part, more)
-    } else {
-      packer.pack_tracks(more)
-    }
-
-    Part { name, bytes }
-  }))
-}
-
-fn Entry.with_more(self, part: [u8], more: [Track]) -> List<u8> {
-  if not @is_first_version {
-    if more.is_empty() { return part }
-    if packer.extend(part, more) is some(extended) { return extended }
+pub fn add(archive: [u8], take hotels: List<Hotel>) -> List<u8> {
+  var jobs = Map<Text, Job>()
+  for entry in read_directory(:memory(archive)) {
+    part = archive[entry.offset..entry.offset + entry.size]
+    entry.check(part)
+    jobs[entry.name] = Job { name: entry.name, packed: (entry, part) }
   }
 
-  var hotel = @decode(part, all_nights)
-  hotel.merge(more)
+  for hotel in take hotels {
+    Hotel { name, tracks } = take hotel
+    jobs.get_or_insert(name, Job { name }).more = tracks
+  }
+
+  var in_order = List<Job>()
+  for _, job in take jobs { in_order.push(job) }
+  in_order.sort_by(job => job.name[..])
+  assemble(parallel.map(in_order, job => Part.of(job.name, job.repacked())))
+}
+
+// What an archive has for a hotel, and what's to be added to that.
+type Job { name: Text, packed: (Entry, [u8])? = none, more: List<Track> = [] }
+
+fn Job.repacked(self) -> List<u8> {
+  (entry, part) = @packed else return packer.pack_tracks(@more)
+  if not entry.is_first_version {
+    if @more.is_empty() { return part }
+    if packer.extend(part, @more) is some(extended) { return extended }
+  }
+
+  var hotel = entry.decode(part, all_nights)
+  hotel.merge(@more)
   packer.pack_tracks(hotel.tracks)
 }
 
-data Part { name: Text, bytes: List<u8> }
+type Part { name: Text, bytes: List<u8>, checksum: u32 }
 
-fn assemble(parts: [Part]) -> List<u8> {
+fn Part.of(name: Text, take bytes: List<u8>) -> Part {
+  Part { name, checksum: crc.crc32c(0, bytes), bytes }
+}
+
+fn assemble(take parts: List<Part>) -> List<u8> {
   var directory = List<u8>()
   for part in parts {
     cursor.put_length_prefixed(edit directory, part.name)
     directory.put_le64(u64(part.bytes.size))
-    directory.put_le32(crc.crc32c(0, part.bytes))
+    directory.put_le32(part.checksum)
   }
 
   var out = concat([signature, [u8(version)], u64(directory.size).le_bytes(), directory])
   out.put_le32(crc.crc32c(0, out))
-  for part in parts { out.extend(part.bytes) }
+  out.reserve_exact(parts.sum(part => part.bytes.size))
+  for part in take parts { out.extend(part.bytes) }
   out
 }
 
@@ -153,6 +159,10 @@ pub fn read_part(source: Source, entry: Entry) -> List<u8> {
   claim if succeeds { crc.crc32c(0, result) == entry.checksum }
 
   part = source.read_exact(entry.offset, entry.size) else fail Damaged {}
-  if crc.crc32c(0, part) != entry.checksum { fail Damaged {} }
+  entry.check(part)
   part
+}
+
+fn Entry.check(self, part: [u8]) {
+  if crc.crc32c(0, part) != @checksum { fail Damaged {} }
 }

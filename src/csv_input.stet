@@ -124,21 +124,23 @@ simd fn read_followers(text: [u8], start: [u8], month_days: [u64], edit rates: L
   block[..shared].copy_from(start[..shared])
   compared = ~u64(0) >> (block_size - shared)
 
-  var at = 0
+  // Each line has to wait for the size of the price before it, so as little as can be is done
+  // between finding one price and the next.
+  before_price = start.size + month_day_size
+  var price_at = before_price
   for month_day in month_days {
     // The last few lines are left, so that these reads stay inside the text.
-    if at + start.size + block_size > text.size { break }
-    line = text[at..at + block_size]
-    end = text[at + start.size..at + start.size + block_size]
+    if price_at + block_size > text.size { break }
+    line = text[price_at - before_price..][..block_size]
     differing = masks.bitmask_x64(k => line[k] != block[k]) & compared
-    if differing | ((end.load_le64(0) ^ month_day) <<% 16) != 0 { break }
-    if start.size > block_size and not text[at..].starts_with(start) { break }
-    (price, size) = rate_words.read_line_end(end[month_day_size..]) else break
+    if differing | ((text.load_le64(price_at - month_day_size) ^ month_day) <<% 16) != 0 { break }
+    if start.size > block_size and not text[price_at - before_price..].starts_with(start) { break }
+    (price, size) = rate_words.read_line_end(text[price_at..][..block_size]) else break
     rates.push(price)
-    at += start.size + month_day_size + size
+    price_at += before_price + size
   }
 
-  at
+  price_at - before_price
 }
 
 const needs_csv_reader = ascii_set("\"\r")

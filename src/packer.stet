@@ -49,7 +49,7 @@ pub fn pack_tracks(tracks: [Track]) -> List<u8> {
     hotel_codec.put_record(edit records[i], tracks[i], coding, limit)
   }
 
-  checked(records.join([]), all_nights, tracks)
+  checked(records.flatten(), all_nights, tracks)
 }
 
 // Returns what packing a hotel's part afresh with more rates would, without decoding the pages that
@@ -81,7 +81,7 @@ pub fn extend(part: [u8], more: [Track]) -> List<u8>? fails Damaged {
     hotel_codec.put_record(edit extended[i], tracks[i], coding, record.limit)
   }
 
-  checked(extended.join([]), open, tracks)
+  checked(extended.flatten(), open, tracks)
 }
 
 // People delete what they've packed, so a bug has to stop the program before anything is saved.

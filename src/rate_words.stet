@@ -66,9 +66,9 @@ fn eight_digits(number: Int) -> u64 {
 pub inline fn read_line_end(text: [u8]) -> (Rate, Size)? {
   require text.size >= 24
 
-  // Digits and a point all have one of these two bits, and a line break's bytes have neither.
+  // Digits and a point all have this bit, and a line break's bytes don't.
   word = text.load_le64(0)
-  size = (~(word | word >> 1) & 0x1010_1010_1010_1010).trailing_zeros() / 8
+  size = (~word & 0x2020_2020_2020_2020).trailing_zeros() / 8
   if 4 <= size < 8 and text[size] == '\n' and short_price(word, size) is some(price) {
     return (price, size + 1)
   }
