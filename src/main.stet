@@ -192,17 +192,21 @@ fn write_night(
 
 fn inspect(path: Path) {
   file = reading(path, () => io.open(path))
-  for entry in reading(path, () => archive.read_directory(:file(file))) {
-    text = reading(
-      path,
-      () => summary.describe_hotel(
+  _ = cores.fold(
+    reading(path, () => archive.read_directory(:file(file))),
+    :in_order,
+    0,
+    entry => reading(path, () => {
+      summary.describe_hotel(
         entry.name,
         archive.read_part(:file(file), entry),
         entry.is_first_version,
-      ),
-    )
-    io.with_stdout(add => add(text)) catch e { fail failure(:write_failed, "{e}") }
-  }
+      )
+    }),
+    (edit _, take text) => io.with_stdout(add => add(text)) catch e {
+      fail failure(:write_failed, "{e}")
+    },
+  )
 }
 
 fn run(command: Command) {

@@ -1,6 +1,8 @@
 // A room's history, as just its changes. It says what a history.Room does, in far less memory.
 import masks
-import ./history { Day, Duplicate, Lead, Leads, Quote, Room, last_day, max_lead, sheet_nights }
+import ./history {
+  Day, Duplicate, Lead, Leads, Quote, Room, Sheet, last_day, max_lead, sheet_nights,
+}
 import ./page {
   Page, PageNumber, cell_at, column_of, first_night, page_nights, page_of, row_stride,
 }
@@ -51,7 +53,7 @@ fn merged(take track: Track, more: Track) -> Track fails Quote {
   }
 
   var builder = Builder.new(track.name), replay = Replay.new(track), other = Replay.new(more)
-  builder.widen(track.leads.joined(more.leads))
+  builder.rebuild(track.leads.joined(more.leads))
   for day in days_in(track.snapshots + more.snapshots) {
     var rates = blank
     if track.has_snapshot(day) {
@@ -171,9 +173,13 @@ pub type Snapshot = [Rate; max_lead + 1]
 pub const blank: Snapshot = [missing; max_lead + 1]
 
 // Makes a track from snapshots that come in order of their days.
-pub type Builder { pub readonly track: Track, latest: Snapshot = blank }
+pub type Builder {
+  track: Track,
+  leads: Leads,  // the real ones, which the track's may be wider than until the end
+  latest: Snapshot = blank,
+}
 
-pub fn Builder.new(name: Text) -> Builder { Builder { track: Track.new(name) } }
+pub fn Builder.new(name: Text) -> Builder { Builder.resume(Track.new(name)) }
 
 // The track only needs the pages that its last snapshot covers, as long as its leads stay the same.
 pub fn Builder.resume(take track: Track) -> Builder {
@@ -183,22 +189,28 @@ pub fn Builder.resume(take track: Track) -> Builder {
     latest[track.leads.nearest..track.leads.furthest + 1].copy_from(replay.advance(track, day))
   }
 
-  Builder { track, latest }
+  Builder { leads: track.leads, track, latest }
 }
 
 // The day has to be after the last one.
 pub fn Builder.add(edit self, day: Day, rates: Snapshot) {
   nearest = rates.find_where(rate => rate != missing) else return
   furthest = rates.find_last_where(rate => rate != missing) else return
-  leads = @track.leads.joined(Leads { nearest, furthest })
-  if leads != @track.leads { @widen(leads) }
+  @leads = @leads.joined(Leads { nearest, furthest })
+  if @track.leads.joined(@leads) != @track.leads {
+    // Leads that have grown once may well grow every day, so it makes room for them all.
+    @rebuild(
+      if @track.snapshots.is_empty() { @leads } else { Leads { nearest: 0, furthest: max_lead } }
+    )
+  }
+
   @append(day, rates)
 }
 
 // A night's opening depends on the leads, so this starts again.
-fn Builder.widen(edit self, leads: Leads) {
-  narrow = replace(edit @track, Track { name: @track.name, leads })
-  narrow.each_snapshot((day, rates) => @append(day, rates))
+fn Builder.rebuild(edit self, leads: Leads) {
+  before = replace(edit @track, Track { name: @track.name, leads })
+  before.each_snapshot((day, rates) => @append(day, rates))
 }
 
 fn Builder.append(edit self, day: Day, rates: Snapshot) {
@@ -260,7 +272,10 @@ inline fn differences(a: [Rate], b: [Rate]) -> u64 {
   bits
 }
 
-pub fn Builder.finish(take self) -> Track { take @track }
+pub fn Builder.finish(take self) -> Track {
+  if @leads != @track.leads { @rebuild(@leads) }
+  take @track
+}
 
 pub fn Track.each_snapshot<E>(self, visit: fn(Day, Snapshot) fails E) {
   var replay = Replay.new(self), rates = blank
@@ -274,32 +289,45 @@ pub fn Track.each_snapshot<E>(self, visit: fn(Day, Snapshot) fails E) {
 
 pub fn Track.of(room: Room) -> Track {
   var builder = Builder.new(room.name)
-  builder.widen(room.leads())
+  builder.rebuild(room.leads())
   for day in room.snapshots() { builder.add(day, snapshot_of(room, day)) }
   builder.finish()
 }
 
 fn snapshot_of(room: Room, day: Day) -> Snapshot {
   var rates = blank
-  last = min(day + max_lead, last_day)
-  for number in history.sheet_of(day)..=history.sheet_of(last) {
-    sheet = room.sheets.get(number) else continue
-    nights = history.Nights.of_sheet(number).overlap(day, last)
-    row = sheet.rows[history.row_of(nights.first, nights.first - day)] else continue
-    columns = row.value[history.column_of(nights.first)..history.column_of(nights.last) + 1]
-    rates[nights.first - day..nights.last + 1 - day].copy_from(columns)
-  }
+  each_stretch(day, stretch => {
+    if room.sheets.get(stretch.sheet) is some(sheet) and sheet.rows[stretch.row] is some(row) {
+      rates[stretch.lead..][..stretch.size].copy_from(row.value[stretch.column..][..stretch.size])
+    }
+  })
 
   rates
 }
 
 pub fn Track.room(self) -> Room {
   var room = Room { name: @name }
-  @each_snapshot((day, rates) => {
-    for lead, rate in rates.first_items(last_day + 1 - day) {
-      if rate != missing { _ = room.add(Quote { night: day + lead, lead, rate }) }
+  @each_snapshot((day, rates) => each_stretch(day, stretch => {
+    some_rates = rates[stretch.lead..][..stretch.size]
+    if some_rates.any(rate => rate != missing) {
+      var row = [missing; sheet_nights]
+      row[stretch.column..][..stretch.size].copy_from(some_rates)
+      room.sheets.get_or_insert_by(stretch.sheet, () => Sheet.new()).rows[stretch.row] = Box.of(row)
     }
-  })
+  }))
 
   room
+}
+
+// The nights of a snapshot that are in one of a Room's sheets.
+data Stretch { sheet: history.SheetNumber, row: Size, column: Size, lead: Lead, size: Size }
+
+inline fn each_stretch(day: Day, visit: fn(Stretch)) {
+  last = min(day + max_lead, last_day)
+  for sheet in history.sheet_of(day)..=history.sheet_of(last) {
+    nights = history.Nights.of_sheet(sheet).overlap(day, last)
+    lead = nights.first - day
+    (row, column) = (history.row_of(nights.first, lead), history.column_of(nights.first))
+    visit(Stretch { sheet, row, column, lead, size: nights.last + 1 - nights.first })
+  }
 }
