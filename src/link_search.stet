@@ -1,7 +1,7 @@
 // Proposes a parent for each room that seems to have one. The packer decides which are worth it.
 import parallel
 import ./forest { Forest }
-import ./history { Change, Day }
+import ./history { Change, Day, Lead }
 import ./basis { Link }
 import ./markup { Pair }
 import ./page { Page, first_night, lead_at, page_nights, row_stride }
@@ -49,8 +49,8 @@ fn change_at(track: Track, page: Page, index: Size) -> Change? {
 
   change = page.changes[index - page_nights]
   Change {
-    night: first_night(page.number) + change.cell() % row_stride,
-    lead: lead_at(change.cell()),
+    night: try Day.of(first_night(page.number) + change.cell() % row_stride),
+    lead: try Lead.of(lead_at(change.cell())),
     cents: try page.rate_of(change).cents(),
   }
 }

@@ -117,7 +117,12 @@ pub fn Track.page_numbers(self) -> List<PageNumber> {
   numbers
 }
 
-pub fn Track.page(self, number: Int) -> read Page? {
+pub fn Track.page(self, number: PageNumber) -> read Page? {
+  // There are seldom any gaps.
+  if @pages.get(number - (try @pages.first()).number) is some(page) and page.number == number {
+    return page
+  }
+
   found = try @pages.get(@pages.partition_point(page => page.number < number))
   if found.number == number { found } else { none }
 }
