@@ -7,3 +7,20 @@ set -e
 
 # This is the checksum and the size of the CSV that was packed.
 test "$(cksum < rates.csv)" = "2198798331 15644283"
+
+# Adding to it, even to another hotel, gives what packing everything would.
+cat > more.csv <<END
+hotel,snapshot,room,night,price
+Tarn,2027-01-09,loft,2027-01-09,140.00
+END
+cp "$(dirname "$0")/version1.pack" added.pack
+"$PROGRAM" add more.csv --to added.pack
+"$PROGRAM" pack rates.csv more.csv -o packed.pack
+cmp added.pack packed.pack
+
+grep -E "^hotel,|,2026-03-01,[^,]*\$" rates.csv > expected.csv
+"$PROGRAM" night "$(dirname "$0")/version1.pack" 2026-03-01 | cmp - expected.csv
+
+# One from the second version has to last too. It has the same hotels, and one with a long history
+# and odd prices.
+test "$("$PROGRAM" unpack "$(dirname "$0")/version2.pack" | cksum)" = "2827838934 16975817"

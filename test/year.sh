@@ -9,8 +9,9 @@ python3 "$(dirname "$0")/../demo/make_rates.py" 5 365 > rates.csv
 # A hotel's year takes about 7 KB.
 test "$(wc -c < rates.pack)" -lt 38000
 
-# These are the last night of a sheet, the first of the next, and the two ends of the history.
-for night in 2026-10-25 2026-10-26 2026-01-05 2028-01-03; do
+# These are the last night of a page, the first of the next, two from the middle of one, and the two
+# ends of the history.
+for night in 2026-11-01 2026-11-02 2026-10-25 2026-10-26 2026-01-05 2028-01-03; do
   grep -E "^hotel,|,$night,[^,]*\$" rates.csv > expected.csv
   test "$(wc -l < expected.csv)" -gt 1
   "$PROGRAM" night rates.pack "$night" | cmp - expected.csv
