@@ -39,7 +39,7 @@ fn model_of(odds: OwnOdds) -> Model {
   model
 }
 
-fn guide_for(basis: Basis, tracks: [Track], number: PageNumber) -> Guide? {
+inline fn guide_for(basis: Basis, tracks: [Track], number: PageNumber) -> Guide? {
   :linked(link) = basis else return none
   Guide { page: try tracks[link.parent].page(number), markup: link.markup }
 }
@@ -197,6 +197,7 @@ fn read_record(edit input: Cursor) -> Record {
   start = input.position()
   limit = Limit { code: input.bytes(1)[0] }
   name = input.length_prefixed().utf8() else fail Damaged {}
+  prove input.remaining() < old input.remaining()
   nearest = Lead.of(input.varint()) else fail Damaged {}
   furthest = Lead.of(input.varint()) else fail Damaged {}
   snapshots = read_snapshots(edit input)
@@ -247,20 +248,33 @@ fn read_odds(edit input: Cursor) -> OwnOdds {
 // the others.
 pub fn decode_tracks(bytes: [u8], nights: Nights) -> List<Track> fails Damaged {
   // Even bytes that were forged to pass the checksum can't crash it or make it loop forever.
-  tested claim never panics
+  claim never panics
+  claim terminates
+
+  // Nothing is unpacked unless its links have been found to have no circle.
+  claim if succeeds {
+    any read_records(input) returned found {
+      input == bytes and forest_of(bases: found.map(record => record.basis)) returned _
+    }
+  }
 
   records = read_records(bytes)
   var tracks = records.map(record => record.track)
   var ladders = List.filled(records.size, Ladder.of([]))
   for index in forest_of(records.map(record => record.basis)).parents_first() {
-    ladders[index] = records[index].basis.ladder(ladders)
-    tracks[index].pages = decode_pages(records[index], nights, ladders[index], tracks)
+    invariant tracks.size == records.size and ladders.size == records.size
+
+    record = records[index]
+    ladders[index] = record.basis.ladder(ladders)
+    tracks[index].pages = decode_pages(record, nights, ladders[index], tracks)
   }
 
   tracks
 }
 
 fn decode_pages(record: Record, nights: Nights, ladder: Ladder, tracks: [Track]) -> List<Page> {
+  require if record.basis is :linked(link) { link.parent < tracks.size }
+
   column = column_of(nights.first)
   columns = if nights.first == nights.last {
     Columns { start: column, end: column + 1 }

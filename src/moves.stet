@@ -24,7 +24,7 @@ pub type Action =
   | set(Cents)
 
 // The span is `nights` cells of one row.
-pub data Move { start: Cell, nights: Int, action: Action }
+pub data Move { start: Cell, nights: u8, action: Action }
 
 // For a linked room, its parent's page of the same nights.
 pub data Guide { page: read Page, markup: Markup }
@@ -347,7 +347,7 @@ inline fn Ways.cheapest(self) -> Action {
 }
 
 // A move that may yet get longer, with the actions that suit all of its nights so far.
-type Span { start: Cell = 0, nights: Int = 0, ways: Ways = Ways {} }
+type Span { start: Cell = 0, nights: u8 = 0, ways: Ways = Ways {} }
 
 // Returns false unless the cell is the next one, and one of those actions suits it too.
 inline fn Span.stretch(edit self, cell: Cell, ways: Ways) -> Bool {

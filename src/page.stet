@@ -58,15 +58,19 @@ pub type Page {
   pub readonly changes: List<Change> = [],  // in order of their cells
   dear: List<Rate> = [],
 }
+  claim every change in @changes { Int(change.bits) / cell_count < first_dear + @dear.size }
 
 Page is Equal
 
 pub fn Page.new(number: PageNumber) -> Page { Page { number } }
 
+pub data MoreChangesThanCells {}
+
 // The cell has to come after those of the changes so far.
-pub inline fn Page.push(edit self, cell: Cell, rate: Rate) {
+pub inline fn Page.push(edit self, cell: Cell, rate: Rate) fails MoreChangesThanCells {
   var number = rate.number()
   if number >= first_dear {
+    if @dear.size >= cell_count { fail MoreChangesThanCells {} }
     number = first_dear + @dear.size
     @dear.push(rate)
   }

@@ -211,6 +211,8 @@ pub simd fn decode(
   ladder: Ladder,
   guide: Guide?,
 ) -> Page? {
+  claim never panics
+
   var decoder = Decoder.new(bytes)
   header = decoder.symbol(model[Int(Context.header)])
   opening_count = if header & opens_in_part != 0 {
@@ -237,14 +239,20 @@ pub simd fn decode(
   var done: Size = 0
   last = :hold
   loop {
+    decreases full_places + last_cells.size + page_nights - done
+
     width = decoder.symbol(model[gap_context(done)])
-    if width == 0 { return player.finish() }
+    if width == 0 {
+      return player.finish() catch _ { return none }
+    }
+
     gap = (1 << (width - 1)) + decoder.bits(width - 1)
     start = try cell_of(done + gap - 1)
     last = try get_action(edit decoder, model, action_context(gap), last, ladder)
     nights = get_span(edit decoder, model[span_context(last)])
     if start % row_stride + nights > page_nights { return none }
-    if not player.make(Move { start, nights, action: last }, ladder) { return none }
+    move = Move { start, nights: u8(nights), action: last }
+    if not (player.make(move, ladder) catch _ { false }) { return none }
     done += gap - 1 + nights
   }
 }
@@ -333,6 +341,8 @@ inline fn put_span(edit tokens: List<Token>, context: Int, nights: Int) {
 }
 
 inline fn get_span(edit decoder: Decoder, odds: Odds) -> Int {
+  claim 1 <= result < 32
+
   symbol = decoder.symbol(odds)
   if symbol < 15 { 1 + symbol } else { 1 + symbol + decoder.bits(span_width(symbol)) }
 }
@@ -344,7 +354,8 @@ inline fn span_width(symbol: Symbol) -> Width {
 // A number's symbol is how many bits it has, and those below the top one are plain. If it has 15 or
 // more, there are 14 of them, and the rest follow 3 at a time, with a fourth that says if there's
 // more.
-const max_number_bits = 14 + 3 * 13
+const max_digits = 13
+const max_number_bits = 14 + 3 * max_digits
 type Number = Int where 0 <= it < 1 << max_number_bits
 
 inline fn number_width(symbol: Symbol) -> Width { max(symbol - 1, 0) }
@@ -366,9 +377,12 @@ inline fn get_number(edit decoder: Decoder, model: Model, context: Context) -> N
   low_bits = decoder.bits(number_width(symbol))
   if symbol < 15 { return ((1 << symbol) >> 1) + low_bits }
   var number = low_bits
-  for shift in 14..max_number_bits by 3 {
+  for place in 0..max_digits {
+    invariant 0 <= number < 1 << (14 + 3 * place)
+
     digit = decoder.symbol(model[plain])
-    number += (digit % 8) << shift
+    number += (digit % 8) << (14 + 3 * place)
+    prove number < 1 << max_number_bits by { cases place }
     if digit < 8 { break }
   }
 

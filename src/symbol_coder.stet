@@ -5,8 +5,6 @@
 // last byte backward, so that reading them doesn't hold up the next symbol. There are taken to be
 // zeros beyond both ends, and so any bytes at all can be decoded.
 
-import hint
-
 pub const symbol_count = 16
 pub type Symbol = Int where 0 <= it < symbol_count
 
@@ -26,6 +24,7 @@ pub type Odds {
   // For each stretch of the numbers, the symbol that has its first.
   firsts: [SmallSymbol; stretch_count + 1] = [symbol_count - 1; stretch_count + 1],
 }
+  claim @starts[0] == 0
 
 type Share = u16 where 0 < it <= certain
 type SmallSymbol = u8 where it < symbol_count
@@ -89,7 +88,7 @@ type Range = Int where least_range <= it < full_range
 inline fn shortfall(range: Int) -> Int {
   require 1 << 32 <= range < full_range
 
-  (u64(range).leading_zeros() - (64 - range_bits)) & 56
+  8 * (Int(range < least_range) + Int(range < least_range >> 8))
 }
 
 pub type Encoder {
@@ -155,8 +154,10 @@ pub inline fn Encoder.finish(take self) -> List<u8> {
 }
 
 // `offset` is how far the fraction is above the bottom of the range.
-pub type Decoder { bytes: [u8], at: Size, offset: Int, range: Range, plain_count: Size }
+pub type Decoder { bytes: [u8], at: Size, offset: Int, range: Range, plain_count: PlainCount }
   where 0 <= offset < range
+
+type PlainCount = Int where 0 <= it <= 8 << 56
 
 pub inline fn Decoder.new(bytes: [u8]) -> Decoder {
   offset = min(Int(word_at(bytes, 0) >> 8), full_range - 2)
@@ -169,13 +170,14 @@ inline fn word_at(bytes: [u8], at: Int) -> u64 {
 }
 
 fn word_at_end(bytes: [u8], at: Int) -> u64 {
-  hint.no_inline()
   if at <= -8 or at >= bytes.size { return 0 }
   from = max(at, 0)
   bytes[from..].first_items(8).load_le64_padded().swap_bytes() >> (8 * (from - at))
 }
 
 pub inline fn Decoder.symbol(edit self, odds: Odds) -> Symbol {
+  claim never panics
+
   unit = @range >> odds_bits
   symbol = find_symbol(odds, @offset, unit)
   range = unit * odds.shares[symbol]
@@ -183,11 +185,12 @@ pub inline fn Decoder.symbol(edit self, odds: Odds) -> Symbol {
   // Rounding leaves a sliver of the range that stands for nothing. Only forged bytes are in it.
   offset = min(@offset - unit * odds.starts[symbol], range - 1)
   shift = shortfall(range)
+  prove offset * (1 << shift) < full_range by { cases shift }
   self = Decoder {
     ..self,
-    at: @at + shift / 8,
-    offset: Int(u64(offset) <<% shift | (word_at(@bytes, @at) >> 1) >> (63 - shift)),
-    range: Int(u64(range) <<% shift),
+    at: min(@at + shift / 8, @bytes.size),
+    offset: (offset << shift) + (Int(word_at(@bytes, @at) >> 48) >> (16 - shift)),
+    range: range << shift,
   }
 
   symbol
@@ -195,26 +198,40 @@ pub inline fn Decoder.symbol(edit self, odds: Odds) -> Symbol {
 
 // Returns the plain bits that came with the last symbol.
 pub inline fn Decoder.bits(edit self, width: Width) -> Int {
+  claim 0 <= result < 1 << width
+
   word = word_at(@bytes, @bytes.size - 8 - @plain_count / 8) >> (@plain_count % 8)
-  @plain_count += width
+  @plain_count = min(@plain_count + width, 8 * @bytes.size)
   Int(word & ((u64(1) << width) - 1))
 }
 
 inline fn find_symbol(odds: Odds, offset: Int, unit: Int) -> Symbol {
+  require least_range >> odds_bits <= unit < full_range >> odds_bits
+  require 0 <= offset < (unit + 1) * certain
+  claim unit * odds.starts[result] <= offset
+  claim never panics
+
   if odds.usual is some(usual)
-      and u64.wrap(offset - unit * odds.starts[usual]) < u64(unit * odds.shares[usual]) {
+      and is_below(offset - unit * odds.starts[usual], unit * odds.shares[usual]) {
     return usual
   }
 
   point = Int(u64(offset) / u64(unit))
   first = Int(odds.firsts[point / stretch_size])
-  if point - odds.starts[first] < odds.shares[first] { first } else { search(odds, first, point) }
+  if is_below(point - odds.starts[first], odds.shares[first]) { first } else { search(odds, point) }
 }
 
-fn search(odds: Odds, from: Symbol, point: Int) -> Symbol {
-  hint.no_inline()
-  hint.cold_path()
-  var symbol = from
-  while symbol < symbol_count - 1 and odds.starts[symbol + 1] <= point { symbol += 1 }
-  symbol
+// This takes one comparison, since a negative number wraps to a huge one.
+inline fn is_below(number: Int, end: Int) -> Bool {
+  require end >= 0
+  claim result == (0 <= number < end)
+
+  u64.wrap(number) < u64(end)
+}
+
+fn search(odds: Odds, point: Int) -> Symbol {
+  require point >= 0
+  claim odds.starts[result] <= point
+
+  odds.starts.find_last_where(start => start <= point) else 0
 }

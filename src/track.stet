@@ -262,7 +262,9 @@ simd fn push_changes(edit pages: [Page], day: Day, nearest: Lead, now: [Rate], b
       at = start + masks.first_set_bit(differing)
       differing = masks.clear_first_set_bit(differing)
       place = u32(first_column + at)
-      pages[place / page_nights].push(cell_at(place % page_nights, nearest + at), now[at])
+      pages[place / page_nights].push(cell_at(place % page_nights, nearest + at), now[at]) catch _ {
+        panic("a cell changes at most once")
+      }
     }
   }
 }
