@@ -8,9 +8,21 @@ pub type Sink =
   | file(Writer)
   | kept(List<u8>)  // For any other output, such as a named pipe, the bytes wait here for a flush.
 
+// A program that has lost too much output is stopped, so large writes can't wait for a flush.
+const large_write = 64 << 10
+
+fn fail_if_lost() {
+  if Stdout.flush() is :failed(reason) and reason is not :busy {
+    fail io.Error { path: "standard output", reason }
+  }
+}
+
 pub fn Sink.add(edit self, bytes: [u8]) {
   match edit self {
-    :stdout => Stdout.write(bytes)
+    :stdout => {
+      Stdout.write(bytes)
+      if bytes.size >= large_write { fail_if_lost() }
+    }
     :file(writer) => writer.add(bytes)
     :kept(waiting) => waiting.extend(bytes)
   }
@@ -18,9 +30,14 @@ pub fn Sink.add(edit self, bytes: [u8]) {
 
 // Passes on any bytes that are waiting, and fails if output has been lost.
 pub fn Sink.flush(edit self, add: fn([u8]) fails io.Error) {
-  :kept(waiting) = edit self else return add([])
-  add(waiting)
-  waiting.clear()
+  match edit self {
+    :stdout => fail_if_lost()
+    :file(_) => {}
+    :kept(waiting) => {
+      add(waiting)
+      waiting.clear()
+    }
+  }
 }
 
 // Does what io.save_or_print does. `fill` gets the sink and the function to flush it with, and has

@@ -21,3 +21,10 @@ done
 "$PROGRAM" inspect rates.pack > found
 test "$(grep -c ' + ' found)" -eq 20
 test "$(grep -cE '^  (standard|apartment) .* ladder ' found)" -eq 10
+
+# Output that can't be written is reported, however much there is of it.
+if [ -c /dev/full ]; then
+  "$PROGRAM" unpack rates.pack > /dev/full 2> complaint || status=$?
+  test "$status" -eq 3
+  grep -q 'the disk is full' complaint
+fi
