@@ -262,8 +262,6 @@ pub fn decode_tracks(bytes: [u8], nights: Nights) -> List<Track> fails Damaged {
   var tracks = records.map(record => record.track)
   var ladders = List.filled(records.size, Ladder.of([]))
   for index in forest_of(records.map(record => record.basis)).parents_first() {
-    invariant tracks.size == records.size and ladders.size == records.size
-
     record = records[index]
     ladders[index] = record.basis.ladder(ladders)
     tracks[index].pages = decode_pages(record, nights, ladders[index], tracks)

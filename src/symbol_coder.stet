@@ -185,7 +185,7 @@ pub inline fn Decoder.symbol(edit self, odds: Odds) -> Symbol {
   // Rounding leaves a sliver of the range that stands for nothing. Only forged bytes are in it.
   offset = min(@offset - unit * odds.starts[symbol], range - 1)
   shift = shortfall(range)
-  prove offset * (1 << shift) < full_range by { cases shift }
+  prove offset * (1 << shift) < full_range
   self = Decoder {
     ..self,
     at: min(@at + shift / 8, @bytes.size),
