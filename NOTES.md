@@ -24,6 +24,8 @@
 - A price that's in an archive can't be corrected by `add`, and a repeated line is refused even if
   its price is the same.
 - `add` needs an archive that exists, and gives the bytes that packing everything at once would.
+- `add` rewrites an archive from the format's first version in the second, which the first version of
+  the program can't read.
 - A night with no prices gives just the header, and exits with 0.
 - Damage to one hotel stops a command when it gets there, so standard output may have the hotels
   before it. The other hotels can still be read with `--hotel`.
@@ -32,3 +34,5 @@
 - Of the parents that fit a room about equally well, the cheapest is tried. If that link doesn't save
   bytes, the room gets none.
 - A price is a rung once four changes have led to it, unless it's far rarer than the room's others.
+- Once a room has more than 365 snapshots, its link is looked for only among nights that have gone
+  by, and again every eight weeks. Whether the link saves bytes is judged on the whole history.

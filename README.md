@@ -22,13 +22,13 @@ Build it, and make up a year of snapshots for two hotels:
 
 `inspect` shows what it found:
 
-    Hotel 001: 6,740 bytes
-      apartment     1,504 bytes  ladder 140.00 155.00 170.00 175.00 190.00 200.00 220.00 …
-      standard      3,252 bytes  ladder 59.00 64.00 74.00 79.00 94.00 109.00 139.00 169.00 …
-      deluxe          467 bytes  standard + 50.00
-      junior suite    469 bytes  standard + 40.00%, rounded to the nearest 1.00
-      suite           493 bytes  standard + 80.00%, rounded up to the next 5.00
-      superior        555 bytes  standard + 25.00
+    Hotel 001: 6,574 bytes
+      apartment     1,430 bytes  ladder 140.00 155.00 170.00 175.00 190.00 200.00 220.00 …
+      standard      3,122 bytes  ladder 59.00 64.00 74.00 79.00 94.00 109.00 139.00 169.00 …
+      deluxe          484 bytes  standard + 50.00
+      junior suite    487 bytes  standard + 40.00%, rounded to the nearest 1.00
+      suite           528 bytes  standard + 80.00%, rounded up to the next 5.00
+      superior        523 bytes  standard + 25.00
 
 Each morning, add that day's snapshot:
 
@@ -57,45 +57,65 @@ file that can't be read, and 3 for one that can't be written.
 
 ## Size and speed
 
-These are for the demo's made-up prices, on four cores. Real prices will give other sizes.
+These are for made-up prices, on four cores. Real prices will give other sizes. Each hotel has ten
+rooms and three years of mornings, which is four million prices, or 190 MB of CSV. It packs to 60 KB
+if it moves along a ladder, and to 180 KB if a pricing system moves fifty nights a day.
 
-| 20 hotels, 6 rooms each, 365 snapshots: 16 million prices | |
-|-|-:|
-| CSV | 766 MB |
-| `zstd -19 --long` | 8.3 MB |
-| ratepack | 144 KB |
-| `pack` | 0.7 s, in 215 MB of memory |
-| `add`, one snapshot | 0.1 s |
-| `unpack` | 0.1 s |
-| `night`, all hotels | 20 ms |
+| | Time | Memory |
+|-|-:|-:|
+| `night`, 100 hotels | 5 ms | 7 MB |
+| `add`, one morning for 100 hotels | 60 ms | 55 MB |
+| `pack`, 10 hotels, a file for each morning | 170 ms | 38 MB |
+| `unpack`, 10 hotels, with the output thrown away | 75 ms | 18 MB |
+| `unpack -o`, which waits for the disk | 360 ms | 18 MB |
+| `inspect`, 100 hotels | 230 ms | |
 
-`night` decodes only the 13 weeks of nights around the one that you ask for, however long the history
-is. `pack` holds its input in memory, at about 13 bytes a price. It compares every pair of a hotel's
-rooms, which takes about a second for 500 of them.
+To time them yourself, with 20 GB of disk to spare:
 
-The format is described at the top of src/archive.stet, src/hotel_codec.stet and src/sheet_codec.stet.
+    python3 demo/make_load.py tmp/large 100 1096
+    python3 demo/make_load.py tmp/small 10 1095
+    python3 demo/time_load.py tmp/ratepack tmp/large tmp/small
+
+- `night` decodes only the four weeks of nights around the one that you ask for.
+- `add` usually codes only the nights that are still on sale. It packs a hotel afresh once every eight
+  weeks, and if it's given a new room or an earlier day, which takes 0.8 s for all 100. So it does
+  every morning while one of the hotel's rooms has no more than a year of snapshots.
+- `pack` keeps only the changes, as long as each room's snapshots come in order of their days.
+  Otherwise it holds that room's every price, at about 13 bytes each. It's quickest if `night` and
+  `price` are the last two columns, and each snapshot's nights are in order.
+- `pack` compares every pair of a hotel's rooms, which takes about half a second for 500 of them.
+
+The format is described at the top of src/archive.stet, src/hotel_codec.stet and src/page_codec.stet.
+An archive from its first version can still be read, though more slowly, and `add` converts it.
 
 ## What's proved
 
-- Every price, and `closed`, reads back as it was written. Only the word `closed` is read as a closed
-  night, only a closed night is written so, and no move but "close" closes one, even at 0.00.
-- Lining a price up by its night keeps its snapshot and night, and changes no other price.
+- The plain code that writes and reads a price, or `closed`, gets back what it wrote. It reads only
+  the word `closed` as a closed night, and writes only a closed night so. The faster code that writes
+  every line, and reads most, is only tested against it.
+- No move but "close" gives a closed night, even at 0.00. A linked room may also be forecast to close
+  with its parent, and that's only tested.
+- A price's place on a page gives back its night and how far ahead that was.
 - Rooms whose links form a circle are never unpacked.
-- The link that's proposed for a room is kept exactly when the room takes fewer bytes with it than
-  with a ladder of its own, counting its exceptions. Finding that link, and storing the choice,
-  are only tested.
+- When a hotel is packed afresh, the link that's proposed for a room is kept exactly when the room
+  takes fewer bytes with it than with a ladder of its own, counting its exceptions. Finding that link,
+  storing the choice, and that `add` weighs it again in time, are only tested.
 - No bytes can make the decoding of a hotel crash or loop forever, short of running out of memory.
+  That holds for both versions of the format.
 
 ## What's checked on every run
 
-- Before anything is saved, each hotel that was packed is unpacked and compared with what was read.
-  So a wrong price, or a circle of links, would stop the program. That this never happens is tested.
+- Before anything is saved, all that was coded is decoded and compared with the changes that were
+  gathered. So a wrong price, or a circle of links, would stop the program. That this never happens
+  is tested.
 - The archive's directory, and each hotel that's read, have to match their checksums.
 
 ## What's only tested
 
-- Reading and writing the CSV's lines, the archive's directory, and merging in `add`.
+- Reading and writing the CSV's lines, boiling snapshots down to their changes, the archive's
+  directory, and merging in `add`.
+- That `add` gives the bytes that packing everything at once would.
 - That `night` gives all of that night's lines, and no others.
 - That the ladders and links it finds are the hotel's real ones, on made-up hotels.
 - That a crash, a power cut, a failing disk or two runs at once leave a whole archive, old or new.
-- That an archive from the format's first version still gives the same prices.
+- That archives that were saved in each version of the format still give the same prices.

@@ -3,6 +3,9 @@
 // A room's history is a set of sheets. A sheet has a column for each of 91 nights, and a row for
 // each day on which a snapshot could have priced one of them. So a night stays in one column while
 // the days go by, and a row is usually much like the one above it.
+//
+// This plain form is for lines that come out of order, the format's first version, and tests. Most
+// of the work is done on track.stet's, which has only the changes.
 import time
 import ./rate { Cents, Rate, missing }
 
@@ -15,8 +18,8 @@ pub const last_day = 2_932_896  // 9999-12-31
 pub const max_lead = 365
 pub type Lead = Int where 0 <= it <= max_lead
 
-// Wider sheets pack better, and narrower ones make it quicker to pull out a night. Each is a whole
-// number of weeks from a Monday, so a column gives the weekday and no weekend is cut in two.
+// The format's first version fixed this. A sheet is a whole number of weeks from a Monday, so a
+// column gives the weekday.
 pub const sheet_nights = 13 * 7
 pub const sheet_rows = max_lead + sheet_nights
 pub const first_monday = first_day - 5

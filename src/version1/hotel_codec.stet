@@ -1,4 +1,7 @@
-// A hotel's part of an archive, which is a record for each of its rooms. Numbers are LEB128.
+// A hotel's part of an archive in the format's first version. The program only reads those now, and
+// the code that writes them is kept to test that with.
+//
+// It's a record for each of the hotel's rooms. Numbers are LEB128.
 //
 //   name     its size, and then UTF-8
 //   leads    the nearest and the furthest
