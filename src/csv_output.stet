@@ -68,6 +68,8 @@ inline fn put_date(edit out: [u8], at: Size, date: DateWords) {
 
 // Writes the rest of a line, and returns where it ends.
 inline fn put_end(edit out: [u8], at: Size, month_day: u64, price: Rate) -> Size {
+  proved require price != missing
+
   edit end = out[at..at + end_size]
   end.store_le64(0, month_day)
   at + month_day_size + rate_words.put_line_end(price, edit end[month_day_size..])

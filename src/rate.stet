@@ -48,6 +48,9 @@ pub fn Rate.numbered(number: RateNumber) -> Rate { Rate { code: number - 2 } }
 pub fn parse(text: [u8]) -> Rate? {
   claim (result == closed) == (text == "closed".bytes)
   claim result != missing
+  claim every rate: Rate {
+    if rate != missing and text == rate.spelled() { result == rate }
+  }
 
   if text == "closed".bytes { return closed }
   Rate.of(try parse_cents(text))
@@ -58,6 +61,17 @@ fn parse_cents(text: [u8]) -> Cents? {
     if text == spelling(cents) { result == cents }
   } by {
     spelling_has_parts(cents)
+  }
+
+  // An amount with fewer places is read to the cent too, so 129.5 is never 129.05.
+  claim every cents: Cents {
+    if cents % 100 == 0 and text == decimal(cents / 100) { result == cents }
+  }
+
+  claim every cents: Cents {
+    if cents % 10 == 0 and text == decimal(cents / 100) + ['.', u8('0' + cents / 10 % 10)] {
+      result == cents
+    }
   }
 
   (whole, fraction) = text.cut('.')
@@ -76,6 +90,7 @@ fn parse_cents(text: [u8]) -> Cents? {
 pub fn Rate.write(self, edit out: List<u8>) {
   proved require self != missing
   claim (out == old out + "closed".bytes) == (self == closed)
+  claim out == old out + @spelled()
 
   if @cents() is some(cents) { write_cents(cents, edit out) } else { out.extend("closed") }
 }
@@ -89,7 +104,12 @@ fn write_cents(cents: Cents, edit out: List<u8>) {
 
 pub fn cents_text(cents: Cents) -> Text { "{cents / 100}.{(cents % 100).zero_pad(2)}" }
 
-spec fn spelling(cents: Cents) -> [u8] {
+// What any code that writes a rate has to write.
+pub spec fn Rate.spelled(self) -> [u8] {
+  if @cents() is some(cents) { spelling(cents) } else { "closed".bytes }
+}
+
+pub spec fn spelling(cents: Cents) -> [u8] {
   decimal(cents / 100) + ['.', u8('0' + cents / 10 % 10), u8('0' + cents % 10)]
 }
 
