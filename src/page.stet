@@ -3,6 +3,8 @@
 // Like a sheet, a page has a column for each night, and a row for each day on which a snapshot
 // could have priced one of them. But few rates change from one row to the next, and it only keeps
 // those.
+part proofs/page
+
 import ./history { first_day, first_monday, last_day, max_lead }
 import ./rate { Rate, missing }
 
@@ -59,18 +61,37 @@ pub type Page {
   dear: List<Rate> = [],
 }
   claim every change in @changes { Int(change.bits) / cell_count < first_dear + @dear.size }
+  claim every j in 0..@changes.size, i in 0..j { @changes[i].cell() < @changes[j].cell() }
 
 Page is Equal
 
 pub fn Page.new(number: PageNumber) -> Page { Page { number } }
 
-pub data MoreChangesThanCells {}
+// What a page says of a night on a day: the last change by then, or else the night's opening.
+pub spec fn Page.rate_on(self, day: Int, column: Int) -> Rate {
+  @changed_by(day, column) else @openings.get(column) else missing
+}
 
-// The cell has to come after those of the changes so far.
-pub inline fn Page.push(edit self, cell: Cell, rate: Rate) fails MoreChangesThanCells {
+pub spec fn Page.changed_by(self, day: Int, column: Int) -> Rate? {
+  last_change(@listed(), @end_of(day), column)
+}
+
+// The first cell that's for a later day.
+pub spec fn Page.end_of(self, day: Int) -> Int {
+  (day + max_lead + 1 - first_night(@number)) * row_stride
+}
+
+// The cell doesn't come after those of the changes so far.
+pub data OutOfOrder {}
+
+pub inline fn Page.push(edit self, cell: Cell, rate: Rate) fails OutOfOrder {
+  claim @number == old @number and @openings == old @openings
+  claim if succeeds { @listed() == (old self).listed() + [Listed { cell, rate }] }
+
+  if @changes.last() is some(last) and last.cell() >= cell { fail OutOfOrder {} }
   var number = rate.number()
   if number >= first_dear {
-    if @dear.size >= cell_count { fail MoreChangesThanCells {} }
+    if @dear.size >= cell_count { fail OutOfOrder {} }
     number = first_dear + @dear.size
     @dear.push(rate)
   }
@@ -91,8 +112,17 @@ pub fn Page.change_in(self, cell: Cell) -> Rate? {
 }
 
 pub fn Page.rate_in(self, cell: Cell) -> Rate {
+  claim result
+    == (last_change(@listed(), cell + 1, cell % row_stride) else @openings[cell % row_stride])
+
   column = cell % row_stride
   so_far = @changes[..@changes.partition_point(change => change.cell() <= cell)]
+  proof is_last_change(
+    @listed(),
+    cell + 1,
+    column,
+    so_far.find_last_where(change => change.cell() % row_stride == column) else -1,
+  )
   last =
     so_far.last_where(change => change.cell() % row_stride == column) else return @openings[column]
   @rate_of(last)
@@ -100,6 +130,8 @@ pub fn Page.rate_in(self, cell: Cell) -> Rate {
 
 // Gives back the room that was kept for more changes.
 pub fn Page.shrink(edit self) {
+  claim self == old self
+
   @changes.shrink_to_fit()
   @dear.shrink_to_fit()
 }
