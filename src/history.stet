@@ -123,6 +123,8 @@ pub fn Room.sheet_numbers(self) -> List<SheetNumber> { @sheets.keys().sorted() }
 // How far ahead a room's snapshots look.
 pub data Leads { nearest: Lead, furthest: Lead }
 
+pub spec fn Leads.covers(self, lead: Int) -> Bool { @nearest <= lead <= @furthest }
+
 pub fn Leads.joined(self, other: Leads) -> Leads {
   Leads { nearest: min(@nearest, other.nearest), furthest: max(@furthest, other.furthest) }
 }

@@ -19,7 +19,7 @@ import ./moves { Columns, Guide, all_columns }
 import ./page { Page, PageNumber, column_of, page_of }
 import ./page_codec { Context, Counts, Levels, Model, context_count, usual_model }
 import ./symbol_coder { Level, Odds, symbol_count }
-import ./track { Days, Track }
+import ./track { Days, Track, are_in_order, are_numbered_in_order }
 
 // For each context, its levels if they aren't the usual ones.
 pub type OwnOdds = [Levels?; context_count]
@@ -204,7 +204,7 @@ fn read_record(edit input: Cursor) -> Record {
   if nearest > furthest and not snapshots.is_empty() { fail Damaged {} }
   Record {
     limit,
-    track: Track { name, leads: Leads { nearest, furthest }, snapshots },
+    track: Track.without_pages(name, Leads { nearest, furthest }, snapshots),
     basis: read_basis(edit input),
     odds: read_odds(edit input),
     pages: input.length_prefixed(),
@@ -213,6 +213,8 @@ fn read_record(edit input: Cursor) -> Record {
 }
 
 fn read_snapshots(edit input: Cursor) -> List<Days> {
+  claim if succeeds { are_in_order(result) }
+
   var snapshots = List<Days>(), free: Int = first_day
   for _ in 0..input.varint_size() {
     first = Day.of(free + input.varint_size()) else fail Damaged {}
@@ -264,7 +266,8 @@ pub fn decode_tracks(bytes: [u8], nights: Nights) -> List<Track> fails Damaged {
   for index in forest_of(records.map(record => record.basis)).parents_first() {
     record = records[index]
     ladders[index] = record.basis.ladder(ladders)
-    tracks[index].pages = decode_pages(record, nights, ladders[index], tracks)
+    pages = decode_pages(record, nights, ladders[index], tracks)
+    tracks[index].set_pages(pages)
   }
 
   tracks
@@ -272,6 +275,7 @@ pub fn decode_tracks(bytes: [u8], nights: Nights) -> List<Track> fails Damaged {
 
 fn decode_pages(record: Record, nights: Nights, ladder: Ladder, tracks: [Track]) -> List<Page> {
   require if record.basis is :linked(link) { link.parent < tracks.size }
+  claim if succeeds { are_numbered_in_order(result) }
 
   column = column_of(nights.first)
   columns = if nights.first == nights.last {
@@ -290,6 +294,10 @@ fn decode_pages(record: Record, nights: Nights, ladder: Ladder, tracks: [Track])
 // Returns the pages that have any of those nights. The calendar's last night stands for any after
 // it.
 fn Record.coded_pages(self, nights: Nights) -> List<(PageNumber, [u8])> fails Damaged {
+  claim if succeeds {
+    every j in 0..result.size, i in 0..j { result[i].0 < result[j].0 }
+  }
+
   last = page_of(if nights.last == last_day { last_day + max_lead } else { nights.last })
   var input = cursor.new(@pages), found = List<(PageNumber, [u8])>()
   for number in @track.page_numbers() {

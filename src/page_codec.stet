@@ -212,6 +212,7 @@ pub simd fn decode(
   guide: Guide?,
 ) -> Page? {
   claim never panics
+  claim if result is some(decoded) { decoded.number == number }
 
   var decoder = Decoder.new(bytes)
   header = decoder.symbol(model[Int(Context.header)])

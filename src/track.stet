@@ -1,4 +1,6 @@
 // A room's history, as just its changes. It says what a history.Room does, in far less memory.
+part proofs/track
+
 import masks
 import ./history {
   Day, Duplicate, Lead, Leads, Quote, Room, Sheet, last_day, max_lead, sheet_nights,
@@ -9,16 +11,54 @@ import ./page {
 import ./rate { Rate, missing }
 
 // Days in a row, including both ends.
-pub data Days { first: Day, last: Day }
+pub data Days { first: Day, last: Day } where first <= last
 
-pub data Track {
-  name: Text,
+pub type Track {
+  pub readonly name: Text,
 
   // Every snapshot is taken to cover these, so a night that it has no line for changes to
   // `missing`. A night's opening is its rate in the first snapshot that covers it.
-  leads: Leads,
-  snapshots: List<Days> = [],  // in order
-  pages: List<Page> = [],      // in order, and one for each that a snapshot covers any of
+  pub readonly leads: Leads,
+  pub readonly snapshots: List<Days> = [],
+  pub readonly pages: List<Page> = [],  // one for each that a snapshot covers any of
+}
+  claim are_in_order(@snapshots)
+  claim are_numbered_in_order(@pages)
+
+Track is Equal
+
+// What a track says: the rate in that day's snapshot, for the night that's `lead` days ahead. The
+// claims on all that makes or reads a track are in these terms.
+pub spec fn Track.rate_on(self, day: Int, lead: Int) -> Rate {
+  if @leads.covers(lead) and has_day(@snapshots, day) {
+    rate_among(@pages, day, day + lead)
+  } else {
+    missing
+  }
+}
+
+pub spec fn has_day(runs: [Days], day: Int) -> Bool {
+  any days in runs { days.first <= day <= days.last }
+}
+
+pub spec fn are_in_order(runs: [Days]) -> Bool {
+  every j in 0..runs.size, i in 0..j { runs[i].last < runs[j].first }
+}
+
+pub spec fn are_numbered_in_order(pages: [Page]) -> Bool {
+  every j in 0..pages.size, i in 0..j { pages[i].number < pages[j].number }
+}
+
+pub fn Track.without_pages(name: Text, leads: Leads, take snapshots: List<Days>) -> Track {
+  proved require are_in_order(snapshots)
+
+  Track { name, leads, snapshots }
+}
+
+pub fn Track.set_pages(edit self, take pages: List<Page>) {
+  proved require are_numbered_in_order(pages)
+
+  @pages = pages
 }
 
 fn Track.new(name: Text) -> Track {
@@ -98,14 +138,23 @@ fn days_in(runs: [Days]) -> List<Day> {
 pub fn Track.last_snapshot(self) -> Day? { @snapshots.last()?.last }
 
 pub fn Track.has_snapshot(self, day: Int) -> Bool {
+  claim result == has_day(@snapshots, day)
+
   @snapshots.get(@snapshots.partition_point(days => days.last < day)) is some(days)
     and days.first <= day
 }
 
 // Returns the numbers of the pages that its snapshots cover, whether or not it has them to hand.
 pub fn Track.page_numbers(self) -> List<PageNumber> {
+  claim every j in 0..result.size, i in 0..j { result[i] < result[j] }
+
   var numbers = List<PageNumber>(), unlisted = 0
-  for days in @snapshots {
+  for at, days in @snapshots {
+    invariant every j in 0..numbers.size, i in 0..j { numbers[i] < numbers[j] }
+    invariant every number in numbers { number < unlisted }
+    invariant unlisted
+      == if at == 0 { 0 } else { page_of(@snapshots[at - 1].last + @leads.furthest) + 1 }
+
     last = page_of(days.last + @leads.furthest)
     for number in max(page_of(days.first + @leads.nearest), unlisted)..=last {
       numbers.push(number)
@@ -118,6 +167,12 @@ pub fn Track.page_numbers(self) -> List<PageNumber> {
 }
 
 pub fn Track.page(self, number: PageNumber) -> read Page? {
+  claim if result is some(found) {
+    found.number == number and @pages.has(found)
+  } else {
+    every other in @pages { other.number != number }
+  }
+
   // There are seldom any gaps.
   if @pages.get(number - (try @pages.first()).number) is some(page) and page.number == number {
     return page
@@ -128,11 +183,19 @@ pub fn Track.page(self, number: PageNumber) -> read Page? {
 }
 
 pub fn Track.rate(self, night: Day, lead: Lead) -> Rate {
+  claim result == @rate_on(night - lead, lead)
+
   if not (@leads.nearest <= lead <= @leads.furthest and @has_snapshot(night - lead)) {
     return missing
   }
 
   found = @page(page_of(night)) else return missing
+  proof page.same_changes(
+    found.listed(),
+    cell_at(column_of(night), lead) + 1,
+    found.end_of(night - lead),
+    column_of(night),
+  )
   found.rate_in(cell_at(column_of(night), lead))
 }
 
@@ -221,23 +284,11 @@ fn Builder.rebuild(edit self, leads: Leads) {
 fn Builder.append(edit self, day: Day, rates: Snapshot) {
   Leads { nearest, furthest } = @track.leads
   gap = if @track.last_snapshot() is some(last) { day - last } else { max_lead + 1 }
-  if gap == 1 and edit @track.snapshots.last() is some(days) {
-    days.last = day
-  } else {
-    @track.snapshots.push(Days { first: day, last: day })
-  }
-
-  edit pages = @track.pages
+  add_day(edit @track.snapshots, day)
   (first_page, last_page) = (page_of(day + nearest), page_of(day + furthest))
-  unmade = if pages.last() is some(last) { max(last.number + 1, first_page) } else { first_page }
-  for number in unmade..=last_page {
-    pages.push(Page.new(number))
+  make_pages(edit @track.pages, first_page, last_page)
 
-    // No snapshot that covers the new page can reach this far back.
-    if edit pages.get(pages.size - 2 - page.page_rows / page_nights) is some(done) { done.shrink() }
-  }
-
-  edit covered = pages.last_items(last_page + 1 - first_page)
+  edit covered = @track.pages.last_items(last_page + 1 - first_page)
   first_new = max(furthest + 1 - gap, nearest)
   if first_new > nearest {
     before = @latest[nearest + gap..first_new + gap]
@@ -251,9 +302,39 @@ fn Builder.append(edit self, day: Day, rates: Snapshot) {
   @latest = rates
 }
 
+fn add_day(edit runs: List<Days>, day: Day) {
+  require runs.is_empty() or runs[runs.size - 1].last < day
+  proved require are_in_order(runs)
+  claim are_in_order(runs) and runs.last()?.last == day
+  claim every other: Int {
+    has_day(runs, other) == (other == day or has_day(old runs, other))
+  }
+
+  if edit runs.last() is some(days) and days.last + 1 == day {
+    days.last = day
+  } else {
+    runs.push(Days { first: day, last: day })
+  }
+}
+
+// Adds any of the pages from `first` to `last` that come after those so far.
+fn make_pages(edit pages: List<Page>, first: PageNumber, last: PageNumber) {
+  proved require are_numbered_in_order(pages)
+  claim are_numbered_in_order(pages)
+
+  unmade = if pages.last() is some(made) { max(made.number + 1, first) } else { first }
+  for number in unmade..last + 1 {
+    pages.push(Page.new(number))
+
+    // No snapshot that covers the new page can reach this far back.
+    if edit pages.get(pages.size - 2 - page.page_rows / page_nights) is some(done) { done.shrink() }
+  }
+}
+
 // `now` and `before` are for the same nights, from the one that's `nearest` days ahead.
 simd fn push_changes(edit pages: [Page], day: Day, nearest: Lead, now: [Rate], before: [Rate]) {
   require now.size == before.size
+  claim every i in 0..pages.size { pages[i].number == (old pages)[i].number }
 
   first_column = column_of(day + nearest)
   for start in 0..now.size by 64 {

@@ -53,3 +53,12 @@ pub proof fn ignores_later(changes: [Listed], count: Int, end: Int, column: Int)
   require every i in 0..changes.size { (changes[i].cell < end) == (i < count) }
   claim last_change(changes, end, column) == last_change(changes[..count], cell_count, column)
 }
+
+// No change in the column is in a cell between the two ends.
+pub proof fn same_changes(changes: [Listed], end: Int, other_end: Int, column: Int) {
+  require every change in changes {
+    change.is_for(end, column) == change.is_for(other_end, column)
+  }
+
+  claim last_change(changes, end, column) == last_change(changes, other_end, column)
+}
