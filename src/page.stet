@@ -31,7 +31,7 @@ pub fn column_of(night: Night) -> Column {
 
 // A row and a column. Cells are in order of their snapshots, and then of their nights.
 pub type Cell = Int where 0 <= it < cell_count
-const cell_count = 1 << 14
+pub const cell_count = 1 << 14
 
 // This leaves room for a few columns that aren't used, so that finding one takes no division.
 pub const row_stride = 32

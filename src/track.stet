@@ -6,7 +6,8 @@ import ./history {
   Day, Duplicate, Lead, Leads, Quote, Room, Sheet, last_day, max_lead, sheet_nights,
 }
 import ./page {
-  Page, PageNumber, cell_at, column_of, first_night, page_nights, page_of, row_stride,
+  Page, PageNumber, cell_count, ignores_later, last_change, cell_at, column_of, first_night,
+  page_nights, page_of, row_stride,
 }
 import ./rate { Rate, missing }
 
@@ -94,25 +95,27 @@ fn merged(take track: Track, more: Track) -> Track fails Quote {
 
   var builder = Builder.new(track.name), replay = Replay.new(track), other = Replay.new(more)
   builder.rebuild(track.leads.joined(more.leads))
-  for day in days_in(track.snapshots + more.snapshots) {
-    var rates = blank
-    if track.has_snapshot(day) {
-      rates[track.leads.nearest..track.leads.furthest + 1].copy_from(replay.advance(track, day))
+  days = days_in(track.snapshots + more.snapshots)
+  for at, day in days {
+    invariant every later in days[at..] {
+      replay.can_reach(track, later) and other.can_reach(more, later)
     }
 
-    if more.has_snapshot(day) {
-      for i, rate in other.advance(more, day) {
-        if rate == missing { continue }
-        lead = more.leads.nearest + i
-        if rates[lead] != missing { fail Quote { night: day + lead, lead, rate } }
-        rates[lead] = rate
-      }
-    }
-
+    var rates = replay.snapshot(track, day)
+    if more.has_snapshot(day) { fill_in(edit rates, day, other.snapshot(more, day)) }
     builder.add(day, rates)
   }
 
   builder.finish()
+}
+
+// Fails with the first of `more`'s rates that's for a night that already has one.
+fn fill_in(edit rates: Snapshot, day: Day, more: Snapshot) fails Quote {
+  for lead, rate in more {
+    if rate == missing { continue }
+    if rates[lead] != missing { fail Quote { night: day + lead, lead, rate } }
+    rates[lead] = rate
+  }
 }
 
 // Returns whether `more` only has later snapshots, and they cover no other leads.
@@ -126,9 +129,29 @@ pub fn Track.is_followed_by(self, more: Track) -> Bool {
 pub fn Hotel.snapshots(self) -> List<Day> { days_in(@tracks.flat_map(track => track.snapshots)) }
 
 fn days_in(runs: [Days]) -> List<Day> {
+  claim is_rising(result)
+  claim every day: Day { result.has(day) == has_day(runs, day) }
+
   var days = List<Day>(), unlisted: Int = history.first_day
-  for run in runs.sorted_by(run => run.first) {
-    for day in max(run.first, unlisted)..=run.last { days.push(day) }
+  sorted = runs.sorted_by(run => run.first)
+  for at, run in sorted {
+    invariant is_rising(days) and every day in days { day < unlisted }
+    invariant every day: Day { days.has(day) == has_day(sorted[..at], day) }
+    invariant every day: Day {
+      if at < sorted.size and sorted[at].first <= day < unlisted { days.has(day) }
+    }
+
+    spec before = days
+    start = max(run.first, unlisted)
+    for day in start..max(run.last + 1, start) {
+      invariant is_rising(days) and every listed in days { listed < day }
+      invariant every listed: Day {
+        days.has(listed) == (before.has(listed) or start <= listed < day)
+      }
+
+      days.push(day)
+    }
+
     unlisted = max(unlisted, run.last + 1)
   }
 
@@ -207,32 +230,110 @@ pub type Replay {
 }
 
 pub fn Replay.new(track: Track) -> Replay {
+  claim every day: Day { result.can_reach(track, day) }
+
   var rates = List<Rate>()
   rates.reserve_exact(track.pages.size * page_nights)
-  for page in track.pages { rates.extend(page.openings) }
+  for index, page in track.pages {
+    invariant rates.size == index * page_nights
+    invariant every i in 0..rates.size {
+      rates[i] == track.pages[i / page_nights].openings[i % page_nights]
+    }
+
+    rates.extend(page.openings)
+  }
+
   Replay { rates, made: List.filled(track.pages.size, u16(0)) }
 }
 
 // Goes on to one of the track's snapshots, and returns its rates from the nearest night on.
 pub fn Replay.advance(edit self, track: Track, day: Day) -> edit [Rate] {
+  start = @move_to(track, day)
+  @rates[start..start + track.leads.furthest + 1 - track.leads.nearest]
+}
+
+// Goes on to a day, and returns its snapshot, which is blank if the track has none.
+fn Replay.snapshot(edit self, track: Track, day: Day) -> Snapshot {
+  proved require @can_reach(track, day)
+  claim every later: Day { later < day or @can_reach(track, later) }
+  claim every lead: Lead { result[lead] == track.rate_on(day, lead) }
+
+  var rates = blank
+  if track.has_snapshot(day) {
+    rates[track.leads.nearest..track.leads.furthest + 1].copy_from(@advance(track, day))
+  }
+
+  rates
+}
+
+// Returns the place of the day's nearest night.
+fn Replay.move_to(edit self, track: Track, day: Day) -> Size {
+  claim if (old self).can_reach(track, day) {
+    every later: Day { later < day or @can_reach(track, later) }
+  }
+
+  claim if (old self).can_reach(track, day) and has_day(track.snapshots, day) {
+    every lead in track.leads.nearest..track.leads.furthest + 1 {
+      @rates.get(result + lead - track.leads.nearest) == track.rate_on(day, lead)
+    }
+  }
+
   nearest = day + track.leads.nearest
   while track.pages[@first_page].number < page_of(nearest) { @first_page += 1 }
   page_count = page_of(day + track.leads.furthest) + 1 - page_of(nearest)
   for index in @first_page..@first_page + page_count {
-    page = track.pages[index]
-    end = (day + max_lead + 1 - first_night(page.number)) * row_stride
-    edit rates = @rates.chunk(index, page_nights)
-    var made = Int(@made[index])
-    while page.changes.get(made) is some(change) and change.cell() < end {
-      rates[change.cell() % row_stride] = page.rate_of(change)
-      made += 1
+    invariant if (old self).can_reach(track, day) { @can_reach(track, day) }
+    invariant every done in @first_page..index {
+      done < track.pages.size and track.pages[done].number == page_of(nearest) + done - @first_page
     }
 
-    @made[index] = u16(made)
+    invariant if (old self).can_reach(track, day) {
+      every i in @first_page * page_nights..index * page_nights {
+        @rates[i] == track.pages[i / page_nights].rate_on(day, i % page_nights)
+      }
+    }
+
+    page = track.pages[index]
+    if page.number != page_of(nearest) + index - @first_page { panic("a page is missing") }
+    @made[index] = u16(catch_up(edit @rates.chunk(index, page_nights), page, @made[index], day))
   }
 
-  start = @first_page * page_nights + column_of(nearest)
-  @rates[start..start + track.leads.furthest + 1 - track.leads.nearest]
+  @first_page * page_nights + column_of(nearest)
+}
+
+// `rates` has the page's first `from` changes. This makes the rest up to that day's, and returns
+// how many it then has.
+inline fn catch_up(edit rates: [Rate], page: Page, from: Size, day: Day) -> Size {
+  require rates.size == page_nights
+  spec is_ready = is_made_by(page, from, day)
+    and every column in 0..page_nights { (old rates)[column] == rate_after(page, from, column) }
+  claim if is_ready { is_made_by(page, result, day) }
+  claim if is_ready {
+    every column in 0..page_nights {
+      rates[column] == rate_after(page, result, column)
+        and rates[column] == page.rate_on(day, column)
+    }
+  }
+
+  end = (day + max_lead + 1 - first_night(page.number)) * row_stride
+  var made = from
+  while page.changes.get(made) is some(change) and change.cell() < end {
+    invariant if is_ready { is_made_by(page, made, day) }
+    invariant if is_ready {
+      every column in 0..page_nights { rates[column] == rate_after(page, made, column) }
+    }
+
+    rates[change.cell() % row_stride] = page.rate_of(change)
+    made += 1
+  }
+
+  prove every column in 0..page_nights {
+    if is_ready { rate_after(page, made, column) == page.rate_on(day, column) }
+  } by {
+    ignores_later(page.listed(), made, end, column)
+  }
+
+  made
 }
 
 // One snapshot's rates for a room, by lead.
@@ -254,7 +355,7 @@ pub fn Builder.resume(take track: Track) -> Builder {
   var latest = blank
   if track.last_snapshot() is some(day) {
     var replay = Replay.new(track)
-    latest[track.leads.nearest..track.leads.furthest + 1].copy_from(replay.advance(track, day))
+    latest = replay.snapshot(track, day)
   }
 
   Builder { leads: track.leads, track, latest }
