@@ -9,6 +9,7 @@ import ./track { Builder, Hotel, Snapshot, Track, blank }
 type Recorder = in_order(Box<InOrder>) | scattered(Room)
 
 type InOrder { builder: Builder, day: Day, rates: Snapshot = blank }
+  claim @builder.is_before(@day)
 
 fn InOrder.finish(take self) -> Track {
   @builder.add(@day, @rates)

@@ -77,8 +77,14 @@ pub fn Sheet.new() -> Sheet { Sheet { rows: List.filled_by(sheet_rows, _ => none
 
 pub data Room { name: Text, sheets: Map<SheetNumber, Sheet> = Map() }
 
+pub spec fn is_rising(days: [Day]) -> Bool {
+  every j in 0..days.size, i in 0..j { days[i] < days[j] }
+}
+
 // Returns the days on which it has a rate, in order.
 pub fn Room.snapshots(self) -> List<Day> {
+  claim is_rising(result)
+
   var days = Set<Day>()
   for number, sheet in @sheets {
     for row, rates in sheet.rows {

@@ -128,6 +128,28 @@ pub fn Page.rate_in(self, cell: Cell) -> Rate {
   @rate_of(last)
 }
 
+// Returns whether it has no change on a later day, or to a later night.
+pub fn Page.is_quiet_after(self, last_snapshot: history.Day, last_night: Night) -> Bool {
+  claim every day: Int, column: Int {
+    if result and day >= last_snapshot {
+      @changed_by(day, column) == @changed_by(last_snapshot, column)
+    }
+  } by {
+    same_changes(@listed(), @end_of(day), @end_of(last_snapshot), column)
+  }
+
+  claim every day: Int, column: Int {
+    if result and first_night(@number) + column > last_night { @changed_by(day, column) is none }
+  } by {
+    is_last_change(@listed(), @end_of(day), column, -1)
+  }
+
+  end = (last_snapshot + max_lead + 1 - first_night(@number)) * row_stride
+  last_column = last_night - first_night(@number)
+  if @changes.last() is some(last) and last.cell() >= end { return false }
+  last_column >= row_stride or @changes.all(change => change.cell() % row_stride <= last_column)
+}
+
 // Gives back the room that was kept for more changes.
 pub fn Page.shrink(edit self) {
   claim self == old self

@@ -64,3 +64,21 @@ test "merging gives the track of all the rates, unless one is given twice" (
 fn rate_count(room: Room) -> Int {
   room.snapshots().sum(day => snapshot_of(room, day).count(rate => rate != missing))
 }
+
+// An archive's checksums would stop these, unless someone had forged them.
+test "no snapshot follows a track that lacks a page, or has a change that's yet to come" {
+  whole = Track.of(busy_room("double", 1, 60, 40))
+  (last, furthest, pages) = each(
+    (monday + 58, 39, whole.pages),
+    (monday + 59, 30, whole.pages),
+    (monday + 59, 39, whole.pages.filter(one => one.number != page_of(monday + 60))),
+  )
+
+  var forged =
+    Track.without_pages("double", Leads { nearest: 0, furthest }, [Days { first: monday, last }])
+  forged.set_pages(pages)
+  later =
+    Track.of(room_of("double", 61, 1, (day, _) => if day == 60 { Rate.of(1) } else { missing }))
+  expect whole.can_resume()
+  expect merged(forged, later) fails Damaged {}
+}

@@ -1,23 +1,162 @@
 // Why a track's pages say what its snapshots did.
 part of track
 
-// The rate that the night's page gives it on that day.
-spec fn rate_among(pages: [Page], day: Int, night: Int) -> Rate {
+// ## A night's page
+
+spec fn place_of(pages: [Page], night: Int) -> Int? {
   opaque
 
-  place =
-    pages.find_where(one => 0 <= night - first_night(one.number) < page_nights) else return missing
-  pages[place].rate_on(day, night - first_night(pages[place].number))
+  claim if result is some(place) {
+    0 <= place < pages.size and has_night(pages[place], night)
+  } else {
+    every one in pages { not has_night(one, night) }
+  }
+
+  pages.find_where(one => has_night(one, night))
 }
 
-proof fn is_on_page(pages: [Page], place: Int, day: Int, night: Int) {
-  about rate_among(pages, day, night), pages[place]
+spec fn has_night(page: Page, night: Int) -> Bool {
+  0 <= night - first_night(page.number) < page_nights
+}
 
-  require are_numbered_in_order(pages), 0 <= place < pages.size
-  require 0 <= night - first_night(pages[place].number) < page_nights
+// The rate that the night's page gives it on that day.
+spec fn rate_among(pages: [Page], day: Int, night: Int) -> Rate {
+  changed_among(pages, day, night) else opening_among(pages, night)
+}
 
-  claim rate_among(pages, day, night)
-    == pages[place].rate_on(day, night - first_night(pages[place].number))
+spec fn changed_among(pages: [Page], day: Int, night: Int) -> Rate? {
+  place = try place_of(pages, night)
+  pages[place].changed_by(day, night - first_night(pages[place].number))
+}
+
+spec fn opening_among(pages: [Page], night: Int) -> Rate {
+  place = place_of(pages, night) else return missing
+  pages[place].openings[night - first_night(pages[place].number)]
+}
+
+proof fn is_on_page(pages: [Page], place: Int, night: Int) {
+  about place_of(pages, night), pages[place]
+
+  require are_numbered_in_order(pages), 0 <= place < pages.size, has_night(pages[place], night)
+
+  claim place_of(pages, night) == place
+}
+
+// ## Building
+
+// The last pages have those numbers, if that's any.
+spec fn ends_with_pages(pages: [Page], first: Int, last: Int) -> Bool {
+  last - first < pages.size and every i in pages.size - 1 - (last - first)..pages.size {
+    pages[i].number == last - (pages.size - 1 - i)
+  }
+}
+
+// Each of `count` nights from `first` has its page at the place that's its number and `offset`.
+spec fn has_nights(pages: [Page], offset: Int, first: Int, count: Int) -> Bool {
+  every night in first..first + count {
+    place = (night - history.first_monday).floor_div(page_nights) + offset
+    0 <= place < pages.size and pages[place].number == place - offset
+  }
+}
+
+// It has the pages that its last snapshot covers, and no change for a later day or a further night.
+// So another snapshot can follow.
+pub spec fn Track.is_settled(self) -> Bool {
+  last = @last_snapshot() else return @pages.is_empty()
+  @leads.nearest <= @leads.furthest
+    and ends_with_pages(@pages, page_of(last + @leads.nearest), page_of(last + @leads.furthest))
+    and (every day: Day, night: Int {
+      day < last or changed_among(@pages, day, night) == changed_among(@pages, last, night)
+    })
+    and every day: Day, night: Int {
+      night <= last + @leads.furthest or changed_among(@pages, day, night) is none
+    }
+}
+
+spec fn have_same_numbers(pages: [Page], others: [Page]) -> Bool {
+  pages.size == others.size and every i in 0..pages.size { pages[i].number == others[i].number }
+}
+
+spec fn have_same_changes(pages: [Page], others: [Page]) -> Bool {
+  every day: Day, night: Int {
+    changed_among(pages, day, night) == changed_among(others, day, night)
+  }
+}
+
+spec fn have_same_openings(pages: [Page], others: [Page]) -> Bool {
+  every night: Int { opening_among(pages, night) == opening_among(others, night) }
+}
+
+// From that day on, each of the first `count` nights whose rate differs has its new one.
+spec fn has_changed(
+  pages: [Page],
+  earlier: [Page],
+  day: Int,
+  first: Int,
+  now: [Rate],
+  before: [Rate],
+  count: Int,
+) -> Bool {
+  now.size == before.size and every other: Day, night: Int {
+    at = night - first
+    is_new = other >= day and 0 <= at < min(count, now.size) and now[at] != before[at]
+    changed_among(pages, other, night)
+      == if is_new { now[at] } else { changed_among(earlier, other, night) }
+  }
+}
+
+proof fn finds_the_night(pages: [Page], offset: Int, first: page.Night, count: Int, at: Int) {
+  require has_nights(pages, offset, first, count), 0 <= at < count
+
+  spec place = page_of(first) + offset + (column_of(first) + at) / page_nights
+  claim 0 <= place < pages.size
+  claim first_night(pages[place].number) + (column_of(first) + at) % page_nights == first + at
+
+  prove place == (first + at - history.first_monday).floor_div(page_nights) + offset
+}
+
+proof fn one_more_change(
+  pages: [Page],
+  so_far: [Page],
+  earlier: [Page],
+  day: Int,
+  first: Int,
+  now: [Rate],
+  before: [Rate],
+  done: Int,
+  at: Int,
+) {
+  require has_changed(so_far, earlier, day, first, now, before, done)
+  require 0 <= done <= at < now.size, now[at] != before[at]
+  require every i in done..at { now[i] == before[i] }
+  require every other: Day, night: Int {
+    changed_among(pages, other, night)
+      == if night == first + at and other >= day {
+        now[at]
+      } else {
+        changed_among(so_far, other, night)
+      }
+  }
+
+  claim has_changed(pages, earlier, day, first, now, before, at + 1)
+}
+
+proof fn finds_the_same(pages: [Page], others: [Page]) {
+  require have_same_numbers(pages, others), are_numbered_in_order(others)
+  claim every night: Int { place_of(pages, night) == place_of(others, night) }
+}
+
+proof fn new_page_says_nothing(pages: [Page], added: Page) {
+  require are_numbered_in_order(pages + [added])
+  require added.changes.is_empty(), every rate in added.openings { rate == missing }
+  claim have_same_changes(pages + [added], pages) and have_same_openings(pages + [added], pages)
+}
+
+proof fn sets_one_bit(bits: u64, at: Int, is_set: Bool) {
+  require 0 <= at < 64
+  claim every k in 0..64 {
+    has_bit(bits | u64(is_set) << at, k) == (has_bit(bits, k) or (k == at and is_set))
+  } by bits
 }
 
 // ## Replaying
@@ -44,8 +183,4 @@ pub spec fn Replay.can_reach(self, track: Track, day: Int) -> Bool {
       @rates[i]
         == rate_after(track.pages[i / page_nights], Int(@made[i / page_nights]), i % page_nights)
     }
-}
-
-spec fn is_rising(days: [Day]) -> Bool {
-  every j in 0..days.size, i in 0..j { days[i] < days[j] }
 }
