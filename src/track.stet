@@ -70,24 +70,77 @@ fn Track.new(name: Text) -> Track {
 // Its rooms are in order of their names.
 pub data Hotel { name: Text, tracks: List<Track> }
 
+// A line of a hotel's snapshots.
+pub data Line { room: Text, day: Day, lead: Lead, rate: Rate }
+
+pub spec fn Track.has_line(self, line: Line) -> Bool {
+  line.room == @name and line.rate != missing and line.rate == @rate_on(line.day, line.lead)
+}
+
+pub spec fn has_line(tracks: [Track], line: Line) -> Bool {
+  any track in tracks { track.has_line(line) }
+}
+
+pub spec fn are_named_in_order(tracks: [Track]) -> Bool {
+  every j in 0..tracks.size, i in 0..j { tracks[i].name < tracks[j].name }
+}
+
 // Adds the rates in `more`, and any rooms that are new.
 pub fn Hotel.merge(edit self, more: [Track]) fails Duplicate | Damaged {
-  for other in more {
-    at = @tracks.partition_point(track => track.name < other.name)
-    if @tracks.get(at)?.name != other.name {
-      @tracks.insert(at, other)
-      continue
+  // No line is lost or changed, none is made up, and no room is listed twice.
+  claim if succeeds {
+    every line: Line {
+      has_line(@tracks, line) == (has_line(old @tracks, line) or has_line(more, line))
+    }
+  }
+
+  claim if succeeds and are_named_in_order(old @tracks) { are_named_in_order(@tracks) }
+  claim @name == old @name
+
+  for at, other in more {
+    invariant every line: Line {
+      has_line(@tracks, line) == (has_line(old @tracks, line) or has_line(more[..at], line))
     }
 
-    edit track = @tracks[at]
-    track = merged(replace(edit track, Track.new("")), other) catch Quote(quote) {
+    invariant if are_named_in_order(old @tracks) { are_named_in_order(@tracks) }
+
+    merge_room(edit @tracks, other) catch Quote(quote) {
       fail Duplicate { hotel: @name, room: other.name, quote }
     }
   }
 }
 
+fn merge_room(edit tracks: List<Track>, more: Track) fails Quote | Damaged {
+  claim if succeeds {
+    every line: Line {
+      has_line(tracks, line) == (has_line(old tracks, line) or more.has_line(line))
+    }
+  }
+
+  claim if succeeds and are_named_in_order(old tracks) { are_named_in_order(tracks) }
+
+  at = tracks.partition_point(track => track.name < more.name)
+  if tracks.get(at)?.name != more.name { return tracks.insert(at, more) }
+  edit track = tracks[at]
+  track = merged(replace(edit track, Track.new("")), more)
+  prove every line: Line {
+    track.has_line(line) == ((old tracks)[at].has_line(line) or more.has_line(line))
+  }
+}
+
 // Fails with the first of `more`'s rates that's for a snapshot and night that the track has.
 fn merged(take track: Track, more: Track) -> Track fails Quote | Damaged {
+  claim if succeeds {
+    result.name == old track.name and every day: Day, lead: Lead {
+      are_merged(result.rate_on(day, lead), (old track).rate_on(day, lead), more.rate_on(day, lead))
+    }
+  }
+
+  claim if fails Quote(quote) {
+    day = quote.night - quote.lead
+    (old track).rate_on(day, quote.lead) != missing and more.rate_on(day, quote.lead) != missing
+  }
+
   if track.is_followed_by(more) {
     if not track.can_resume() { fail Damaged {} }
     var builder = Builder.resume(track)
@@ -103,6 +156,15 @@ fn merged(take track: Track, more: Track) -> Track fails Quote | Damaged {
       replay.can_reach(track, later) and other.can_reach(more, later) and builder.is_before(later)
     }
 
+    invariant builder.track.name == track.name
+    invariant every done: Day, lead: Lead {
+      if days[..at].has(done) {
+        are_merged(builder.rate_on(done, lead), track.rate_on(done, lead), more.rate_on(done, lead))
+      } else {
+        builder.rate_on(done, lead) == missing
+      }
+    }
+
     var rates = replay.snapshot(track, day)
     if more.has_snapshot(day) { fill_in(edit rates, day, other.snapshot(more, day)) }
     builder.add(day, rates)
@@ -111,9 +173,32 @@ fn merged(take track: Track, more: Track) -> Track fails Quote | Damaged {
   builder.finish()
 }
 
+// No more than one of the two is a rate, and it's the one that's kept.
+spec fn are_merged(kept: Rate, one: Rate, other: Rate) -> Bool {
+  (kept == one and other == missing) or (kept == other and one == missing)
+}
+
 // Fails with the first of `more`'s rates that's for a night that already has one.
 fn fill_in(edit rates: Snapshot, day: Day, more: Snapshot) fails Quote {
+  claim if succeeds {
+    every lead: Lead { are_merged(rates[lead], (old rates)[lead], more[lead]) }
+  }
+
+  claim if fails quote {
+    quote.night - quote.lead == day
+      and (old rates)[quote.lead] != missing
+      and more[quote.lead] != missing
+  }
+
   for lead, rate in more {
+    invariant every i: Lead {
+      if i < lead {
+        are_merged(rates[i], (old rates)[i], more[i])
+      } else {
+        rates[i] == (old rates)[i]
+      }
+    }
+
     if rate == missing { continue }
     if rates[lead] != missing { fail Quote { night: day + lead, lead, rate } }
     rates[lead] = rate
@@ -424,11 +509,24 @@ pub fn Builder.add(edit self, day: Day, rates: Snapshot) {
 
 fn Builder.add_all(edit self, more: Track) {
   proved require every days in more.snapshots { @is_before(days.first) }
+  claim @track.name == old @track.name
+  claim every day: Day, lead: Lead {
+    are_merged(@rate_on(day, lead), (old self).rate_on(day, lead), more.rate_on(day, lead))
+  }
 
   var replay = Replay.new(more)
   days = days_in(more.snapshots)
   for at, day in days {
     invariant every later in days[at..] { replay.can_reach(more, later) and @is_before(later) }
+    invariant @track.name == old @track.name
+    invariant every done: Day, lead: Lead {
+      @rate_on(done, lead)
+        == if days[..at].has(done) {
+          more.rate_on(done, lead)
+        } else {
+          (old self).rate_on(done, lead)
+        }
+    }
 
     @add(day, replay.snapshot(more, day))
   }
