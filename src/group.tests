@@ -1,9 +1,9 @@
 import random
-import ./samples { Run, room_from }
+import ./samples { Run, each_snapshot, room_from }
 
 fn quotes_of(room: Room) -> List<Quote> {
   var quotes = List<Quote>()
-  Track.of(room).each_snapshot((day, rates) => {
+  each_snapshot(Track.of(room), (day, rates) => {
     for lead, rate in rates {
       if rate != missing { quotes.push(Quote { night: day + lead, lead, rate }) }
     }

@@ -84,15 +84,31 @@ pub spec fn is_rising(days: [Day]) -> Bool {
 // Returns the days on which it has a rate, in order.
 pub fn Room.snapshots(self) -> List<Day> {
   claim is_rising(result)
+  claim every day: Day, lead: Lead { @rate_on(day, lead) == missing or result.has(day) }
 
   var days = Set<Day>()
   for number, sheet in @sheets {
+    invariant every done, other in @sheets {
+      _rest.has(done) or has_rows(days, done, other, sheet_rows)
+    }
+
+    spec before = days
     for row, rates in sheet.rows {
+      invariant days.has_all(before) and has_rows(days, number, sheet, row)
+
       if rates is not none { days.add(snapshot_at(number, row)) }
     }
   }
 
   days.keys().sorted()
+}
+
+// It has the day of each of the sheet's first `count` rows that has any rates.
+spec fn has_rows(days: Set<Day>, number: SheetNumber, sheet: Sheet, count: Int) -> Bool {
+  every row in 0..min(count, sheet_rows) {
+    day = snapshot_at(number, row)
+    sheet.rows[row] is none or (first_day <= day <= last_day and days.has(day))
+  }
 }
 
 // One line of a snapshot.
@@ -102,6 +118,23 @@ pub fn Room.rate(self, night: Day, lead: Lead) -> Rate {
   sheet = @sheets.get(sheet_of(night)) else return missing
   row = sheet.rows[row_of(night, lead)] else return missing
   row.value[column_of(night)]
+}
+
+// The same by its snapshot's day, as a track has it.
+pub spec fn Room.rate_on(self, day: Day, lead: Lead) -> Rate {
+  if day + lead <= last_day { @rate(day + lead, lead) } else { missing }
+}
+
+pub fn Room.set_row(edit self, number: SheetNumber, row: RowNumber, rates: Row) {
+  claim @name == old @name
+  claim every day: Day, lead: Lead {
+    is_set =
+      day + lead <= last_day and sheet_of(day + lead) == number and day == snapshot_at(number, row)
+    @rate_on(day, lead)
+      == if is_set { rates[column_of(day + lead)] } else { (old self).rate_on(day, lead) }
+  }
+
+  @sheets.get_or_insert_by(number, () => Sheet.new()).rows[row] = Box.of(rates)
 }
 
 // Returns false if the room already has a rate for that snapshot and night.

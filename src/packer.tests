@@ -6,7 +6,7 @@ import ./markup { Markup, Percent }
 import ./page { page_of }
 import ./rate { Cents, Rate }
 import ./track { Builder }
-import ./samples { Run, busy_room, levels, monday, room_from, room_of }
+import ./samples { Run, busy_room, each_snapshot, levels, monday, room_from, room_of }
 
 const days = 60
 const nights_ahead = 40
@@ -156,7 +156,7 @@ test "a changed or missing byte never causes a panic" (position: u16, new_byte: 
 // Returns the snapshots from one day up to another, counting from `monday`.
 fn Track.between(self, start: Int, end: Int) -> Track {
   var builder = Builder.new(@name)
-  @each_snapshot((day, rates) => if start <= day - monday < end { builder.add(day, rates) })
+  each_snapshot(self, (day, rates) => if start <= day - monday < end { builder.add(day, rates) })
   builder.finish()
 }
 

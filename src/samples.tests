@@ -2,6 +2,7 @@
 import random
 import ./history { Day, Lead, Quote, Room, first_day, last_day }
 import ./rate { Cents, Rate, closed, max_cents, missing }
+import ./track { Replay, Snapshot, Track, blank }
 
 pub const monday = history.night_at(8136, 0)  // the first night of a sheet
 
@@ -65,4 +66,15 @@ pub fn room_from(name: Text, runs: [Run]) -> Room {
   }
 
   room
+}
+
+// Passes `visit` each of the track's snapshots, in order.
+pub fn each_snapshot(track: Track, visit: fn(Day, Snapshot)) {
+  var replay = Replay.new(track), rates = blank
+  for days in track.snapshots {
+    for day in days.first..=days.last {
+      rates[track.leads.nearest..track.leads.furthest + 1].copy_from(replay.advance(track, day))
+      visit(day, rates)
+    }
+  }
 }

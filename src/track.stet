@@ -4,7 +4,8 @@ part proofs/track
 import masks
 import ./basis { Damaged }
 import ./history {
-  Day, Duplicate, Lead, Leads, Quote, Room, Sheet, is_rising, last_day, max_lead, sheet_nights,
+  Day, Duplicate, Lead, Leads, Quote, Room, SheetNumber, is_rising, last_day, max_lead,
+  sheet_nights,
 }
 import ./page {
   Column, Page, PageNumber, cell_count, ignores_later, last_change, cell_at, column_of, first_night,
@@ -459,13 +460,15 @@ pub type Builder {
 
 pub spec fn Builder.rate_on(self, day: Int, lead: Int) -> Rate { @track.rate_on(day, lead) }
 
+pub spec fn Builder.name(self) -> Str { @track.name }
+
 // All of its snapshots are from before that day.
 pub spec fn Builder.is_before(self, day: Int) -> Bool {
   every days in @track.snapshots { days.last < day }
 }
 
 pub fn Builder.new(name: Text) -> Builder {
-  claim result.track.name == name and result.track.snapshots.is_empty()
+  claim result.name() == name and result.track.snapshots.is_empty()
 
   Builder.resume(Track.new(name))
 }
@@ -787,22 +790,19 @@ pub fn Builder.finish(take self) -> Track {
   take @track
 }
 
-pub fn Track.each_snapshot<E>(self, visit: fn(Day, Snapshot) fails E) {
-  var replay = Replay.new(self), rates = blank
-  for days in @snapshots {
-    for day in days.first..=days.last {
-      rates[@leads.nearest..@leads.furthest + 1].copy_from(replay.advance(self, day))
-      visit(day, rates)
-    }
-  }
-}
-
 pub fn Track.of(room: Room) -> Track {
+  claim result.name == room.name
+  claim every day: Day, lead: Lead { result.rate_on(day, lead) == room.rate_on(day, lead) }
+
   var builder = Builder.new(room.name)
   builder.rebuild(room.leads())
   days = room.snapshots()
   for at, day in days {
-    invariant every later in days[at..] { builder.is_before(later) }
+    invariant builder.name() == room.name and every later in days[at..] { builder.is_before(later) }
+    invariant every done: Day, lead: Lead {
+      builder.rate_on(done, lead)
+        == if days[..at].has(done) { room.rate_on(done, lead) } else { missing }
+    }
 
     builder.add(day, snapshot_of(room, day))
   }
@@ -811,39 +811,95 @@ pub fn Track.of(room: Room) -> Track {
 }
 
 fn snapshot_of(room: Room, day: Day) -> Snapshot {
+  claim every lead: Lead { result[lead] == room.rate_on(day, lead) }
+
   var rates = blank
-  each_stretch(day, stretch => {
-    if room.sheets.get(stretch.sheet) is some(sheet) and sheet.rows[stretch.row] is some(row) {
+  for number in history.sheet_of(day)..last_sheet(day) + 1 {
+    invariant every lead: Lead {
+      rates[lead]
+        == if is_on_earlier_sheet(day + lead, number) { room.rate_on(day, lead) } else { missing }
+    }
+
+    stretch = Stretch.of(day, number)
+    if room.sheets.get(number) is some(sheet) and sheet.rows[stretch.row] is some(row) {
       rates[stretch.lead..][..stretch.size].copy_from(row.value[stretch.column..][..stretch.size])
     }
-  })
+  }
 
   rates
 }
 
 pub fn Track.room(self) -> Room {
-  var room = Room { name: @name }
-  @each_snapshot((day, rates) => each_stretch(day, stretch => {
-    some_rates = rates[stretch.lead..][..stretch.size]
-    if some_rates.any(rate => rate != missing) {
-      var row = [missing; sheet_nights]
-      row[stretch.column..][..stretch.size].copy_from(some_rates)
-      room.sheets.get_or_insert_by(stretch.sheet, () => Sheet.new()).rows[stretch.row] = Box.of(row)
+  claim result.name == @name
+  claim every day: Day, lead: Lead {
+    day + lead > last_day or result.rate_on(day, lead) == @rate_on(day, lead)
+  }
+
+  var room = Room { name: @name }, replay = Replay.new(self)
+  days = days_in(@snapshots)
+  for at, day in days {
+    invariant room.name == @name and every later in days[at..] { replay.can_reach(self, later) }
+    invariant every done: Day, lead: Lead {
+      room.rate_on(done, lead)
+        == if days[..at].has(done) and done + lead <= last_day {
+          @rate_on(done, lead)
+        } else {
+          missing
+        }
     }
-  }))
+
+    put_snapshot(edit room, day, replay.snapshot(self, day))
+  }
 
   room
 }
 
-// The nights of a snapshot that are in one of a Room's sheets.
-data Stretch { sheet: history.SheetNumber, row: Size, column: Size, lead: Lead, size: Size }
-
-inline fn each_stretch(day: Day, visit: fn(Stretch)) {
-  last = min(day + max_lead, last_day)
-  for sheet in history.sheet_of(day)..=history.sheet_of(last) {
-    nights = history.Nights.of_sheet(sheet).overlap(day, last)
-    lead = nights.first - day
-    (row, column) = (history.row_of(nights.first, lead), history.column_of(nights.first))
-    visit(Stretch { sheet, row, column, lead, size: nights.last + 1 - nights.first })
+fn put_snapshot(edit room: Room, day: Day, rates: Snapshot) {
+  proved require every lead: Lead { room.rate_on(day, lead) == missing }
+  claim room.name == old room.name
+  claim every other: Day, lead: Lead {
+    room.rate_on(other, lead)
+      == if other == day and day + lead <= last_day {
+        rates[lead]
+      } else {
+        (old room).rate_on(other, lead)
+      }
   }
+
+  for number in history.sheet_of(day)..last_sheet(day) + 1 {
+    invariant room.name == old room.name
+    invariant every other: Day, lead: Lead {
+      room.rate_on(other, lead)
+        == if other == day and is_on_earlier_sheet(day + lead, number) {
+          rates[lead]
+        } else {
+          (old room).rate_on(other, lead)
+        }
+    }
+
+    stretch = Stretch.of(day, number)
+    some_rates = rates[stretch.lead..][..stretch.size]
+    if some_rates.any(rate => rate != missing) {
+      var row = [missing; sheet_nights]
+      row[stretch.column..][..stretch.size].copy_from(some_rates)
+      room.set_row(number, stretch.row, row)
+    }
+  }
+}
+
+// The last of a Room's sheets that the day's snapshot covers.
+fn last_sheet(day: Day) -> SheetNumber { history.sheet_of(min(day + max_lead, last_day)) }
+
+spec fn is_on_earlier_sheet(night: Int, number: Int) -> Bool {
+  night <= last_day and night < history.first_monday + number * sheet_nights
+}
+
+// The nights of a snapshot that are in one of a Room's sheets.
+data Stretch { row: history.RowNumber, column: Size, lead: Lead, size: Size }
+
+inline fn Stretch.of(day: Day, sheet: SheetNumber) -> Stretch {
+  nights = history.Nights.of_sheet(sheet).overlap(day, min(day + max_lead, last_day))
+  lead = nights.first - day
+  (row, column) = (history.row_of(nights.first, lead), history.column_of(nights.first))
+  Stretch { row, column, lead, size: nights.last + 1 - nights.first }
 }
