@@ -21,9 +21,12 @@ pub data Link { parent: Size, markup: Markup }
 pub fn Basis.ladder(self, ladders: [Ladder]) -> Ladder {
   match self {
     :own(own) => own
-    :linked(link) =>
-      Ladder.of(ladders[link.parent].rungs.filter_map(rung => link.markup.apply(rung)))
+    :linked(link) => link.ladder(ladders[link.parent])
   }
+}
+
+pub fn Link.ladder(self, parents: Ladder) -> Ladder {
+  Ladder.of(parents.rungs.filter_map(rung => @markup.apply(rung)))
 }
 
 pub fn put(edit out: List<u8>, number: Int) { leb128.put(edit out, u64(number)) }

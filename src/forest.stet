@@ -60,6 +60,10 @@ pub fn Forest.link(edit self, room: Size, parent: Size) -> Bool {
 // Returns the rooms in an order that has each after the one that it follows.
 pub fn Forest.parents_first(self) -> List<Size> {
   claim every room in result { room < @nodes.size }
+  claim every room: Size { room >= @nodes.size or result.has(room) }
+  claim every j in 0..result.size, i in 0..j {
+    result[i] != result[j] and @nodes[result[i]].parent != result[j]
+  }
 
   List.filled_by(@nodes.size, room => Size(room)).sorted_by(room => @nodes[room].depth)
 }

@@ -44,15 +44,16 @@ inline fn guide_for(basis: Basis, tracks: [Track], number: PageNumber) -> Guide?
   Guide { page: try tracks[link.parent].page(number), markup: link.markup }
 }
 
-// Codes one of `tracks`, with odds that suit its first `studied` pages.
+// Codes one of `tracks`, with odds that suit its first `studied` pages. The ladder is the basis's.
 pub fn code_room(
   track: Track,
   studied: Size,
   basis: Basis,
+  ladder: Ladder,
   tracks: [Track],
-  ladders: [Ladder],
 ) -> Coding {
-  ladder = basis.ladder(ladders)
+  claim result.basis == basis
+
   tokens = parallel.map(track.pages, page => {
     page_codec.tokens_of(page, ladder, guide_for(basis, tracks, page.number))
   })
@@ -108,6 +109,8 @@ fn put_levels(edit out: List<u8>, levels: Levels) {
 // smaller than this. It's a size to four bits, so that it takes one byte whichever basis wins.
 pub type Limit { code: u8 }
 
+Limit is Equal
+
 pub const no_limit = Limit { code: 255 }
 
 pub fn Limit.size(self) -> Size { ((8 + Int(@code) % 8) << (Int(@code) / 8)) / 16 }
@@ -137,7 +140,17 @@ fn size_of_pages(pages: [u8], count: Size) -> Size? {
 }
 
 pub fn put_record(edit out: List<u8>, track: Track, coding: Coding, limit: Limit) {
+  // So a coding that's smaller makes the archive smaller by just as much.
+  claim out.size == old out.size + 1 + heading(track).size + coding.size()
+
   out.push(limit.code)
+  out.extend(heading(track))
+  out.extend(coding.head())
+  out.extend(coding.pages)
+}
+
+fn heading(track: Track) -> List<u8> {
+  var out = List<u8>()
   cursor.put_length_prefixed(edit out, track.name)
   put_all(edit out, [track.leads.nearest, track.leads.furthest, track.snapshots.size])
   var free: Int = first_day
@@ -146,8 +159,7 @@ pub fn put_record(edit out: List<u8>, track: Track, coding: Coding, limit: Limit
     free = days.last + 2
   }
 
-  out.extend(coding.head())
-  out.extend(coding.pages)
+  out
 }
 
 // A room whose pages haven't been decoded yet.
@@ -158,6 +170,14 @@ pub data Record {
   odds: OwnOdds,
   pages: [u8],
   size: Size,
+}
+
+pub fn Record.coding(self) -> Coding { Coding { basis: @basis, odds: @odds, pages: @pages } }
+
+pub fn Record.holds(self, coding: Coding, limit: Limit) -> Bool {
+  claim result == (@coding() == coding and @limit == limit)
+
+  @limit == limit and @basis == coding.basis and @odds == coding.odds and @pages == coding.pages
 }
 
 // Keeps the record's basis, its odds and its pages before `first`. `track` has the rest.

@@ -63,6 +63,11 @@ pub data Proposal { links: List<Link?>, forest: Forest }
 // `samples` has one for each room. The best links are taken first, and one that would close a
 // circle gives way to that room's next best.
 pub fn propose(rooms: [Track], samples: [List<Change>]) -> Proposal {
+  claim result.links.size == rooms.size and result.forest.nodes.size == rooms.size
+
+  // The links that it proposes are those of a Forest, so they have no circle.
+  claim every room, link in result.links { result.forest.nodes[room].parent == link?.parent }
+
   by_room = parallel.filled_by(rooms.size, room => candidates_for(room, rooms, samples[room]))
 
   // In a tie, the cheapest parent wins, which gives a hotel's usual list of supplements.

@@ -5,12 +5,12 @@
 // time. So on most mornings those stay the same, and `extend` only has to code the pages that are
 // still open.
 import parallel
-import ./basis { Damaged, Link }
+import ./basis { Basis, Damaged, Link }
 import ./history { Nights, all_nights, first_day, last_day }
-import ./hotel_codec { Coding, Limit, code_room }
+import ./hotel_codec { Coding, Limit, code_room, read_records }
 import ./ladder { Ladder, Tally }
-import ./link_search
-import ./page { first_night, page_of }
+import ./link_search { Proposal }
+import ./page { Page, first_night, page_of }
 import ./rate { missing }
 import ./track { Hotel, Track }
 
@@ -27,36 +27,89 @@ fn study_end(track: Track) -> Int {
   page_of(last + track.leads.nearest) / pages_studied_at_once * pages_studied_at_once
 }
 
+fn studied_count(track: Track) -> Size {
+  end = study_end(track)
+  track.pages.partition_point(page => page.number < end)
+}
+
 pub fn pack_tracks(tracks: [Track]) -> List<u8> {
   claim unpacks_to(result, all_nights, tracks)
+  claim has_records(result, choose(tracks, proposal_for(tracks)))
 
-  studied = tracks.map(track => {
-    end = study_end(track)
-    track.pages.partition_point(page => page.number < end)
-  })
+  // In the bytes that are saved, a room only has a link if that makes it smaller.
+  claim read_records(result) returns records
+    and records.size == tracks.size
+    and every i in 0..tracks.size {
+      keeps_link_rule(records[i].coding(), records[i].limit, by_itself(tracks[i]))
+    }
 
-  own_ladders = parallel.filled_by(tracks.size, i => ladder_for(tracks[i], studied[i]))
-  samples = List.filled_by(tracks.size, i => link_search.sample(tracks[i], studied[i]))
-  proposal = link_search.propose(tracks, samples)
+  written(choose(tracks, proposal_for(tracks)), all_nights, tracks)
+}
 
-  // A linked room's ladder comes from its parent's, so the parent has to be settled first.
-  var ladders = List.filled(tracks.size, Ladder.of([]))
-  var records = List.filled(tracks.size, List<u8>())
-  for i in proposal.forest.parents_first() {
-    (coding, limit) =
-      cheapest(tracks[i], studied[i], own_ladders[i], proposal.links[i], tracks, ladders)
-    ladders[i] = coding.basis.ladder(ladders)
-    hotel_codec.put_record(edit records[i], tracks[i], coding, limit)
+// One way to code a room. Any room that follows it marks up this ladder.
+data Trial { coding: Coding, floor: Limit, ladder: Ladder }
+
+// The way that won, and the floor of the one that lost.
+data Choice { coding: Coding, limit: Limit }
+
+spec fn keeps_link_rule(coding: Coding, limit: Limit, alone: Trial) -> Bool {
+  if coding.basis is :linked(_) {
+    coding.size() < alone.coding.size() and limit == alone.floor
+  } else {
+    coding == alone.coding
+  }
+}
+
+// If a link was proposed, the choice is what `cheapest` made of the room with it and without.
+spec fn is_weighed(choice: Choice, track: Track, proposed: Link?, tracks: [Track]) -> Bool {
+  link = proposed else return true
+  any ladder: Ladder {
+    choice == cheapest(by_itself(track), try_basis(track, :linked(link), ladder, tracks))
+  }
+}
+
+fn proposal_for(tracks: [Track]) -> Proposal {
+  link_search.propose(tracks, tracks.map(track => link_search.sample(track, studied_count(track))))
+}
+
+fn choose(tracks: [Track], proposal: Proposal) -> List<Choice> {
+  require proposal.links.size == tracks.size, proposal.forest.nodes.size == tracks.size
+  claim result.size == tracks.size
+  claim every i in 0..tracks.size { is_weighed(result[i], tracks[i], proposal.links[i], tracks) }
+  claim every i in 0..tracks.size {
+    keeps_link_rule(result[i].coding, result[i].limit, by_itself(tracks[i]))
   }
 
-  checked(records.flatten(), all_nights, tracks)
+  trials = parallel.filled_by(tracks.size, i => by_itself(tracks[i]))
+  var ladders = trials.map(alone => alone.ladder)
+  var choices = trials.map(alone => Choice { coding: alone.coding, limit: hotel_codec.no_limit })
+
+  // A linked room's ladder comes from its parent's, so the parent has to be settled first.
+  order = proposal.forest.parents_first()
+  for at, i in order {
+    invariant choices.size == tracks.size
+    invariant every k in order[..at] {
+      is_weighed(choices[k], tracks[k], proposal.links[k], tracks)
+    }
+
+    invariant every k in 0..tracks.size {
+      keeps_link_rule(choices[k].coding, choices[k].limit, trials[k])
+    }
+
+    link = proposal.links[i] else continue
+    linked = try_basis(tracks[i], :linked(link), link.ladder(ladders[link.parent]), tracks)
+    choices[i] = cheapest(trials[i], linked)
+    if choices[i].coding.basis is :linked(_) { ladders[i] = linked.ladder }
+  }
+
+  choices
 }
 
 // Returns what packing a hotel's part afresh with more rates would, without decoding the pages that
 // have gone by. Returns none if the rates aren't just later snapshots of the same rooms, or if they
 // could change a ladder or a link.
 pub fn extend(part: [u8], more: [Track]) -> List<u8>? fails Damaged {
-  records = hotel_codec.read_records(part)
+  records = read_records(part)
   var first_open: Int = last_day
   for later in more {
     track = (try records.first_where(record => record.track.name == later.name)).track
@@ -71,23 +124,34 @@ pub fn extend(part: [u8], more: [Track]) -> List<u8>? fails Damaged {
   hotel.merge(more) catch _ { return none }
   tracks = hotel.tracks
   var ladders = List.filled(tracks.size, Ladder.of([]))
-  var extended = List.filled(tracks.size, List<u8>())
+  var choices = records.map(record => Choice {
+    coding: Coding { basis: record.basis, odds: record.odds, pages: [] },
+    limit: record.limit,
+  })
+
   for i in basis.forest_of(records.map(record => record.basis)).parents_first() {
     record = records[i]
     if study_end(tracks[i]) != study_end(record.track) { return none }
     ladders[i] = record.basis.ladder(ladders)
     coding = record.recoded_from(page_of(open.first), tracks[i], tracks, ladders[i])
     if coding.size() >= record.limit.size() { return none }
-    hotel_codec.put_record(edit extended[i], tracks[i], coding, record.limit)
+    choices[i].coding = coding
   }
 
-  checked(extended.flatten(), open, tracks)
+  written(choices, open, tracks)
 }
 
 // People delete what they've packed, so a bug has to stop the program before anything is saved.
-fn checked(take bytes: List<u8>, nights: Nights, tracks: [Track]) -> List<u8> {
+fn written(choices: [Choice], nights: Nights, tracks: [Track]) -> List<u8> {
   claim unpacks_to(result, nights, tracks)
+  claim has_records(result, choices)
 
+  var bytes = List<u8>()
+  for i, choice in choices {
+    hotel_codec.put_record(edit bytes, tracks[i], choice.coding, choice.limit)
+  }
+
+  if not has_records(bytes, choices) { panic("the records don't read back as they were chosen") }
   if not unpacks_to(bytes, nights, tracks) {
     panic("the packed prices don't unpack to the same ones")
   }
@@ -95,10 +159,15 @@ fn checked(take bytes: List<u8>, nights: Nights, tracks: [Track]) -> List<u8> {
   bytes
 }
 
-// Finds the ladder from the track's first `studied` pages.
-fn ladder_for(track: Track, studied: Size) -> Ladder {
+fn has_records(bytes: [u8], choices: [Choice]) -> Bool {
+  records = read_records(bytes) catch _ { return false }
+  records.size == choices.size
+    and every i, choice in choices { records[i].holds(choice.coding, choice.limit) }
+}
+
+fn ladder_for(studied: [Page]) -> Ladder {
   var tally = Tally.new()
-  for page in track.pages[..studied] {
+  for page in studied {
     // Neighboring nights that change to one price together count once, since that was one decision.
     for column, rate in page.openings {
       if rate.cents() is some(cents) and page.openings.get(column - 1) != rate {
@@ -119,36 +188,36 @@ fn ladder_for(track: Track, studied: Size) -> Ladder {
   if found.is_every_amount() { Ladder.of([]) } else { found }
 }
 
-// Codes the room both ways, so that a link is judged by real bytes, with its exceptions and its own
-// description counted. Returns the coding that it chose, and a limit from the other.
-fn cheapest(
-  track: Track,
-  studied: Size,
-  own: Ladder,
-  proposed: Link?,
-  tracks: [Track],
-  ladders: [Ladder],
-) -> (Coding, Limit) {
-  claim result.0 == code_room(track, studied, result.0.basis, tracks, ladders)
+// Codes the room with a ladder of its own.
+fn by_itself(track: Track) -> Trial {
+  claim result.coding.basis is :own(_)
 
+  ladder = ladder_for(track.pages[..studied_count(track)])
+  try_basis(track, :own(ladder), ladder, [])
+}
+
+fn try_basis(track: Track, basis: Basis, take ladder: Ladder, tracks: [Track]) -> Trial {
+  claim result.coding.basis == basis
+
+  studied = studied_count(track)
+  coding = code_room(track, studied, basis, ladder, tracks)
+  Trial { floor: coding.limit(studied), coding, ladder }
+}
+
+// The room has been coded both ways, so that a link is judged by real bytes, with its exceptions
+// and its own description counted.
+fn cheapest(alone: Trial, linked: Trial) -> Choice {
   // The link is kept exactly when the room takes fewer bytes with it.
-  claim if proposed is some(link) {
-    (result.0.basis == :linked(link))
-      == (code_room(track, studied, :linked(link), tracks, ladders).size()
-        < code_room(track, studied, :own(own), tracks, ladders).size())
-  }
+  claim result.coding
+    == if linked.coding.size() < alone.coding.size() { linked.coding } else { alone.coding }
 
   // However bad a link is proposed, the room is never the bigger for it.
-  claim result.0.size() <= code_room(track, studied, :own(own), tracks, ladders).size()
-  claim result.0.basis == :own(own) or (proposed is some(link) and result.0.basis == :linked(link))
+  claim result.coding.size() <= alone.coding.size()
 
-  alone = code_room(track, studied, :own(own), tracks, ladders)
-  link = proposed else return (alone, hotel_codec.no_limit)
-  linked = code_room(track, studied, :linked(link), tracks, ladders)
-  if linked.size() < alone.size() {
-    (linked, alone.limit(studied))
+  if linked.coding.size() < alone.coding.size() {
+    Choice { coding: linked.coding, limit: alone.floor }
   } else {
-    (alone, linked.limit(studied))
+    Choice { coding: alone.coding, limit: linked.floor }
   }
 }
 

@@ -1,7 +1,7 @@
 import random
 import ./history { Nights, Room }
 import ./basis { Damaged }
-import ./hotel_codec { decode_tracks, read_records }
+import ./hotel_codec { decode_tracks }
 import ./markup { Markup, Percent }
 import ./page { page_of }
 import ./rate { Cents, Rate }
@@ -127,6 +127,18 @@ test "the packer's own check tells a free night from a closed one" {
   shut = room_of("double", 1, 1, (_, _) => rate.closed)
   expect unpacks_to(pack_rooms([free]), all_nights, [Track.of(free)])
   expect not unpacks_to(pack_rooms([free]), all_nights, [Track.of(shut)])
+}
+
+test "the packer's own check tells the records that were chosen from any others" {
+  tracks = [Track.of(busy_room("double", 1, 30, 30)), Track.of(busy_room("twin", 1, 30, 30))]
+  var choices = choose(tracks, proposal_for(tracks))
+  expect has_records(pack_tracks(tracks), choices)
+  for edit choice in choices { choice.limit = hotel_codec.no_limit }
+  expect not has_records(pack_tracks(tracks), choices)
+  expect not has_records(
+    pack_tracks(tracks),
+    tracks.map(track => Choice { coding: by_itself(track).coding, limit: hotel_codec.no_limit }),
+  )
 }
 
 test "the ladder is found" {
