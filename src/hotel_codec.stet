@@ -44,22 +44,16 @@ inline fn guide_for(basis: Basis, tracks: [Track], number: PageNumber) -> Guide?
   Guide { page: try tracks[link.parent].page(number), markup: link.markup }
 }
 
-// Codes one of `tracks`, with odds that suit its first `studied` pages. The ladder is the basis's.
-pub fn code_room(
-  track: Track,
-  studied: Size,
-  basis: Basis,
-  ladder: Ladder,
-  tracks: [Track],
-) -> Coding {
+// Codes some pages of one of `tracks`, with odds that suit them. The ladder is the basis's.
+pub fn Coding.of(pages: [Page], basis: Basis, ladder: Ladder, tracks: [Track]) -> Coding {
   claim result.basis == basis
 
-  tokens = parallel.map(track.pages, page => {
+  tokens = parallel.map(pages, page => {
     page_codec.tokens_of(page, ladder, guide_for(basis, tracks, page.number))
   })
 
   var counts: Counts = [[0; symbol_count]; context_count + 1]
-  for some_tokens in tokens[..studied] { page_codec.count(some_tokens, edit counts) }
+  for some_tokens in tokens { page_codec.count(some_tokens, edit counts) }
   var coding = Coding { basis, odds: odds_for(counts), pages: [] }
   model = model_of(coding.odds)
   for bytes in parallel.map(tokens, some_tokens => page_codec.encode(some_tokens, model)) {
@@ -67,6 +61,21 @@ pub fn code_room(
   }
 
   coding
+}
+
+// Codes the pages that come next, with the odds that it has.
+pub fn Coding.add_pages(edit self, pages: [Page], ladder: Ladder, tracks: [Track]) {
+  claim @basis == old @basis and @odds == old @odds and (old @pages).is_prefix_of(@pages)
+
+  model = model_of(@odds)
+  coded = parallel.map(pages, page => {
+    page_codec.encode(
+      page_codec.tokens_of(page, ladder, guide_for(@basis, tracks, page.number)),
+      model,
+    )
+  })
+
+  for bytes in coded { cursor.put_length_prefixed(edit @pages, bytes) }
 }
 
 fn odds_for(counts: Counts) -> OwnOdds {
@@ -123,12 +132,6 @@ pub fn Limit.at_most(size: Size) -> Limit {
   limit
 }
 
-// No later snapshot changes the first `studied` pages, so the coding can't get smaller than they
-// are.
-pub fn Coding.limit(self, studied: Size) -> Limit {
-  Limit.at_most(size_of_pages(@pages, studied) else panic("the pages were just coded"))
-}
-
 // Returns how many bytes the first few pages take.
 fn size_of_pages(pages: [u8], count: Size) -> Size? {
   var input = cursor.new(pages)
@@ -180,24 +183,24 @@ pub fn Record.holds(self, coding: Coding, limit: Limit) -> Bool {
   @limit == limit and @basis == coding.basis and @odds == coding.odds and @pages == coding.pages
 }
 
-// Keeps the record's basis, its odds and its pages before `first`. `track` has the rest.
-pub fn Record.recoded_from(
-  self,
-  first: PageNumber,
-  track: Track,
-  tracks: [Track],
-  ladder: Ladder,
-) -> Coding fails Damaged {
-  kept = size_of_pages(@pages, @track.page_numbers().count(number => number < first))
-    else fail Damaged {}
-  var coding = Coding { basis: @basis, odds: @odds, pages: @pages[..kept] }
-  model = model_of(@odds)
-  for page in track.pages {
-    tokens = page_codec.tokens_of(page, ladder, guide_for(@basis, tracks, page.number))
-    cursor.put_length_prefixed(edit coding.pages, page_codec.encode(tokens, model))
+// Returns its coding of just the pages before `end`.
+pub fn Record.coding_before(self, end: PageNumber) -> Coding fails Damaged {
+  claim if succeeds {
+    result.basis == @basis and result.odds == @odds and result.pages.is_prefix_of(@pages)
   }
 
-  coding
+  kept = size_of_pages(@pages, @track.page_numbers().count(number => number < end))
+    else fail Damaged {}
+  Coding { basis: @basis, odds: @odds, pages: @pages[..kept] }
+}
+
+// Returns whether it only adds later snapshots to the other, and has the very same pages before
+// `end`, with all that decoding them depends on.
+pub fn Record.continues(self, earlier: Record, end: PageNumber) -> Bool {
+  @track.continues(earlier.track)
+    and @basis == earlier.basis
+    and @odds == earlier.odds
+    and ((@coded_pages(0, end - 1) == earlier.coded_pages(0, end - 1)) catch _ { false })
 }
 
 pub fn read_records(bytes: [u8]) -> List<Record> fails Damaged {
@@ -280,6 +283,12 @@ pub fn decode_tracks(bytes: [u8], nights: Nights) -> List<Track> fails Damaged {
     }
   }
 
+  claim if succeeds {
+    read_records(bytes) returns found
+      and found.size == result.size
+      and every i in 0..found.size { result[i].has_heading_of(found[i].track) }
+  }
+
   records = read_records(bytes)
   var tracks = records.map(record => record.track)
   var ladders = List.filled(records.size, Ladder.of([]))
@@ -305,25 +314,29 @@ fn decode_pages(record: Record, nights: Nights, ladder: Ladder, tracks: [Track])
   }
 
   model = model_of(record.odds)
-  parallel.map(record.coded_pages(nights), ((number, bytes)) => {
+  parallel.map(record.coded_pages(page_of(nights.first), last_page(nights)), ((number, bytes)) => {
     guide = guide_for(record.basis, tracks, number)
     page_codec.decode(bytes, number, columns, model, ladder, guide) else fail Damaged {}
   })
 }
 
-// Returns the pages that have any of those nights. The calendar's last night stands for any after
-// it.
-fn Record.coded_pages(self, nights: Nights) -> List<(PageNumber, [u8])> fails Damaged {
+// The calendar's last night stands for any after it.
+fn last_page(nights: Nights) -> PageNumber {
+  page_of(if nights.last == last_day { last_day + max_lead } else { nights.last })
+}
+
+// Returns the pages whose numbers are from `first` to `last`.
+fn Record.coded_pages(self, first: PageNumber, last: Int) -> List<(PageNumber, [u8])>
+    fails Damaged {
   claim if succeeds {
     every j in 0..result.size, i in 0..j { result[i].0 < result[j].0 }
   }
 
-  last = page_of(if nights.last == last_day { last_day + max_lead } else { nights.last })
   var input = cursor.new(@pages), found = List<(PageNumber, [u8])>()
   for number in @track.page_numbers() {
     if number > last { return found }
     bytes = input.length_prefixed() catch _ { fail Damaged {} }
-    if number >= page_of(nights.first) { found.push((number, bytes)) }
+    if number >= first { found.push((number, bytes)) }
   }
 
   if not input.is_at_end() { fail Damaged {} }

@@ -9,7 +9,7 @@ fn linked(parent: Size) -> Basis { :linked(Link { parent, markup: :amount(2000) 
 fn encoded(tracks: [Track], bases: [Basis], ladders: [Ladder]) -> List<u8> {
   var out = List<u8>()
   for i, basis in bases {
-    coding = code_room(tracks[i], tracks[i].pages.size, basis, basis.ladder(ladders), tracks)
+    coding = Coding.of(tracks[i].pages, basis, basis.ladder(ladders), tracks)
     put_record(edit out, tracks[i], coding, no_limit)
   }
 
@@ -46,11 +46,6 @@ test "a busy room has odds of its own, and they come back" {
 
 test "prices that never change cost a few bytes a page" {
   track = Track.of(room_of("double", 100, 365, (_, night) => Rate.of(levels[Int(night % 7 >= 5)])))
-  expect code_room(
-    track,
-    track.pages.size,
-    :own(Ladder.of(levels)),
-    Ladder.of(levels),
-    [],
-  ).pages.size < 8 * track.pages.size
+  expect Coding.of(track.pages, :own(Ladder.of(levels)), Ladder.of(levels), []).pages.size
+    < 8 * track.pages.size
 }

@@ -7,12 +7,12 @@
 import parallel
 import ./basis { Basis, Damaged, Link }
 import ./history { Nights, all_nights, first_day, last_day }
-import ./hotel_codec { Coding, Limit, code_room, read_records }
+import ./hotel_codec { Coding, Limit, Record, decode_tracks, read_records }
 import ./ladder { Ladder, Tally }
 import ./link_search { Proposal }
-import ./page { Page, first_night, page_of }
+import ./page { Page, PageNumber, first_night, page_of }
 import ./rate { missing }
-import ./track { Hotel, Track }
+import ./track { Hotel, Line, Track, has_line }
 
 const most_snapshots_studied_whole = 365
 const pages_studied_at_once = 2
@@ -27,9 +27,11 @@ fn study_end(track: Track) -> Int {
   page_of(last + track.leads.nearest) / pages_studied_at_once * pages_studied_at_once
 }
 
-fn studied_count(track: Track) -> Size {
+fn studied_pages(track: Track) -> [Page] {
+  claim result == track.pages.filter(page => page.number < study_end(track))
+
   end = study_end(track)
-  track.pages.partition_point(page => page.number < end)
+  track.pages[..track.pages.partition_point(page => page.number < end)]
 }
 
 pub fn pack_tracks(tracks: [Track]) -> List<u8> {
@@ -69,7 +71,10 @@ spec fn is_weighed(choice: Choice, track: Track, proposed: Link?, tracks: [Track
 }
 
 fn proposal_for(tracks: [Track]) -> Proposal {
-  link_search.propose(tracks, tracks.map(track => link_search.sample(track, studied_count(track))))
+  link_search.propose(
+    tracks,
+    tracks.map(track => link_search.sample(track, studied_pages(track).size)),
+  )
 }
 
 fn choose(tracks: [Track], proposal: Proposal) -> List<Choice> {
@@ -109,7 +114,69 @@ fn choose(tracks: [Track], proposal: Proposal) -> List<Choice> {
 // have gone by. Returns none if the rates aren't just later snapshots of the same rooms, or if they
 // could change a ladder or a link.
 pub fn extend(part: [u8], more: [Track]) -> List<u8>? fails Damaged {
+  claim if succeeds and result is some(bytes) {
+    read_records(part) returns before
+      and read_records(bytes) returns after
+      and first_open_page(before, more) is some(open)
+      and after.size == before.size
+      and every i in 0..before.size {
+        keeps_choice(after[i], before[i], open) and after[i].continues(before[i], open)
+      }
+  }
+
+  // The open pages have the lines that they had, those of `more`, and no others.
+  claim if succeeds and result is some(bytes) {
+    read_records(part) returns records
+      and first_open_page(records, more) is some(first_open)
+      and decode_tracks(part, nights_from(first_open)) returns before
+      and decode_tracks(bytes, nights_from(first_open)) returns after
+      and every line: Line {
+        has_line(after, line) == (has_line(before, line) or has_line(more, line))
+      }
+  }
+
   records = read_records(part)
+  first_open = try first_open_page(records, more)
+  if records.any(record => study_end(record.track) > first_open) { return none }
+
+  open = nights_from(first_open)
+  var hotel = Hotel { name: "", tracks: decode_tracks(part, open) }
+  hotel.merge(more) catch _ { return none }
+  tracks = hotel.tracks
+  var ladders = List.filled(records.size, Ladder.of([]))
+  for i in basis.forest_of(records.map(record => record.basis)).parents_first() {
+    ladders[i] = records[i].basis.ladder(ladders)
+  }
+
+  var choices = List<Choice>()
+  for i, record in records {
+    invariant choices.size == i and every k in 0..i {
+      choices[k].coding.basis == records[k].basis
+        and choices[k].limit == records[k].limit
+        and choices[k].coding.size() < records[k].limit.size()
+        and k < tracks.size
+        and study_end(tracks[k]) == study_end(records[k].track)
+    }
+
+    if study_end(tracks[i]) != study_end(record.track) { return none }
+    var coding = record.coding_before(first_open)
+    coding.add_pages(tracks[i].pages, ladders[i], tracks)
+    if coding.size() >= record.limit.size() { return none }
+    choices.push(Choice { coding, limit: record.limit })
+  }
+
+  bytes = written(choices, open, tracks)
+  after = read_records(bytes)
+  if not (every i, record in records { after[i].continues(record, first_open) }) {
+    panic("the pages that have gone by aren't as they were")
+  }
+
+  bytes
+}
+
+// Returns the first page that's covered by the last snapshot of a room that has more. Returns none
+// unless `more` is just later snapshots of the same rooms.
+fn first_open_page(records: [Record], more: [Track]) -> PageNumber? {
   var first_open: Int = last_day
   for later in more {
     track = (try records.first_where(record => record.track.name == later.name)).track
@@ -117,28 +184,51 @@ pub fn extend(part: [u8], more: [Track]) -> List<u8>? fails Damaged {
     first_open = min(first_open, (try track.last_snapshot()) + track.leads.nearest)
   }
 
-  open = Nights { first: max(first_night(page_of(first_open)), first_day), last: last_day }
-  if records.any(record => study_end(record.track) > page_of(open.first)) { return none }
+  page_of(first_open)
+}
 
-  var hotel = Hotel { name: "", tracks: hotel_codec.decode_tracks(part, open) }
-  hotel.merge(more) catch _ { return none }
-  tracks = hotel.tracks
-  var ladders = List.filled(tracks.size, Ladder.of([]))
-  var choices = records.map(record => Choice {
-    coding: Coding { basis: record.basis, odds: record.odds, pages: [] },
-    limit: record.limit,
-  })
+fn nights_from(first: PageNumber) -> Nights {
+  Nights { first: max(first_night(first), first_day), last: last_day }
+}
 
-  for i in basis.forest_of(records.map(record => record.basis)).parents_first() {
-    record = records[i]
-    if study_end(tracks[i]) != study_end(record.track) { return none }
-    ladders[i] = record.basis.ladder(ladders)
-    coding = record.recoded_from(page_of(open.first), tracks[i], tracks, ladders[i])
-    if coding.size() >= record.limit.size() { return none }
-    choices[i].coding = coding
-  }
+// The room has the same basis and limit, and is still smaller than that. The same pages are
+// studied, and none of them is open.
+spec fn keeps_choice(after: Record, before: Record, first_open: Int) -> Bool {
+  after.basis == before.basis
+    and after.limit == before.limit
+    and after.coding().size() < before.limit.size()
+    and study_end(after.track) == study_end(before.track) <= first_open
+}
 
-  written(choices, open, tracks)
+// A link that `extend` keeps still saves bytes on the room's whole history, which it never decodes.
+// `earlier` and `later` are that history, before and after.
+pub proof fn kept_link_still_saves(
+  before: Record,
+  after: Record,
+  first_open: Int,
+  earlier: Track,
+  later: Track,
+) {
+  require before.limit == own_floor(studied_pages(earlier))
+  require keeps_choice(after, before, first_open)
+  require earlier.has_heading_of(before.track) and later.has_heading_of(after.track)
+  require earlier.pages.filter(page => page.number < first_open)
+    == later.pages.filter(page => page.number < first_open)
+  claim if by_itself(later) returns alone { after.coding().size() < alone.coding.pages.size }
+
+  // So the same holds the next morning.
+  claim after.limit == own_floor(studied_pages(later))
+
+  prove study_end(earlier) == study_end(later) <= first_open
+
+  has_same_start(earlier.pages, later.pages, first_open, study_end(earlier))
+  prove studied_pages(earlier) == studied_pages(later)
+}
+
+proof fn has_same_start(a: [Page], b: [Page], end: Int, sooner: Int) {
+  require sooner <= end
+    and a.filter(page => page.number < end) == b.filter(page => page.number < end)
+  claim a.filter(page => page.number < sooner) == b.filter(page => page.number < sooner)
 }
 
 // People delete what they've packed, so a bug has to stop the program before anything is saved.
@@ -191,17 +281,31 @@ fn ladder_for(studied: [Page]) -> Ladder {
 // Codes the room with a ladder of its own.
 fn by_itself(track: Track) -> Trial {
   claim result.coding.basis is :own(_)
+  claim result.floor == own_floor(studied_pages(track))
+    and result.floor.size() <= result.coding.pages.size
 
-  ladder = ladder_for(track.pages[..studied_count(track)])
+  ladder = ladder_for(studied_pages(track))
   try_basis(track, :own(ladder), ladder, [])
 }
 
-fn try_basis(track: Track, basis: Basis, take ladder: Ladder, tracks: [Track]) -> Trial {
-  claim result.coding.basis == basis
+// With a ladder of its own, no room that has these studied pages takes less, whatever follows them.
+fn own_floor(studied: [Page]) -> Limit {
+  ladder = ladder_for(studied)
+  Limit.at_most(Coding.of(studied, :own(ladder), ladder, []).pages.size)
+}
 
-  studied = studied_count(track)
-  coding = code_room(track, studied, basis, ladder, tracks)
-  Trial { floor: coding.limit(studied), coding, ladder }
+fn try_basis(track: Track, basis: Basis, take ladder: Ladder, tracks: [Track]) -> Trial {
+  claim result.coding.basis == basis and result.floor.size() <= result.coding.pages.size
+  claim result.floor
+    == Limit.at_most(Coding.of(studied_pages(track), basis, old ladder, tracks).pages.size)
+
+  studied = studied_pages(track)
+  var coding = Coding.of(studied, basis, ladder, tracks)
+
+  // No later snapshot changes the studied pages, so the coding can't get smaller than they are.
+  floor = Limit.at_most(coding.pages.size)
+  coding.add_pages(track.pages[studied.size..], ladder, tracks)
+  Trial { coding, floor, ladder }
 }
 
 // The room has been coded both ways, so that a link is judged by real bytes, with its exceptions
@@ -222,5 +326,5 @@ fn cheapest(alone: Trial, linked: Trial) -> Choice {
 }
 
 fn unpacks_to(bytes: [u8], nights: Nights, tracks: [Track]) -> Bool {
-  (hotel_codec.decode_tracks(bytes, nights) catch _ { return false }) == tracks
+  (decode_tracks(bytes, nights) catch _ { return false }) == tracks
 }

@@ -1,7 +1,6 @@
 import random
 import ./history { Nights, Room }
 import ./basis { Damaged }
-import ./hotel_codec { decode_tracks }
 import ./markup { Markup, Percent }
 import ./page { page_of }
 import ./rate { Cents, Rate }
@@ -228,4 +227,77 @@ test "a new room, a further night or an earlier day needs packing afresh" {
   )
 
   expect extend(pack_tracks([track.between(1, 375)]), [more]) is none
+}
+
+test "add's own check tells when the pages that have gone by aren't as they were" {
+  track = Track.of(busy_room("double", 1, 380, 10))
+  part = pack_tracks([track.between(0, 370)])
+  (before, open) = (read_records(part)[0], page_of(monday + 369))
+  extended = extend(part, [track.between(370, 371)]) else panic("it's only a later snapshot")
+  after = read_records(extended)[0]
+  expect after.continues(before, open) and not before.continues(after, open)
+
+  var changed = copy after.pages
+  changed[1] ^= 1
+  expect not Record { ..after, pages: changed }.continues(before, open)
+  expect not Record { ..after, basis: :own(Ladder.of([1])) }.continues(before, open)
+  expect not Record { ..after, track: track.between(1, 371) }.continues(before, open)
+}
+
+// Returns three rooms that have a year of daily snapshots. Then each misses some days, and the last
+// may stop following the first, or stop altogether. Their nights begin at different leads.
+fn unsteady_rooms(edit rng: random.Rng, count: Int) -> List<Track> {
+  var rungs = List.filled_by(count + 50, _ => rng.below(8))
+  var builders = ["a", "b", "c"].map(name => Builder.new(name))
+  (nearest, strays_from, stops_from) =
+    ([0, 30 * rng.below(2), 0], rng.between(366, count + 20), rng.between(366, count + 20))
+  for day in 0..count {
+    rungs[day + rng.below(40)] = rng.below(8)
+    for room, edit builder in builders {
+      if day > 366 and (rng.below(5) == 0 or (room == 2 and day > stops_from)) { continue }
+      var rates = track.blank
+      for lead in nearest[room]..nearest[room] + 12 {
+        rung = if room == 2 and day > strays_from { 0 } else { rungs[day + lead] }
+        rates[lead] = if (day + lead) % 31 == room {
+          rate.closed
+        } else {
+          Rate.of(levels[rung] + 2000 * room)
+        }
+      }
+
+      builder.add(monday + day, rates)
+    }
+  }
+
+  builders.map(builder => (copy builder).finish())
+}
+
+// Adds a few days at a time, and returns how many of those didn't need packing afresh.
+fn count_unsteadily_extended(seed: Int) -> Int {
+  var rng = random.new(seed), day = 367
+  tracks = unsteady_rooms(edit rng, 400)
+  var part = pack_tracks(tracks.map(track => track.between(0, day))), count = 0
+  while day < 400 {
+    next = day + rng.between(1, 12)
+    more = tracks.map(track => track.between(day, next)).filter(track => not track.pages.is_empty())
+    extended = extend(part, more)
+    part = pack_tracks(tracks.map(track => track.between(0, next)))
+    expect extended is none or extended == part
+    (day, count) = (next, count + Int(extended is not none))
+  }
+
+  count
+}
+
+test "rooms that miss days, stray or stop are extended to the bytes that packing gives" (
+  seed: Int,
+) {
+  set_time_limit(120s)
+  _ = count_unsteadily_extended(seed)
+}
+
+// One history may need packing afresh every time, if a room is near its limit.
+test "and they often are extended" {
+  set_time_limit(120s)
+  expect List.filled_by(12, seed => count_unsteadily_extended(seed)).sum() >= 12
 }

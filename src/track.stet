@@ -58,6 +58,10 @@ pub fn Track.without_pages(name: Text, leads: Leads, take snapshots: List<Days>)
   Track { name, leads, snapshots }
 }
 
+pub spec fn Track.has_heading_of(self, other: Track) -> Bool {
+  @name == other.name and @leads == other.leads and @snapshots == other.snapshots
+}
+
 pub fn Track.set_pages(edit self, take pages: List<Page>) {
   proved require are_numbered_in_order(pages)
 
@@ -211,6 +215,23 @@ pub fn Track.is_followed_by(self, more: Track) -> Bool {
   @leads.joined(more.leads) == @leads
     and @last_snapshot() is some(last)
     and more.snapshots.all(days => days.first > last)
+}
+
+// Returns whether it's the same room, with the same leads and no more than later snapshots.
+pub fn Track.continues(self, earlier: Track) -> Bool {
+  claim every day: Day {
+    if result and earlier.last_snapshot() is some(last) and day <= last {
+      has_day(@snapshots, day) == has_day(earlier.snapshots, day)
+    }
+  }
+
+  if @name != earlier.name or @leads != earlier.leads { return false }
+  last = earlier.snapshots.last() else return true
+  at = earlier.snapshots.size - 1
+  @snapshots.get(at) is some(run)
+    and run.first == last.first
+    and run.last >= last.last
+    and @snapshots[..at] == earlier.snapshots[..at]
 }
 
 // Only a forged archive could have a track for which this is false.
