@@ -289,10 +289,22 @@ pub fn decode_tracks(bytes: [u8], nights: Nights) -> List<Track> fails Damaged {
       and every i in 0..found.size { result[i].has_heading_of(found[i].track) }
   }
 
+  // Each room has every page that those nights are on, and no other page is decoded.
+  claim if succeeds {
+    every track in result { are_pages_for(track.pages, track, nights) }
+  }
+
+  claim never uses page_codec.decode except [decode_page]
+
   records = read_records(bytes)
   var tracks = records.map(record => record.track)
   var ladders = List.filled(records.size, Ladder.of([]))
-  for index in forest_of(records.map(record => record.basis)).parents_first() {
+  order = forest_of(records.map(record => record.basis)).parents_first()
+  for at, index in order {
+    invariant tracks.size == records.size
+      and every i in 0..tracks.size { tracks[i].has_heading_of(records[i].track) }
+    invariant every i in order[..at] { are_pages_for(tracks[i].pages, records[i].track, nights) }
+
     record = records[index]
     ladders[index] = record.basis.ladder(ladders)
     pages = decode_pages(record, nights, ladders[index], tracks)
@@ -302,9 +314,41 @@ pub fn decode_tracks(bytes: [u8], nights: Nights) -> List<Track> fails Damaged {
   tracks
 }
 
+// They're the pages of those nights that any of the track's snapshots covers.
+pub spec fn are_pages_for(pages: [Page], track: Track, nights: Nights) -> Bool {
+  every number: PageNumber {
+    pages.any(page => page.number == number)
+      == (page_of(nights.first) <= number <= last_page(nights) and track.covers_page(number))
+  }
+}
+
 fn decode_pages(record: Record, nights: Nights, ladder: Ladder, tracks: [Track]) -> List<Page> {
   require if record.basis is :linked(link) { link.parent < tracks.size }
-  claim if succeeds { are_numbered_in_order(result) }
+  claim if succeeds {
+    are_numbered_in_order(result) and are_pages_for(result, record.track, nights)
+  }
+
+  model = model_of(record.odds)
+  coded = record.coded_pages(page_of(nights.first), last_page(nights))
+  pages = parallel.map(coded, ((number, bytes)) => {
+    decode_page(bytes, number, nights, model, ladder, guide_for(record.basis, tracks, number))
+      else fail Damaged {}
+  })
+
+  prove every i in 0..pages.size { pages[i].number == coded[i].0 }
+  pages
+}
+
+fn decode_page(
+  bytes: [u8],
+  number: PageNumber,
+  nights: Nights,
+  model: Model,
+  ladder: Ladder,
+  guide: Guide?,
+) -> Page? {
+  proved require page_of(nights.first) <= number <= last_page(nights)
+  claim if result is some(page) { page.number == number }
 
   column = column_of(nights.first)
   columns = if nights.first == nights.last {
@@ -313,16 +357,12 @@ fn decode_pages(record: Record, nights: Nights, ladder: Ladder, tracks: [Track])
     all_columns
   }
 
-  model = model_of(record.odds)
-  parallel.map(record.coded_pages(page_of(nights.first), last_page(nights)), ((number, bytes)) => {
-    guide = guide_for(record.basis, tracks, number)
-    page_codec.decode(bytes, number, columns, model, ladder, guide) else fail Damaged {}
-  })
+  page_codec.decode(bytes, number, columns, model, ladder, guide)
 }
 
-// The calendar's last night stands for any after it.
-fn last_page(nights: Nights) -> PageNumber {
-  page_of(if nights.last == last_day { last_day + max_lead } else { nights.last })
+// In a range, the calendar's last night stands for any after it.
+pub fn last_page(nights: Nights) -> PageNumber {
+  page_of(if nights.first < nights.last == last_day { last_day + max_lead } else { nights.last })
 }
 
 // Returns the pages whose numbers are from `first` to `last`.
@@ -332,8 +372,20 @@ fn Record.coded_pages(self, first: PageNumber, last: Int) -> List<(PageNumber, [
     every j in 0..result.size, i in 0..j { result[i].0 < result[j].0 }
   }
 
+  claim every number: PageNumber {
+    if succeeds {
+      result.any(coded => coded.0 == number)
+        == (first <= number <= last and @track.covers_page(number))
+    }
+  }
+
   var input = cursor.new(@pages), found = List<(PageNumber, [u8])>()
-  for number in @track.page_numbers() {
+  numbers = @track.page_numbers()
+  for at, number in numbers {
+    invariant every done: PageNumber {
+      found.any(coded => coded.0 == done) == (first <= done <= last and numbers[..at].has(done))
+    }
+
     if number > last { return found }
     bytes = input.length_prefixed() catch _ { fail Damaged {} }
     if number >= first { found.push((number, bytes)) }

@@ -8,10 +8,12 @@ import ./archive { Entry, NotAnArchive }
 import ./csv_output
 import ./history { Day, Duplicate, Nights, all_nights }
 import ./basis { Damaged }
+import ./hotel_codec
 import ./intake { Refused }
 import ./sink { Sink }
 import ./summary
 import ./track { Hotel }
+import ./version1/hotel_codec as first_codec
 
 // Packs daily snapshots of room prices.
 data Options { command: Command }
@@ -122,6 +124,15 @@ fn reading<T: Owned>(
 
 // Writes one night's prices, or all of them.
 fn write_prices(path: Path, night: Day?, output: Output) {
+  // For one night, it only ever asks for that night to be decoded, in either version of the format.
+  claim before hotel_codec.decode_tracks(_, nights) {
+    night is none or (night == nights.first and night == nights.last)
+  }
+
+  claim before first_codec.decode_rooms(_, nights) {
+    night is none or (night == nights.first and night == nights.last)
+  }
+
   refuse_to_overwrite(path, output.out?.path())
   file = reading(path, () => io.open(path))
   var entries = reading(path, () => archive.read_directory(:file(file)))
@@ -210,6 +221,10 @@ fn inspect(path: Path) {
 }
 
 fn run(command: Command) {
+  claim before write_prices(_, night, _) {
+    if command is :night(_, date, _) { night == date.day_number() }
+  }
+
   match command {
     :pack(files, options) => pack(files, options.out.path())
     :add(files, options) => add_to_archive(files, options.to.path())

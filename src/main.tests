@@ -3,6 +3,13 @@ import server/scenarios {
   CommandResult, check_all_or_nothing, check_concurrent, read_file, read_file_bytes, run_command,
   write_file,
 }
+import crc
+import cursor
+import ./hotel_codec { Coding }
+import ./packer
+import ./page
+import ./samples
+import ./track { Track }
 
 const header = "hotel,snapshot,room,night,price\n"
 
@@ -196,5 +203,59 @@ test "of several files' faults, the first is reported" with scenarios {
     expect run_command("pack empty.csv bad.csv -o new") == refusal(1, "empty.csv:{bad_header}")
     expect run_command("pack friday.csv lost.csv bad.csv -o new")
       == refusal(2, "\"lost.csv\": no such file or folder")
+  })
+}
+
+// Returns an archive of two linked rooms, whose checksums are right but whose pages are nonsense,
+// apart from those that have the night.
+fn readable_only_on(night: Day, tracks: [Track]) -> List<u8> {
+  var part = List<u8>()
+  for record in hotel_codec.read_records(packer.pack_tracks(tracks)) {
+    var input = cursor.new(record.pages), pages = List<u8>()
+    for number in record.track.page_numbers() {
+      bytes = input.length_prefixed()
+      cursor.put_length_prefixed(
+        edit pages,
+        if number == page.page_of(night) { bytes } else { nonsense },
+      )
+    }
+
+    hotel_codec.put_record(
+      edit part,
+      record.track,
+      Coding { ..record.coding(), pages },
+      record.limit,
+    )
+  }
+
+  var directory = List<u8>()
+  cursor.put_length_prefixed(edit directory, "Quay")
+  directory.put_le64(u64(part.size))
+  directory.put_le32(crc.crc32c(0, part))
+  var out = concat(["RATEPAK", [u8(2)], u64(directory.size).le_bytes(), directory])
+  out.put_le32(crc.crc32c(0, out))
+  out + part
+}
+
+const nonsense: List<u8> = List.filled(40, u8(0xff))
+
+test "night decodes no page but its own" with scenarios {
+  tracks = ["king", "twin"].map(name => Track.of(samples.busy_room(name, 1, 60, 40)))
+  night = samples.monday + each(0, 27, 28, 55, 98)
+  date = time.Date.from_day_number(night)
+  scenarios.run(main, autostart: false, () => {
+    write_file("good", archive.pack([Hotel { name: "Quay", tracks }]))
+    write_file("forged", readable_only_on(night, tracks))
+    expected = run_command("night good {date}")
+    expect expected.stdout.lines().size > 2
+    expect run_command("night forged {date}") == expected
+    expect run_command("night forged {date} --hotel Quay") == expected
+
+    // Every other page would have been refused.
+    for number in tracks[0].page_numbers().filter(number => number != page.page_of(night)) {
+      other = time.Date.from_day_number(page.first_night(number))
+      expect run_command("night forged {other} -o out.csv")
+        == refusal(1, "forged: the archive is damaged")
+    }
   })
 }

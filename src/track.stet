@@ -293,14 +293,27 @@ pub fn Track.has_snapshot(self, day: Int) -> Bool {
     and days.first <= day
 }
 
+pub spec fn Track.covers_page(self, number: Int) -> Bool {
+  any run in @snapshots { reaches_page(run, @leads, number) }
+}
+
+spec fn reaches_page(run: Days, leads: Leads, number: Int) -> Bool {
+  page_of(run.first + leads.nearest) <= number <= page_of(run.last + leads.furthest)
+}
+
 // Returns the numbers of the pages that its snapshots cover, whether or not it has them to hand.
 pub fn Track.page_numbers(self) -> List<PageNumber> {
   claim every j in 0..result.size, i in 0..j { result[i] < result[j] }
+  claim every number: PageNumber { result.has(number) == @covers_page(number) }
 
   var numbers = List<PageNumber>(), unlisted = 0
   for at, days in @snapshots {
     invariant every j in 0..numbers.size, i in 0..j { numbers[i] < numbers[j] }
     invariant every number in numbers { number < unlisted }
+    invariant every number: PageNumber {
+      numbers.has(number) == any run in @snapshots[..at] { reaches_page(run, @leads, number) }
+    }
+
     invariant unlisted
       == if at == 0 { 0 } else { page_of(@snapshots[at - 1].last + @leads.furthest) + 1 }
 
