@@ -1,14 +1,16 @@
 // Writes a hotel's history as CSV, in order of snapshot, room and night.
+part proofs/csv_output
+
 import csv
 import io
 import parallel
 import ./dates { month_day_size, rest_of_year }
-import ./history { Day, max_lead }
-import ./page { column_of, page_of, row_stride }
+import ./history { Day, Lead, max_lead }
+import ./page { Column, Page, column_of, first_night, last_change, page_of, row_stride }
 import ./rate { Rate, missing }
-import ./rate_words
+import ./rate_words { bytes_of }
 import ./sink { Sink }
-import ./track { Hotel, Replay, Snapshot, Track, blank }
+import ./track { Days, Hotel, Replay, Snapshot, Track, are_in_order, blank, has_day }
 
 pub const header = "hotel,snapshot,room,night,price\n"
 
@@ -30,6 +32,7 @@ fn Lines.make_room(edit self, line_count: Int, start_size: Int) {
 
 // All that comes before the night's month, and then `block_size` bytes of padding.
 type Start { bytes: List<u8>, size: Size, snapshot_at: Size }
+  claim @snapshot_at + 10 <= @size and @bytes.size == @size + block_size
 
 fn Start.new(hotel_cell: Str, room: Text) -> Start {
   text = "{hotel_cell},0000-00-00,{quoted(room)},0000-"
@@ -46,6 +49,9 @@ fn quoted(name: Text) -> Text {
 fn Start.set_year(edit self, year: [u8; 5]) { @bytes[@size - 5..@size].copy_from(year) }
 
 inline fn put_start(edit out: [u8], at: Size, start: Start) {
+  claim at + start.size <= out.size
+    and out[..at + start.size] == (old out)[..at] + start.bytes[..start.size]
+
   if start.size <= block_size {
     out[at..at + block_size].copy_from(start.bytes[..block_size])
   } else {
@@ -62,6 +68,8 @@ fn DateWords.of(year: [u8; 5], month_day: u64) -> DateWords {
 }
 
 inline fn put_date(edit out: [u8], at: Size, date: DateWords) {
+  claim at + 10 <= out.size and out == (old out)[..at] + date.text() + (old out)[at + 10..]
+
   out.store_le64(at, date.first)
   out.store_le64(at + 2, date.last)
 }
@@ -69,6 +77,9 @@ inline fn put_date(edit out: [u8], at: Size, date: DateWords) {
 // Writes the rest of a line, and returns where it ends.
 inline fn put_end(edit out: [u8], at: Size, month_day: u64, price: Rate) -> Size {
   proved require price != missing
+  claim result <= out.size
+    and out[..result]
+      == (old out)[..at] + bytes_of(month_day)[..month_day_size] + price.spelled() + ['\n']
 
   edit end = out[at..at + end_size]
   end.store_le64(0, month_day)
@@ -77,61 +88,160 @@ inline fn put_end(edit out: [u8], at: Size, month_day: u64, price: Rate) -> Size
 
 // Returns the hotel's lines for one night. Its tracks only need that night's changes.
 pub simd fn night_lines(hotel: Hotel, night: Day) -> Lines {
-  hotel_cell = quoted(hotel.name)
+  claim result.size <= result.bytes.size and result.text() == plain_night_lines(hotel, night)
+
   date = rest_of_year(night)
-  rooms = hotel.tracks.map(track => {
-    var start = Start.new(hotel_cell, track.name)
-    start.set_year(date.year)
-    (start, history_of(track, night))
-  })
+  starts = night_starts(hotel, date.year)
+  histories = hotel.tracks.map(track => history_of(track, night))
+  most = List
+    .filled_by(
+      starts.size,
+      i => histories[i].count(rate => rate != missing) * (starts[i].size + end_size),
+    )
+    .sum()
+  var out = List.filled(most + block_size, u8(0)), at: Size = 0
+  snapshots = snapshot_dates(night)
+  for passed, snapshot in snapshots {
+    invariant at <= out.size
+      and out[..at]
+        == range_list(0, passed).flat_map(i => snapshot_lines(hotel, night, i, hotel.tracks.size))
 
-  most =
-    rooms.sum(((start, rates)) => rates.count(rate => rate != missing) * (start.size + end_size))
-  var out = List.filled(most + block_size, u8(0))
-  var at = 0, day = max(night - max_lead, history.first_day)
-  while day <= night {
-    days = rest_of_year(day)
-    for month_day in days.month_days.first_items(night + 1 - day) {
-      snapshot = DateWords.of(days.year, month_day)
-      for (start, rates) in rooms {
-        price = rates[night - day]
-        if price == missing { continue }
-        put_start(edit out, at, start)
-        put_date(edit out, at + start.snapshot_at, snapshot)
-        at = put_end(edit out, at + start.size, date.month_days[0], price)
+    spec earlier = out[..at]
+    lead = snapshots.size - 1 - passed
+    for room, start in starts {
+      invariant at <= out.size and out[..at] == earlier + snapshot_lines(hotel, night, passed, room)
+
+      price = histories[room][lead]
+      if price != missing {
+        at = put_line(edit out, at, start, snapshot, date.month_days[0], price)
       }
-
-      day += 1
     }
   }
 
   Lines { bytes: out, size: at }
 }
 
+fn night_starts(hotel: Hotel, year: [u8; 5]) -> List<Start> {
+  claim result.size == hotel.tracks.size
+
+  hotel_cell = quoted(hotel.name)
+  hotel.tracks.map(track => {
+    var start = Start.new(hotel_cell, track.name)
+    start.set_year(year)
+    start
+  })
+}
+
+// Returns the date of each day whose snapshot could have the night, up to the night's own.
+fn snapshot_dates(night: Day) -> List<DateWords> {
+  claim result.size == min(max_lead, night - history.first_day) + 1
+
+  var dates = List<DateWords>(), day = max(night - max_lead, history.first_day)
+  dates.reserve_exact(max_lead + 1)
+  while day <= night {
+    invariant day <= night + 1 and dates.size == day - max(night - max_lead, history.first_day)
+
+    days = rest_of_year(day)
+    month_days = days.month_days.first_items(night + 1 - day)
+    for month_day in month_days { dates.push(DateWords.of(days.year, month_day)) }
+    day += month_days.size
+  }
+
+  dates
+}
+
+// Returns where the line ends.
+inline fn put_line(
+  edit out: [u8],
+  at: Size,
+  start: Start,
+  snapshot: DateWords,
+  month_day: u64,
+  price: Rate,
+) -> Size {
+  proved require price != missing
+  claim result <= out.size
+    and out[..result] == (old out)[..at] + line_for(start, snapshot, month_day, price)
+
+  put_start(edit out, at, start)
+  put_date(edit out, at + start.snapshot_at, snapshot)
+  put_end(edit out, at + start.size, month_day, price)
+}
+
 // Returns a night's rates, by lead.
 fn history_of(track: Track, night: Day) -> Snapshot {
-  var rates = blank
-  found = track.page(page_of(night)) else return rates
-  var rate = found.openings[column_of(night)], unfilled = track.leads.furthest + 1
-  for change in found.changes {
-    if change.cell() % row_stride != column_of(night) { continue }
+  claim every lead: Lead { result[lead] == track.rate_on(night - lead, lead) }
+
+  found = track.page(page_of(night)) else return blank
+  var rates = column_rates(found, column_of(night), track.leads.furthest)
+  rates[..track.leads.nearest].fill(missing)
+  blank_out_gaps(edit rates, track.snapshots, night)
+  rates
+}
+
+fn column_rates(found: Page, column: Column, furthest: Lead) -> Snapshot {
+  spec night = first_night(found.number) + column
+  claim every lead: Lead {
+    result[lead] == if lead <= furthest { found.rate_on(night - lead, column) } else { missing }
+  }
+
+  var rates = blank, rate = found.openings[column], unfilled = furthest + 1
+  for at, change in found.changes {
+    invariant 0 <= unfilled <= furthest + 1
+    invariant every lead: Lead {
+      so_far = last_change(found.listed()[..at], found.end_of(night - lead), column)
+        else found.openings[column]
+      if lead > furthest {
+        rates[lead] == missing
+      } else {
+        so_far == if lead < unfilled { rate } else { rates[lead] }
+      }
+    }
+
+    invariant every later in found.changes[at..] {
+      later.cell() % row_stride != column or min(page.lead_at(later.cell()), furthest) < unfilled
+    }
+
+    if change.cell() % row_stride != column { continue }
     since = min(page.lead_at(change.cell()) + 1, unfilled)
     rates[since..unfilled].fill(rate)
     (rate, unfilled) = (found.rate_of(change), since)
   }
 
   rates[..unfilled].fill(rate)
-  rates[..track.leads.nearest].fill(missing)
+  rates
+}
 
-  // Between two runs of snapshots, and before and after them all, there are no rates.
+// Between two runs of snapshots, and before and after them all, a night has no rates.
+fn blank_out_gaps(edit rates: Snapshot, snapshots: [Days], night: Day) {
+  proved require are_in_order(snapshots)
+  claim every lead: Lead {
+    rates[lead] == if has_day(snapshots, night - lead) { (old rates)[lead] } else { missing }
+  }
+
   var end = max_lead + 1
-  for days in track.snapshots {
+  for at, days in snapshots {
+    invariant end
+      == if at == 0 {
+        max_lead + 1
+      } else {
+        (night - snapshots[at - 1].last).clamp(0, max_lead + 1)
+      }
+
+    invariant every lead: Lead {
+      rates[lead]
+        == if lead < end or has_day(snapshots[..at], night - lead) {
+          (old rates)[lead]
+        } else {
+          missing
+        }
+    }
+
     rates[(night - days.first + 1).clamp(0, end)..end].fill(missing)
     end = (night - days.last).clamp(0, end)
   }
 
   rates[..end].fill(missing)
-  rates
 }
 
 // Each lane writes this many lines or so at a time, which stay in its core's cache.

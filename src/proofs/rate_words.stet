@@ -8,7 +8,7 @@ spec fn byte_of(word: u64, place: Int) -> u8 {
 }
 
 // In the order that they have in memory.
-spec fn bytes_of(word: u64) -> [u8] {
+pub spec fn bytes_of(word: u64) -> [u8] {
   [
     byte_of(word, 0),
     byte_of(word, 1),
