@@ -34,8 +34,18 @@ pub fn pack(hotels: [Hotel]) -> List<u8> {
 // Returns the archive with more rates in it. It's what packing them all at once would give, so an
 // archive of the first version comes out in the second.
 pub fn add(archive: [u8], take hotels: List<Hotel>) -> List<u8> {
+  // Damage to any hotel is refused, even one that's only copied, so it never gets a new checksum.
+  claim if succeeds {
+    any read_directory(_) returned entries {
+      every entry in entries { entry.is_whole_in(archive) }
+    }
+  }
+
   var jobs = Map<Text, Job>()
-  for entry in read_directory(:memory(archive)) {
+  directory = read_directory(:memory(archive))
+  for at, entry in directory {
+    invariant every done in directory[..at] { done.is_whole_in(archive) }
+
     part = archive[entry.offset..entry.offset + entry.size]
     entry.check(part)
     jobs[entry.name] = Job { name: entry.name, packed: (entry, part) }
@@ -54,6 +64,7 @@ pub fn add(archive: [u8], take hotels: List<Hotel>) -> List<u8> {
 
 // What an archive has for a hotel, and what's to be added to that.
 type Job { name: Text, packed: (Entry, [u8])? = none, more: List<Track> = [] }
+  claim if @packed is some((entry, part)) { entry.matches(part) }
 
 fn Job.repacked(self) -> List<u8> {
   (entry, part) = @packed else return packer.pack_tracks(@more)
@@ -114,8 +125,16 @@ pub type Entry {
   pub readonly is_first_version: Bool,
 }
 
+pub spec fn Entry.matches(self, part: [u8]) -> Bool { crc.crc32c(0, part) == @checksum }
+
+spec fn Entry.is_whole_in(self, archive: [u8]) -> Bool {
+  @offset + @size <= archive.size and @matches(archive[@offset..@offset + @size])
+}
+
 // Decodes at least those nights of the hotel's part.
 pub fn Entry.decode(self, part: [u8], nights: history.Nights) -> Hotel {
+  proved require @matches(part)
+
   if @is_first_version {
     return Hotel {
       name: @name,
@@ -156,7 +175,7 @@ fn read_entry(edit input: Cursor, offset: Size, is_first_version: Bool) -> Entry
 }
 
 pub fn read_part(source: Source, entry: Entry) -> List<u8> {
-  claim if succeeds { crc.crc32c(0, result) == entry.checksum }
+  claim if succeeds { entry.matches(result) }
 
   part = source.read_exact(entry.offset, entry.size) else fail Damaged {}
   entry.check(part)

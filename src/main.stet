@@ -15,6 +15,9 @@ import ./summary
 import ./track { Hotel }
 import ./version1/hotel_codec as first_codec
 
+// Files are only written by these. The first two save an archive whole, and the others are for CSV.
+claim never uses files except [files.read, io.save_new, io.update, sink.save_or_print, Sink.add]
+
 // Packs daily snapshots of room prices.
 data Options { command: Command }
 
@@ -84,6 +87,8 @@ fn read_hotels(files: Inputs) -> List<Hotel> {
 
 // It never replaces a file, or packing one morning's snapshot could wipe out the whole history.
 fn pack(files: Inputs, out: Path) {
+  claim never uses files except [files.read, io.save_new]
+
   bytes = archive.pack(read_hotels(files))
   io.save_new(out, bytes) catch e {
     if e.reason is :exists {
@@ -95,6 +100,8 @@ fn pack(files: Inputs, out: Path) {
 }
 
 fn add_to_archive(files: Inputs, path: Path) {
+  claim never uses files except [files.read, io.update]
+
   hotels = read_hotels(files)
   io.update(path, contents => {
     bytes =
@@ -132,6 +139,9 @@ fn write_prices(path: Path, night: Day?, output: Output) {
   claim before first_codec.decode_rooms(_, nights) {
     night is none or (night == nights.first and night == nights.last)
   }
+
+  // It never writes over the archive.
+  claim before sink.save_or_print(out, _) { out is none or io.is_same_file returned false }
 
   refuse_to_overwrite(path, output.out?.path())
   file = reading(path, () => io.open(path))
