@@ -30,6 +30,26 @@ test "a chain of links comes back, though each parent's record is after its chil
   expect decode_tracks(bytes, all_nights) == tracks
 }
 
+test "a night that's decoded alone has the rates that it has with the others" (
+  runs: [List<Run>; 3],
+  markup: Markup,
+) {
+  rooms = List.filled_by(3, i => room_from("room {i}", runs[i] + runs[2]))
+  bases = [linked(1), Basis.linked(Link { parent: 2, markup }), Basis.own(Ladder.of(levels))]
+  var ladders = List.filled(3, Ladder.of([]))
+  for i in reverse 0..3 { ladders[i] = bases[i].ladder(ladders) }
+
+  bytes = encoded(rooms.map(room => Track.of(room)), bases, ladders)
+  days = rooms[0].snapshots()
+  for night in Set.of(days.flat_map(day => [0, 5, 362].filter_map(lead => Day.of(day + lead)))) {
+    for i, track in decode_tracks(bytes, Nights { first: night, last: night }) {
+      for lead in days.filter_map(day => Lead.of(night - day)) {
+        expect track.rate(night, lead) == rooms[i].rate(night, lead)
+      }
+    }
+  }
+}
+
 test "links in a circle, or to a room that isn't there, are refused" {
   parents: [Size; 3] = each([0, 0, 0], [1, 0, 0], [1, 2, 0], [1, 2, 3])
   tracks = List.filled(4, Track.of(busy_room("double", 1, 3, 3)))

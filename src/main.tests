@@ -259,3 +259,108 @@ test "night decodes no page but its own" with scenarios {
     }
   })
 }
+
+// ## Against a plain list of lines
+// The model shares no code with the program, not even for dates or prices.
+
+// Lines for some nights in a row, in a few snapshots in a row, for one room or for both.
+data Block {
+  hotel: Hostelry,
+  rooms: Rooms,
+  day: Small,
+  gap: Gap,
+  days: Small,
+  lead: Small,
+  is_far: Bool,
+  nights: Small,
+  price: Price,
+}
+
+type Hostelry = quay | tarn
+type Rooms = king | twin | both
+type Price = closed | free | steady(Small) | moving(Small) | dear(Small)
+type Small = Int where 0 <= it < 8
+
+table Gap     | days: Int {
+  none_at_all | 0
+  week        | 8
+  month       | 30
+  year        | 366
+}
+
+// The blocks in each file. The first is packed, and the others are added.
+type Files = List<Blocks> where 1 <= it.size <= 4
+type Blocks = List<Block> where it.size <= 5
+
+// Its key is a line's hotel, snapshot, room and night.
+data Priced { key: (Text, Text, Text, Text), price: Text }
+
+fn date_text(day: Int) -> Text { "{time.Date.from_day_number(21_170 + day)}" }  // from 2027-12-18
+
+fn lines_of(block: Block) -> List<Priced> {
+  var lines = List<Priced>()
+  for day in block.gap.days + block.day..=block.gap.days + block.day + block.days {
+    for extra, room in ["king", "twin"] {
+      if block.rooms is not :both and block.rooms.name != room { continue }
+      nearest = if block.is_far { 365 - block.lead - block.nights } else { block.lead }
+      for night in day + nearest..=day + nearest + block.nights {
+        price = match block.price {
+          :closed => "closed"
+          :free => "0.00"
+          :steady(step) => "{80 + 10 * step + 20 * extra}.50"
+          :moving(step) => "{80 + (day * night + step) % 13 * 7 + 20 * extra}.0{step}"
+          :dear(step) => "{"9".repeat(2 * step + 1)}.99"
+        }
+
+        lines.push(Priced {
+          key: (block.hotel.name, date_text(day), room, date_text(night)),
+          price,
+        })
+      }
+    }
+  }
+
+  lines
+}
+
+fn csv_of(lines: [Priced]) -> Text {
+  header
+    + lines
+      .map(line => "{line.key.0},{line.key.1},{line.key.2},{line.key.3},{line.price}\n")
+      .join("")
+}
+
+test "pack, add, unpack and night agree with a plain list of lines" (
+  files: Files,
+  keeps_repeats: Bool,
+) with scenarios {
+  set_time_limit(120s)
+  scenarios.run(main, autostart: false, () => {
+    var saved = List<Priced>(), command = "pack in.csv -o all"
+    for blocks in files {
+      var keys = Set.of(saved.map(line => line.key)), lines = List<Priced>(), has_repeat = false
+      for line in blocks.flat_map(block => lines_of(block)) {
+        is_new = keys.add(line.key)
+        if is_new or keeps_repeats { lines.push(line) }
+        has_repeat = has_repeat or (keeps_repeats and not is_new)
+      }
+
+      write_file("in.csv", csv_of(lines))
+      before = read_file_bytes("all")
+      expect run_command(command).exit_code == Int(has_repeat)
+      if has_repeat {
+        expect read_file_bytes("all") == before
+        continue
+      }
+
+      (saved, command) = ((saved + lines).sorted_by(line => line.key), "add in.csv --to all")
+      expect run_command("unpack all") == CommandResult { stdout: csv_of(saved) }
+    }
+
+    for at in 0..saved.size by saved.size / 4 + 1 {
+      night = saved[at].key.3
+      expect run_command("night all {night}")
+        == CommandResult { stdout: csv_of(saved.filter(line => line.key.3 == night)) }
+    }
+  })
+}

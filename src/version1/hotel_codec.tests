@@ -1,7 +1,7 @@
 import /src/basis { Link }
 import /src/markup { Markup }
 import /src/history { all_nights }
-import /src/samples { Run, busy_room, levels, room_from }
+import /src/samples { Run, busy_room, levels, monday, room_from }
 
 fn linked(parent: Size) -> Basis { :linked(Link { parent, markup: :amount(2000) }) }
 
@@ -26,4 +26,13 @@ test "links in a circle, or to a room that isn't there, are refused" {
   ladders = List.filled(4, Ladder.of([]))
   bytes = parents.map(parent => encode_room(room, linked(parent), rooms, ladders)).join([])
   expect decode_rooms(bytes, all_nights) fails Damaged {}
+}
+
+test "one night is complete after decoding one sheet" {
+  room = busy_room("double", 1, 100, 100)
+  night = monday + each(0, 90, 91, 198)
+  bytes = encode_room(room, :own(Ladder.of(levels)), [room], [Ladder.of(levels)])
+  pulled = decode_rooms(bytes, Nights { first: night, last: night })[0]
+  expect pulled.sheet_numbers() == [sheet_of(night)]
+  for lead in 0..=365 { expect pulled.rate(night, lead) == room.rate(night, lead) }
 }
