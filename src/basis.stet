@@ -51,6 +51,8 @@ pub fn put_basis(edit out: List<u8>, basis: Basis) {
 }
 
 pub fn read_basis(edit input: Cursor) -> Basis {
+  claim input.remaining() <= old input.remaining()
+
   kind = input.varint()
   if kind == 0 { return :own(read_ladder(edit input)) }
   parent = input.varint_size()

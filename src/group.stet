@@ -58,7 +58,6 @@ fn Recorder.add(edit self, day: Day, lead: Lead, rates: [Rate]) -> Size? {
 
   :scattered(room) = edit self else panic("it was just scattered")
   for i, rate in rates {
-    invariant room.name == (old self).name()
     invariant every other: Day, ahead: Lead {
       is_added = other == day and 0 <= ahead - lead < i
       room.rate_on(other, ahead)
@@ -216,7 +215,6 @@ pub fn Group.into_hotels(take self) -> List<Hotel> {
   spec sorted = rooms
   var tracks: List<Track?> = List.filled(rooms.size, none)
   parallel.each_index(rooms.size, i => {
-    invariant rooms.size == sorted.size and tracks.size == sorted.size
     invariant every k in 0..sorted.size {
       rooms[k].0 == sorted[k].0
         and if k < i {

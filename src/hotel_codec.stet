@@ -236,7 +236,9 @@ fn read_record(edit input: Cursor) -> Record {
 }
 
 fn read_snapshots(edit input: Cursor) -> List<Days> {
-  claim if succeeds { are_in_order(result) }
+  claim if succeeds {
+    are_in_order(result) and input.remaining() <= old input.remaining()
+  }
 
   var snapshots = List<Days>(), free: Int = first_day
   for _ in 0..input.varint_size() {
@@ -250,6 +252,8 @@ fn read_snapshots(edit input: Cursor) -> List<Days> {
 }
 
 fn read_odds(edit input: Cursor) -> OwnOdds {
+  claim input.remaining() <= old input.remaining()
+
   listed = input.varint()
   if listed >> context_count != 0 { fail Damaged {} }
   var odds: OwnOdds = [none; context_count]
@@ -301,8 +305,6 @@ pub fn decode_tracks(bytes: [u8], nights: Nights) -> List<Track> fails Damaged {
   var ladders = List.filled(records.size, Ladder.of([]))
   order = forest_of(records.map(record => record.basis)).parents_first()
   for at, index in order {
-    invariant tracks.size == records.size
-      and every i in 0..tracks.size { tracks[i].has_heading_of(records[i].track) }
     invariant every i in order[..at] { are_pages_for(tracks[i].pages, records[i].track, nights) }
 
     record = records[index]

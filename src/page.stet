@@ -140,8 +140,6 @@ pub fn Page.is_quiet_after(self, last_snapshot: history.Day, last_night: Night) 
 
   claim every day: Int, column: Int {
     if result and first_night(@number) + column > last_night { @changed_by(day, column) is none }
-  } by {
-    is_last_change(@listed(), @end_of(day), column, -1)
   }
 
   end = (last_snapshot + max_lead + 1 - first_night(@number)) * row_stride

@@ -102,13 +102,7 @@ pub fn Hotel.merge(edit self, more: [Track]) fails Duplicate | Damaged {
   claim if succeeds and are_named_in_order(old @tracks) { are_named_in_order(@tracks) }
   claim @name == old @name
 
-  for at, other in more {
-    invariant every line: Line {
-      has_line(@tracks, line) == (has_line(old @tracks, line) or has_line(more[..at], line))
-    }
-
-    invariant if are_named_in_order(old @tracks) { are_named_in_order(@tracks) }
-
+  for other in more {
     merge_room(edit @tracks, other) catch Quote(quote) {
       fail Duplicate { hotel: @name, room: other.name, quote }
     }
@@ -128,9 +122,6 @@ fn merge_room(edit tracks: List<Track>, more: Track) fails Quote | Damaged {
   if tracks.get(at)?.name != more.name { return tracks.insert(at, more) }
   edit track = tracks[at]
   track = merged(replace(edit track, Track.new("")), more)
-  prove every line: Line {
-    track.has_line(line) == ((old tracks)[at].has_line(line) or more.has_line(line))
-  }
 }
 
 // Fails with the first of `more`'s rates that's for a snapshot and night that the track has.
@@ -161,7 +152,6 @@ fn merged(take track: Track, more: Track) -> Track fails Quote | Damaged {
       replay.can_reach(track, later) and other.can_reach(more, later) and builder.is_before(later)
     }
 
-    invariant builder.track.name == track.name
     invariant every done: Day, lead: Lead {
       if days[..at].has(done) {
         are_merged(builder.rate_on(done, lead), track.rate_on(done, lead), more.rate_on(done, lead))
@@ -196,14 +186,6 @@ fn fill_in(edit rates: Snapshot, day: Day, more: Snapshot) fails Quote {
   }
 
   for lead, rate in more {
-    invariant every i: Lead {
-      if i < lead {
-        are_merged(rates[i], (old rates)[i], more[i])
-      } else {
-        rates[i] == (old rates)[i]
-      }
-    }
-
     if rate == missing { continue }
     if rates[lead] != missing { fail Quote { night: day + lead, lead, rate } }
     rates[lead] = rate
@@ -261,7 +243,6 @@ fn days_in(runs: [Days]) -> List<Day> {
   var days = List<Day>(), unlisted: Int = history.first_day
   sorted = runs.sorted_by(run => run.first)
   for at, run in sorted {
-    invariant is_rising(days) and every day in days { day < unlisted }
     invariant every day: Day { days.has(day) == has_day(sorted[..at], day) }
     invariant every day: Day {
       if at < sorted.size and sorted[at].first <= day < unlisted { days.has(day) }
@@ -373,14 +354,7 @@ pub fn Replay.new(track: Track) -> Replay {
 
   var rates = List<Rate>()
   rates.reserve_exact(track.pages.size * page_nights)
-  for index, page in track.pages {
-    invariant rates.size == index * page_nights
-    invariant every i in 0..rates.size {
-      rates[i] == track.pages[i / page_nights].openings[i % page_nights]
-    }
-
-    rates.extend(page.openings)
-  }
+  for page in track.pages { rates.extend(page.openings) }
 
   Replay { rates, made: List.filled(track.pages.size, u16(0)) }
 }
@@ -457,7 +431,6 @@ inline fn catch_up(edit rates: [Rate], page: Page, from: Size, day: Day) -> Size
   end = (day + max_lead + 1 - first_night(page.number)) * row_stride
   var made = from
   while page.changes.get(made) is some(change) and change.cell() < end {
-    invariant if is_ready { is_made_by(page, made, day) }
     invariant if is_ready {
       every column in 0..page_nights { rates[column] == rate_after(page, made, column) }
     }
@@ -554,8 +527,6 @@ fn Builder.add_all(edit self, more: Track) {
   var replay = Replay.new(more)
   days = days_in(more.snapshots)
   for at, day in days {
-    invariant every later in days[at..] { replay.can_reach(more, later) and @is_before(later) }
-    invariant @track.name == old @track.name
     invariant every done: Day, lead: Lead {
       @rate_on(done, lead)
         == if days[..at].has(done) {
@@ -583,7 +554,6 @@ fn Builder.rebuild(edit self, leads: Leads) {
   var replay = Replay.new(before)
   days = days_in(before.snapshots)
   for at, day in days {
-    invariant @track.leads == leads and @leads == old @leads and @track.name == old @track.name
     invariant every later in days[at..] { replay.can_reach(before, later) and @is_before(later) }
     invariant every other: Day { has_day(@track.snapshots, other) == days[..at].has(other) }
     invariant every other: Day, lead: Lead {
@@ -649,8 +619,6 @@ fn Track.append(edit self, day: Day, rates: Snapshot, latest: Snapshot) {
     before = latest[nearest + gap..first_new + gap]
     prove every lead in nearest..first_new {
       before[lead - nearest] == rate_among(@pages, day, day + lead)
-    } by {
-      prove latest[lead + gap] == (old self).rate_on(day - gap, lead + gap)
     }
 
     push_changes(edit @pages, offset, day, nearest, rates[nearest..first_new], before)
@@ -686,13 +654,7 @@ fn make_pages(edit pages: List<Page>, first: PageNumber, last: PageNumber) {
 
   unmade = if pages.last() is some(made) { max(made.number + 1, first) } else { first }
   for number in unmade..last + 1 {
-    invariant are_numbered_in_order(pages) and ends_with_pages(pages, first, number - 1)
-    invariant every one in pages { one.number < number }
-    invariant have_same_changes(pages, old pages) and have_same_openings(pages, old pages)
-
-    spec before = pages
     pages.push(Page.new(number))
-    proof new_page_says_nothing(before, pages[before.size])
 
     // No snapshot that covers the new page can reach this far back.
     if edit pages.get(pages.size - 2 - page.page_rows / page_nights) is some(done) { done.shrink() }
@@ -741,15 +703,9 @@ simd fn push_changes(
   (first_place, first_column) = (page_of(day + nearest) + offset, column_of(day + nearest))
   var start = 0
   while start < now.size {
-    invariant 0 <= start
-      and have_same_numbers(pages, old pages)
-      and have_same_openings(pages, old pages)
-    invariant has_changed(pages, old pages, day, day + nearest, now, before, start)
-
     var differing = differences(now[start..], before[start..])
     spec var done = start
     while differing != 0 {
-      invariant have_same_numbers(pages, old pages) and have_same_openings(pages, old pages)
       invariant start <= done <= start + 64
         and has_changed(pages, old pages, day, day + nearest, now, before, done)
       invariant every k in 0..64 {
@@ -760,9 +716,7 @@ simd fn push_changes(
       at = start + masks.first_set_bit(differing)
       differing = masks.clear_first_set_bit(differing)
       place = u32(first_column + at)
-      spec so_far = pages
       proof finds_the_night(pages, offset, day + nearest, now.size, at)
-      prove every i in done..at { not has_bit(differing, i - start) and now[i] == before[i] }
       push_change(
         edit pages,
         first_place + place / page_nights,
@@ -770,12 +724,7 @@ simd fn push_changes(
         nearest + at,
         now[at],
       )
-      proof one_more_change(pages, so_far, old pages, day, day + nearest, now, before, done, at)
       spec done = at + 1
-    }
-
-    prove every i in done..min(start + 64, now.size) {
-      not has_bit(differing, i - start) and now[i] == before[i]
     }
 
     start += 64
@@ -796,7 +745,6 @@ inline fn push_change(edit pages: [Page], place: Size, column: Column, lead: Lea
   }
 
   pages[place].push(cell_at(column, lead), rate) catch _ { panic("a cell changes at most once") }
-  proof finds_the_same(pages, old pages)
 }
 
 // Returns a bit for each of the first 64 places, which is set if they differ there.
@@ -806,12 +754,7 @@ inline fn differences(a: [Rate], b: [Rate]) -> u64 {
 
   if a.size >= 64 { return masks.bitmask_x64(k => a[k] != b[k]) }
   var bits: u64 = 0
-  for at in 0..a.size {
-    invariant every k in 0..64 { has_bit(bits, k) == (k < at and a[k] != b[k]) }
-
-    proof sets_one_bit(bits, at, a[at] != b[at])
-    bits |= u64(a[at] != b[at]) << at
-  }
+  for at in 0..a.size { bits |= u64(a[at] != b[at]) << at }
 
   bits
 }
@@ -901,7 +844,6 @@ fn put_snapshot(edit room: Room, day: Day, rates: Snapshot) {
   }
 
   for number in history.sheet_of(day)..last_sheet(day) + 1 {
-    invariant room.name == old room.name
     invariant every other: Day, lead: Lead {
       room.rate_on(other, lead)
         == if other == day and is_on_earlier_sheet(day + lead, number) {

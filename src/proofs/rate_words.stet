@@ -23,7 +23,7 @@ pub spec fn bytes_of(word: u64) -> [u8] {
 
 proof fn shifted_bytes(word: u64, count: Int) {
   require 0 <= count < 8
-  claim bytes_of(word >> (8 * count))[..8 - count] == bytes_of(word)[count..] by { cases count }
+  claim bytes_of(word >> (8 * count))[..8 - count] == bytes_of(word)[count..]
 }
 
 // A number's last digit.
@@ -78,9 +78,7 @@ proof fn trimmed_eight(number: Int, zeros: Int) {
   spec digits = four_digits(number / 10_000) + four_digits(number % 10_000)
   claim if are_leading_zeros(digits, zeros, 7) { digits[zeros..] == decimal(number) }
 
-  if number < 10_000 {
-    trimmed_four(number, zeros - 4)
-  } else {
+  if number >= 10_000 {
     trimmed_four(number / 10_000, zeros)
     ends_in_four(number)
   }
@@ -94,7 +92,6 @@ proof fn ends_in_eight(number: Int) {
     == decimal(number / 100_000_000) + four_digits(low / 10_000) + four_digits(low % 10_000)
 
   ends_in_four(number)
-  ends_in_four(number / 10_000)
 }
 
 // The text's first line feed is the last of that many bytes.
@@ -156,9 +153,7 @@ proof fn short_is_parsed(text: [u8], size: Int) {
   spec whole = text[..size - 3]
   prove every byte in whole { '0' <= byte <= '9' }
   prove 100 * value_of_digits(whole, 10) + 10 * (text[size - 2] - '0') + text[size - 1] - '0'
-      == short_value(word, size) by {
-    cases size
-  }
+    == short_value(word, size)
 
   cut_join(whole, '.', text[size - 2..size])
   prove text[..size] == whole + ['.'] + text[size - 2..size]

@@ -115,48 +115,9 @@ proof fn finds_the_night(pages: [Page], offset: Int, first: page.Night, count: I
   prove place == (first + at - history.first_monday).floor_div(page_nights) + offset
 }
 
-proof fn one_more_change(
-  pages: [Page],
-  so_far: [Page],
-  earlier: [Page],
-  day: Int,
-  first: Int,
-  now: [Rate],
-  before: [Rate],
-  done: Int,
-  at: Int,
-) {
-  require has_changed(so_far, earlier, day, first, now, before, done)
-  require 0 <= done <= at < now.size, now[at] != before[at]
-  require every i in done..at { now[i] == before[i] }
-  require every other: Day, night: Int {
-    changed_among(pages, other, night)
-      == if night == first + at and other >= day {
-        now[at]
-      } else {
-        changed_among(so_far, other, night)
-      }
-  }
-
-  claim has_changed(pages, earlier, day, first, now, before, at + 1)
-}
-
 proof fn finds_the_same(pages: [Page], others: [Page]) {
   require have_same_numbers(pages, others), are_numbered_in_order(others)
   claim every night: Int { place_of(pages, night) == place_of(others, night) }
-}
-
-proof fn new_page_says_nothing(pages: [Page], added: Page) {
-  require are_numbered_in_order(pages + [added])
-  require added.changes.is_empty(), every rate in added.openings { rate == missing }
-  claim have_same_changes(pages + [added], pages) and have_same_openings(pages + [added], pages)
-}
-
-proof fn sets_one_bit(bits: u64, at: Int, is_set: Bool) {
-  require 0 <= at < 64
-  claim every k in 0..64 {
-    has_bit(bits | u64(is_set) << at, k) == (has_bit(bits, k) or (k == at and is_set))
-  } by bits
 }
 
 // ## Replaying
