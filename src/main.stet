@@ -141,7 +141,13 @@ fn write_prices(path: Path, night: Day?, output: Output) {
   }
 
   // It never writes over the archive.
-  claim before sink.save_or_print(out, _) { out is none or io.is_same_file returned false }
+  claim before sink.save_or_print(out, _) {
+    if out is some(to) { io.is_same_file(path, to) returned false }
+  }
+
+  // That's the way in that needs a hotel's checksum to have matched.
+  claim never uses hotel_codec.decode_tracks except [archive.Entry.decode]
+  claim never uses first_codec.decode_rooms except [archive.Entry.decode]
 
   refuse_to_overwrite(path, output.out?.path())
   file = reading(path, () => io.open(path))
