@@ -90,32 +90,67 @@ An archive from its first version can still be read, though more slowly, and `ad
 
 ## What's proved
 
-- The plain code that writes and reads a price, or `closed`, gets back what it wrote. It reads only
-  the word `closed` as a closed night, and writes only a closed night so. The faster code that writes
-  every line, and reads most, is only tested against it.
+These are about runs that finish. Only the one that says so rules out a crash.
+
+**Prices**
+- A price, or `closed`, reads back to the cent as it was written, by the plain code and by the fast
+  code that most lines go through. Only the word `closed` is read as a closed night, and only a closed
+  night is written so. `129` and `129.5` are read to the cent too. Finding the price in its line is
+  only tested.
+- Once lines have been parsed, boiling them down to their changes loses none, alters none and makes
+  none up, in whatever order they come. One is refused as a repeat exactly when its room already has
+  a line for that snapshot and night.
+- When `add` merges a hotel's rooms with new snapshots, they end up with the lines of both, and no
+  others. That holds for the pages that it decodes, and the rest are checked, as below.
 - No move but "close" gives a closed night, even at 0.00. A linked room may also be forecast to close
   with its parent, and that's only tested.
-- A price's place on a page gives back its night and how far ahead that was.
+
+**Links**
 - Rooms whose links form a circle are never unpacked.
-- When a hotel is packed afresh, the link that's proposed for a room is kept exactly when the room
-  takes fewer bytes with it than with a ladder of its own, counting its exceptions. Finding that link,
-  storing the choice, and that `add` weighs it again in time, are only tested.
+- When a hotel is packed afresh, every link that's proposed is weighed, and it's only chosen if the
+  room takes fewer bytes with it than with a ladder of its own, counting its exceptions. That the
+  saved records hold those choices is checked, as below. Finding a good link is only tested.
+- When `add` codes only the open pages, a link that it keeps still saves bytes on the room's whole
+  history. The proof starts from an archive that this program wrote, and takes it that past pages
+  with the same bytes still have the same prices, which is only tested.
+
+**One night**
+- `night` decodes just one page of each room, which is that night's, and leaves out no room that has
+  one. For the format's first version, it's proved to ask for one night, and only tested that this
+  decodes one sheet.
+- It writes a line for each snapshot and room that has a rate for that night in what was decoded, with
+  that rate, and no other line. Its decoding skips the page's other nights, and that this gives the
+  same rates is only tested. So are the names and dates in a line, and going through every hotel.
+
+**Damage and files**
+- `unpack` and `night` never decode a hotel that doesn't match its checksum. `add` fails if any hotel
+  doesn't, even one that it would only copy.
 - No bytes can make the decoding of a hotel crash or loop forever, short of running out of memory.
   That holds for both versions of the format.
+- `pack` only writes by the library's call that saves a new file whole, and `add` by the one that
+  replaces a file whole.
 
 ## What's checked on every run
 
-- Before anything is saved, all that was coded is decoded and compared with the changes that were
-  gathered. So a wrong price, or a circle of links, would stop the program. That this never happens
-  is tested.
+If one of the first three failed, the program would stop before saving anything. That they never do is
+only tested.
+
+- All that was coded is decoded, and compared with the changes that were gathered. So the range coder
+  and the forecasts can't save a wrong price, or a circle of links.
+- The records are read back, and have to hold the links, ladders and pages that were chosen.
+- The pages that `add` doesn't decode have to be the same bytes as before, for the same snapshots, with
+  the same ladder or link and the same odds.
 - The archive's directory, and each hotel that's read, have to match their checksums.
 
 ## What's only tested
 
-- Reading and writing the CSV's lines, boiling snapshots down to their changes, the archive's
-  directory, and merging in `add`.
+- Cutting the CSV into lines and cells, reading its names and dates, and handing those on.
+- Writing `unpack`'s lines, apart from spelling the price.
+- The archive's directory, and that each hotel's part is filed under its name.
 - That `add` gives the bytes that packing everything at once would.
-- That `night` gives all of that night's lines, and no others.
 - That the ladders and links it finds are the hotel's real ones, on made-up hotels.
 - That a crash, a power cut, a failing disk or two runs at once leave a whole archive, old or new.
 - That archives that were saved in each version of the format still give the same prices.
+
+The commands are also compared, on generated files, with a plain list of lines that shares none of
+their code.
