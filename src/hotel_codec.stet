@@ -220,7 +220,6 @@ fn read_record(edit input: Cursor) -> Record {
   start = input.position()
   limit = Limit { code: input.bytes(1)[0] }
   name = input.length_prefixed().utf8() else fail Damaged {}
-  prove input.remaining() < old input.remaining()
   nearest = Lead.of(input.varint()) else fail Damaged {}
   furthest = Lead.of(input.varint()) else fail Damaged {}
   snapshots = read_snapshots(edit input)

@@ -61,7 +61,6 @@ fn read_record(edit input: Cursor) -> Record {
 
   start = input.position()
   name = input.length_prefixed().utf8() else fail Damaged {}
-  prove input.remaining() < old input.remaining()
   nearest = Lead.of(input.varint()) else fail Damaged {}
   furthest = Lead.of(input.varint()) else fail Damaged {}
   basis = read_basis(edit input)
