@@ -162,6 +162,17 @@ test "an archive that's changed, cut short or added to anywhere is refused" with
   })
 }
 
+test "the hotel before a damaged one is unpacked in full" with scenarios {
+  with_archive(() => {
+    var bytes = read_file_bytes("both") else panic("it was just packed")
+    bytes[bytes.size - 1] ^= 1
+    write_file("bad", bytes)
+    quay = (friday + saturday).lines().filter(line => line.starts_with("Quay")).join("\n")
+    expect run_command("unpack bad")
+      == CommandResult { ..refusal(1, "bad: the archive is damaged"), stdout: "{header}{quay}\n" }
+  })
+}
+
 test "whatever fails, the archive is the old one or the new one" with scenarios {
   command = each("add sunday.csv --to both", "pack sunday.csv -o new")
   with_archive(() => check_all_or_nothing(command, reads: ["unpack both", "unpack new"]))
