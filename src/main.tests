@@ -173,6 +173,40 @@ test "the hotel before a damaged one is unpacked in full" with scenarios {
   })
 }
 
+// A long history is written in several batches.
+table Span | days: Int {
+  morning  | 1
+  week     | 7
+  long     | 190
+}
+
+type Spans = List<Span> where 1 <= it.size <= 4
+
+test "up to a damaged hotel, each command prints just what it would have" (spans: Spans, which: u8)
+    with scenarios {
+  set_time_limit(120s)
+  hotels = List.filled_by(spans.size, i => Hotel {
+    name: "Hotel{i}",
+    tracks: [Track.of(samples.busy_room("twin", i, spans[i].days, 365))],
+  })
+
+  damaged = Int(which) % hotels.size
+  good = archive.pack(hotels)
+  var bad = copy good
+  bad[bad.size - hotels[damaged..].sum(hotel => packer.pack_tracks(hotel.tracks).size)] ^= 1
+  night = time.Date.from_day_number(samples.monday + 200)
+  scenarios.run(main, autostart: false, () => {
+    for command in ["unpack all", "night all {night}", "inspect all"] {
+      write_file("all", good)
+      whole = run_command(command).stdout
+      (before, some(_)) = whole.cut_text(hotels[damaged].name) else panic("each hotel is printed")
+      write_file("all", bad)
+      expect run_command(command)
+        == CommandResult { ..refusal(1, "all: the archive is damaged"), stdout: before }
+    }
+  })
+}
+
 test "whatever fails, the archive is the old one or the new one" with scenarios {
   command = each("add sunday.csv --to both", "pack sunday.csv -o new")
   with_archive(() => check_all_or_nothing(command, reads: ["unpack both", "unpack new"]))
