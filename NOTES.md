@@ -27,8 +27,9 @@
 - `add` rewrites an archive from the format's first version in the second, which the first version of
   the program can't read.
 - A night with no prices gives just the header, and exits with 0.
-- Damage to one hotel stops a command when it gets there, so standard output may have the hotels
-  before it. The other hotels can still be read with `--hotel`.
+- Damage to one hotel stops a command when it gets there, so standard output has the hotels before
+  it, each in full. With `-o`, a file isn't saved, and a pipe may stop sooner. The other hotels can
+  still be read with `--hotel`.
 - A link is to a room of the same hotel that's no dearer. A percentage is in hundredths of a percent,
   up to 10,000%, and is rounded to 0.01, 0.05, 0.10, 0.50, 1, 5, 10, 100 or 1,000.
 - Of the parents that fit a room about equally well, the cheapest is tried. If that link doesn't save

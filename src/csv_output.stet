@@ -258,7 +258,7 @@ pub fn Writer.new() -> Writer {
   Writer { lanes: List.filled(lane_count, Lane {}), made: List.filled(lane_count, Lines {}) }
 }
 
-// The last batch is left for the next call, or for `finish`.
+// It holds no line back for the next call, which won't come if the next hotel is damaged.
 pub fn Writer.write(edit self, hotel: Hotel, edit out: Sink, flush: fn([u8]) fails io.Error) {
   hotel_cell = quoted(hotel.name)
   edit lanes = @lanes
@@ -282,10 +282,13 @@ pub fn Writer.write(edit self, hotel: Hotel, edit out: Sink, flush: fn([u8]) fai
     out.flush(flush)
     for number, edit lane in lanes { swap(edit lane.lines, edit made[number]) }
   }
-}
 
-pub fn Writer.finish(take self, edit out: Sink) {
-  for lines in @made { out.add(lines.text()) }
+  for edit lines in made {
+    out.add(lines.text())
+    lines.size = 0
+  }
+
+  out.flush(flush)
 }
 
 fn Lane.fill(edit self, hotel: Hotel, days: [Day]) {

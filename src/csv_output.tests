@@ -14,7 +14,6 @@ fn written(hotels: [Hotel], nights: Nights) -> Text {
     }
   }
 
-  writer.finish(edit out)
   out.flush(bytes => text.extend(bytes))
   text.into_text() else panic("the output is UTF-8")
 }

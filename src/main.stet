@@ -187,7 +187,6 @@ fn write_hotels(
     writer.write(read_hotel(path, file, entry, all_nights), edit out, flush)
   }
 
-  writer.finish(edit out)
   out
 }
 
