@@ -238,6 +238,14 @@ test "lines are counted across pieces, from a file or a pipe" with scenarios {
   })
 }
 
+test "a blank line before the header is skipped" with scenarios {
+  with_archive(() => {
+    write_file("spooled.csv", "\n{header}{friday}{saturday}")
+    expect run_command("pack spooled.csv -o again") == CommandResult {}
+    expect read_file_bytes("again") == read_file_bytes("both")
+  })
+}
+
 test "of several files' faults, the first is reported" with scenarios {
   with_archive(() => {
     write_file("bad.csv", "hotel,room\n")
