@@ -10,6 +10,7 @@ import ./packer
 import ./page
 import ./samples
 import ./track { Track }
+import ./csv_input
 
 const header = "hotel,snapshot,room,night,price\n"
 
@@ -243,6 +244,44 @@ test "a blank line before the header is skipped" with scenarios {
     write_file("spooled.csv", "\n{header}{friday}{saturday}")
     expect run_command("pack spooled.csv -o again") == CommandResult {}
     expect read_file_bytes("again") == read_file_bytes("both")
+  })
+}
+
+// Blank lines, to go before a file's line of that number, or after its last.
+data Blanks { before: Small, count: Small, has_cr: Bool }
+type Fault = no_fault | in_header | in_last_line
+
+test "blank lines anywhere change nothing but a line's number" (
+  blanks: List<Blanks>,
+  fault: Fault,
+  has_byte_order_mark: Bool,
+) with scenarios {
+  var lines = (header + friday + saturday).lines(), text = "", numbers = List<Int>()
+  if fault is :in_header { lines[0] = "hotel" }
+  if fault is :in_last_line { lines[lines.size - 1] = "Tarn" }
+  if has_byte_order_mark { text.add("\u{feff}") }
+  for at in 0..=lines.size {
+    for gap in blanks.filter(gap => gap.before == at) {
+      text.add((if gap.has_cr { "\r\n" } else { "\n" }).repeat(gap.count))
+    }
+
+    line = lines.get(at) else break
+    text.add("{line}\n")
+    numbers.push(text.count("\n"))
+  }
+
+  name = each("-", "spaced.csv")
+  with_archive(() => {
+    write_file("spaced.csv", text)
+    write_file("header.csv", header)
+    expect run_command("pack header.csv {name} -o again", input: text) == match fault {
+      :no_fault => CommandResult {}
+      :in_header => refusal(1, "{name}:{numbers[0]}: {csv_input.Problem.bad_header.message}")
+      :in_last_line => refusal(1, "{name}:{numbers[numbers.size - 1]}: expected five cells")
+    }
+
+    expect read_file_bytes("again")
+      == if fault is :no_fault { read_file_bytes("both") } else { none }
   })
 }
 
