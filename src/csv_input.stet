@@ -56,9 +56,12 @@ pub type Batch {
   pub readonly problem: Problem? = none,
 }
 
-pub fn Batch.new() -> Batch { Batch {} }
+// It counts that many lines as read already.
+pub fn Batch.new(line_count: Size = 0) -> Batch { Batch { line_count } }
 
-pub fn Batch.with_bad_header() -> Batch { Batch { problem: :bad_header } }
+pub fn Batch.with_bad_header(line_count: Size) -> Batch {
+  Batch { line_count, problem: :bad_header }
+}
 
 // Makes room for the lines that there usually are in that many bytes.
 pub fn Batch.reserve(edit self, byte_count: Size) { @rates.reserve(byte_count / 32) }

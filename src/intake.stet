@@ -37,11 +37,11 @@ pub fn read_files(paths: [Path?]) -> List<Hotel> {
   (take read_pieces(intake, opened).group).into_hotels()
 }
 
-// `line_count` is for the file that's being read, and includes its header.
-type Intake { group: Group, file: Size = 0, line_count: Size = 1 }
+// `line_count` is for the file that's being read.
+type Intake { group: Group, file: Size = 0, line_count: Size = 0 }
 
 fn Intake.add(edit self, file: Size, batch: Batch) fails Refused {
-  if file != @file { (@file, @line_count) = (file, 1) }
+  if file != @file { (@file, @line_count) = (file, 0) }
   @line_count += batch.line_count
   if batch.problem is some(problem) {
     fail Refused { file, cause: :bad_line(BadLine { number: @line_count, problem }) }
@@ -86,12 +86,25 @@ fn read_pieces(take intake: Intake, files: [Opened]) -> Intake {
   )
 }
 
-// Reads the lines that begin in the piece.
+// The header is the first line that isn't blank. Returns its layout if it's good, and its number.
+fn read_header(edit input: io.Reader) -> (Layout?, Size) {
+  var number: Size = 1
+  while input.read_line() is some(line) {
+    if not line.is_empty() { return (Layout.of(line), number) }
+    number += 1
+  }
+
+  (none, number)
+}
+
+// Reads the lines that begin in the piece. The first piece counts those up to the header too.
 fn read_piece(opened: Opened, start: Size) -> Batch {
   var top = opened.file.reader(max_bytes: opened.size)
-  layout = Layout.of(top.read_line() else []) else return Batch.with_bad_header()
+  (found, header_number) = read_header(edit top)
+  layout = found else return Batch.with_bad_header(header_number)
   end = min(start + piece_bytes, opened.size)
-  var batch = Batch.new(), buffer = List.filled(min(read_bytes, opened.size), u8(0))
+  var batch = Batch.new(if start == 0 { header_number } else { 0 })
+  var buffer = List.filled(min(read_bytes, opened.size), u8(0))
   batch.reserve(end - start)
 
   // A line begins after each line feed, so the search for the first starts a byte early.
@@ -119,9 +132,11 @@ fn whole_lines(bytes: [u8], wanted: Size, ends_file: Bool) -> Size {
 }
 
 fn read_stream(take intake: Intake, file: Size, take input: io.Reader) -> Intake {
-  layout = Layout.of(input.read_line() else [])
-    else fail Refused { file, cause: :bad_line(BadLine { number: 1, problem: :bad_header }) }
+  (found, number) = read_header(edit input)
+  layout = found
+    else fail Refused { file, cause: :bad_line(BadLine { number, problem: :bad_header }) }
 
+  intake.add(file, Batch.new(number))
   cores.fold_stream(
     input,
     (edit reader) => next_lines(edit reader),
