@@ -136,6 +136,13 @@ test "a run that's refused says why, and leaves the archive alone" with scenario
   })
 }
 
+test "add exits with 2 if the archive's folder is missing" with scenarios {
+  with_archive(() => {
+    expect run_command("add sunday.csv --to nowhere/both")
+      == refusal(2, "\"nowhere/both\": no such file or folder")
+  })
+}
+
 test "an archive that's changed, cut short or added to anywhere is refused" with scenarios {
   with_archive(() => {
     good = read_file_bytes("both") else panic("it was just packed")
