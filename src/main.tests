@@ -143,6 +143,39 @@ test "add exits with 2 if the archive's folder is missing" with scenarios {
   })
 }
 
+test "every command exits with 2 for any file that it can't read" with scenarios {
+  path = each("lost", "nowhere/lost", "friday.csv/lost", "folder", "secret")
+  with_archive(() => {
+    write_file("folder/inside", "")
+    write_file("secret", read_file_bytes("both") else panic("it was just packed"))
+    scenarios.main_host().edit_disk(disk => { disk.denied = ["secret"] })
+    for command in [
+      "pack {path} -o new",
+      "add {path} --to both",
+      "add sunday.csv --to {path}",
+      "unpack {path}",
+      "night {path} 2027-01-09",
+      "inspect {path}",
+    ] {
+      expect (command, run_command(command).exit_code) == (command, 2)
+    }
+  })
+}
+
+test "and with 3 for any that it can't write" with scenarios {
+  with_archive(() => {
+    scenarios.main_host().edit_disk(disk => { disk.free_bytes = 0 })
+    for command in [
+      "pack sunday.csv -o new",
+      "add sunday.csv --to both",
+      "unpack both -o new",
+      "night both 2027-01-09 -o new",
+    ] {
+      expect (command, run_command(command).exit_code) == (command, 3)
+    }
+  })
+}
+
 test "an archive that's changed, cut short or added to anywhere is refused" with scenarios {
   with_archive(() => {
     good = read_file_bytes("both") else panic("it was just packed")
