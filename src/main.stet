@@ -110,7 +110,19 @@ fn add_to_archive(files: Inputs, path: Path) {
       fail failure(:bad_data, "{path}: {describe_duplicate(twice)}")
     })
   }) catch io.Error(reason) {
-    fail failure(:write_failed, "{reason}")
+    // The failure doesn't say whether it came in reading or in writing.
+    fail failure(if is_readable_file(path) { :write_failed } else { :read_failed }, "{reason}")
+  }
+}
+
+// A pipe or a device doesn't count, and isn't tried, since reading it might never end.
+fn is_readable_file(path: Path) -> Bool {
+  {
+    if io.stat(path)?.kind != :file { return false }
+    _ = io.read(path)
+    true
+  } catch _ {
+    false
   }
 }
 

@@ -20,6 +20,10 @@ cmp pipe rates.csv &
 "$PROGRAM" unpack rates.pack -o pipe
 wait $!
 
+# An archive can't be one, and add mustn't wait for its writer.
+"$PROGRAM" add rates.csv --to pipe 2> complaint || status=$?
+test "$status" -eq 2
+
 # This line is longer than the blocks that the input is read in.
 name=$(head -c 9000000 /dev/zero | tr '\0' x)
 echo "Quay,2027-01-10,$name,2027-01-10,1.00" > line
