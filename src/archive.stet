@@ -146,6 +146,11 @@ pub fn Entry.decode(self, part: [u8], nights: history.Nights) -> Hotel {
 }
 
 pub fn read_directory(source: Source) -> List<Entry> {
+  // So no hotel is listed twice.
+  claim if succeeds {
+    every j in 0..result.size, i in 0..j { result[i].name < result[j].name }
+  }
+
   header = source.read_exact(0, header_size) else fail NotAnArchive {}
   if not header.starts_with(signature) or not 1 <= header[7] <= version { fail NotAnArchive {} }
   file_size = source.size()

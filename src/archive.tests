@@ -54,3 +54,49 @@ test "add copes with a price for a night that no snapshot covers" {
   added = add(assemble([Part.of("Quay", part)]), [quay([track_of("twin", 9, 10)])])
   expect lines_in(added) == lines_in(pack([quay([track_of("twin", 2, 10)])]))
 }
+
+// The archive is refused, or it comes out with the lines that it had and the new ones, none of
+// which is a second price for a snapshot, room and night.
+fn expect_refused_or_added(forged: [u8], more: Hotel) {
+  added = add(forged, [more]) catch e {
+    expect e is Damaged(_) | history.Duplicate(_)
+    return
+  }
+
+  (had, new_lines) = (lines_in(forged), lines_in(pack([more])))
+  expect lines_in(added).sorted() == (had + new_lines).sorted()
+  priced = Set.of(had.map(line => "{line.cut_last(',').0}"))
+  expect new_lines.all(line => not priced.has(line.cut_last(',').0))
+}
+
+test "whichever byte is forged, add loses no line, takes none twice and never panics" {
+  set_time_limit(120s)
+  part = packer.pack_tracks([track_of("b", 1, 9), track_of("c", 1, 9)])
+  more = quay([
+    each(track_of("b", 9, 10), track_of("c", 0, 1), track_of("c", 8, 9), track_of("d", 5, 6)),
+  ])
+  for at in 0..part.size {
+    for step in [-2, -1, 1, 2, 16, 128] {
+      var forged = copy part
+      forged[at] = u8.wrap(Int(part[at]) + step)
+      expect_refused_or_added(assemble([Part.of("Quay", forged)]), more)
+    }
+  }
+}
+
+type Name = Int where 0 <= it < 3
+
+test "nor whatever its hotels and rooms are called" (
+  hotels: [Name; 2],
+  rooms: [Name; 3],
+  room: Name,
+  is_later: Bool,
+) {
+  parts = List.filled_by(2, i => {
+    tracks = rooms.map(name => track_of("{name}", 3 * i, 3 * i + 3))
+    part_of(["Alp", "Quay", "Tarn"][hotels[i]], tracks)
+  })
+
+  day = if is_later { 6 } else { 2 }
+  expect_refused_or_added(assemble(parts), quay([track_of("{room}", day, day + 1)]))
+}

@@ -14,7 +14,7 @@ pub fn Hotel.merge(edit self, more: [Track]) fails Duplicate | Damaged {
     }
   }
 
-  claim if succeeds and are_named_in_order(old @tracks) { are_named_in_order(@tracks) }
+  claim if succeeds { are_named_in_order(@tracks) }
   claim @name == old @name
 
   for other in more {
