@@ -2,8 +2,8 @@
 //
 //   8 bytes    "RATEPAK", and the format's version
 //   8 bytes    the directory's size
-//   directory  for each hotel: its name's size in LEB128, its name, its part's size in 8 bytes, and
-//              its part's CRC-32C
+//   directory  for each hotel, in order of their names: its name's size in LEB128, its name, its
+//              part's size in 8 bytes, and its part's CRC-32C
 //   4 bytes    the CRC-32C of everything above
 //   the parts  in the directory's order, as hotel_codec describes
 //
@@ -163,8 +163,11 @@ pub fn read_directory(source: Source) -> List<Entry> {
 
   var input = cursor.new(front[header_size..end]), entries = List<Entry>(), offset = front.size
   while not input.is_at_end() {
+    invariant every j in 0..entries.size, i in 0..j { entries[i].name < entries[j].name }
+
     entry = read_entry(edit input, offset, header[7] == 1) catch _ { fail Damaged {} }
     if entry.size > file_size - offset { fail Damaged {} }
+    if entries.last() is some(last) and entry.name <= last.name { fail Damaged {} }
     offset += entry.size
     entries.push(entry)
   }

@@ -38,13 +38,14 @@ pub fn sample(track: Track, studied: Size) -> List<Change> {
 }
 
 // A page's openings are counted first, and then its changes. Returns none unless it's to a price.
+// So it does if no snapshot could have it, which only a forged archive gives.
 fn change_at(track: Track, page: Page, index: Size) -> Change? {
   if index < page_nights {
     night = try Day.of(first_night(page.number) + index)
     cents = try page.openings[index].cents()
     earliest = night - track.leads.furthest
     days = try track.snapshots.get(track.snapshots.partition_point(run => run.last < earliest))
-    return Change { night, lead: night - max(days.first, earliest), cents }
+    return Change { night, lead: try Lead.of(night - max(days.first, earliest)), cents }
   }
 
   change = page.changes[index - page_nights]

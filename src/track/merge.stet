@@ -17,6 +17,10 @@ pub fn Hotel.merge(edit self, more: [Track]) fails Duplicate | Damaged {
   claim if succeeds { are_named_in_order(@tracks) }
   claim @name == old @name
 
+  for i in 1..@tracks.size {
+    if @tracks[i].name <= @tracks[i - 1].name { fail Damaged {} }
+  }
+
   for other in more {
     merge_room(edit @tracks, other) catch Quote(quote) {
       fail Duplicate { hotel: @name, room: other.name, quote }
