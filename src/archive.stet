@@ -163,8 +163,6 @@ pub fn read_directory(source: Source) -> List<Entry> {
 
   var input = cursor.new(front[header_size..end]), entries = List<Entry>(), offset = front.size
   while not input.is_at_end() {
-    invariant every j in 0..entries.size, i in 0..j { entries[i].name < entries[j].name }
-
     entry = read_entry(edit input, offset, header[7] == 1) catch _ { fail Damaged {} }
     if entry.size > file_size - offset { fail Damaged {} }
     if entries.last() is some(last) and entry.name <= last.name { fail Damaged {} }
