@@ -1,6 +1,16 @@
 # Notes
 
 ## Open questions about the spec
+- **Should a file's last line have to end in a line break?** It needn't now, as CSV allows. So a file
+  that's cut short, or is still being written, can turn `129.50` into `12`, which is saved as 12.00
+  with no warning, and `add` can't correct it. Requiring the line break would stop that, but would
+  refuse some good files, and still miss a cut between two lines.
+- **Should a wrong price be correctable?** Now the only way is to unpack, edit and pack again.
+- **Should output be kept off other archives?** `unpack` and `night` refuse an `-o` that's the archive
+  they read. But `-o` replaces any other file, even an archive, and `>> rates.pack` adds CSV to the
+  archive, which is then refused until that's cut off again.
+- **Should a damaged hotel be passed over?** Now it stops every command, `add` too, and the message
+  doesn't name it. The hotels after it can only be read by someone who knows their names.
 - **Do "the next 365 nights" begin tonight or tomorrow?** Both are accepted: a night may be 0 to 365
   days after its snapshot. Any other night is refused.
 - **What does a snapshot look like?** The spec gives no format, so it's CSV, as README.md describes.

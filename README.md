@@ -48,6 +48,8 @@ and `add` take any number of files, or `-` for standard input, and the lines may
 - `price` is `closed`, or an amount from 0 to below 10^15 with at most two decimal places. `0.00` is
   a free night. Nothing is rounded or guessed: any other price, even an empty one, is refused.
 - A second line for the same hotel, snapshot, room and night is refused.
+- Only give it files that are complete. If the last line is cut off in its price, what's left of the
+  price is saved.
 
 `unpack` and `night` write the same columns, in order of hotel, snapshot, room and night, with two
 decimal places. Both take `--hotel NAME` and `-o FILE`. `pack` never replaces a file.
@@ -83,7 +85,7 @@ To time them yourself, with 20 GB of disk to spare:
 - `pack` keeps only the changes, as long as each room's snapshots come in order of their days.
   Otherwise it holds that room's every price, at about 13 bytes each. It's quickest if `night` and
   `price` are the last two columns, and each snapshot's nights are in order.
-- `pack` compares every pair of a hotel's rooms, which takes about half a second for 500 of them.
+- `pack` compares every pair of a hotel's rooms, which takes up to a few seconds for 500 of them.
 
 The format is described at the top of src/archive.stet, src/hotel_codec.stet and src/page_codec.stet.
 An archive from its first version can still be read, though more slowly, and `add` converts it.
@@ -100,8 +102,9 @@ These are about runs that finish. Only the one that says so rules out a crash.
 - Once lines have been parsed, boiling them down to their changes loses none, alters none and makes
   none up, in whatever order they come. One is refused as a repeat exactly when its room already has
   a line for that snapshot and night.
-- When `add` merges a hotel's rooms with new snapshots, they end up with the lines of both, and no
-  others. That holds for the pages that it decodes, and the rest are checked, as below.
+- When `add` merges a hotel's rooms with new snapshots, they end up with the lines of both and no
+  others, and no room is listed twice. That holds for the pages that it decodes, and the rest are
+  checked, as below.
 - No move but "close" gives a closed night, even at 0.00. A linked room may also be forecast to close
   with its parent, and that's only tested.
 
@@ -125,6 +128,7 @@ These are about runs that finish. Only the one that says so rules out a crash.
 **Damage and files**
 - `unpack` and `night` never decode a hotel that doesn't match its checksum. `add` fails if any hotel
   doesn't, even one that it would only copy.
+- A directory that lists a hotel twice is refused.
 - No bytes can make the decoding of a hotel crash or loop forever, short of running out of memory.
   That holds for both versions of the format.
 - `pack` only writes by the library's call that saves a new file whole, and `add` by the one that
@@ -146,7 +150,10 @@ only tested.
 
 - Cutting the CSV into lines and cells, reading its names and dates, and handing those on.
 - Writing `unpack`'s lines, apart from spelling the price.
-- The archive's directory, and that each hotel's part is filed under its name.
+- The rest of the archive's directory, and that each hotel's part is filed under its name.
+- That the lines that were read are sorted into one list of rooms for each hotel, and that `add` hands
+  each list to that hotel's merge, and keeps the other hotels.
+- That an archive whose checksums were forged can't crash `add` or `unpack` after it's decoded.
 - That `add` gives the bytes that packing everything at once would.
 - That the ladders and links it finds are the hotel's real ones, on made-up hotels.
 - That a crash, a power cut, a failing disk or two runs at once leave a whole archive, old or new.
