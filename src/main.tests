@@ -279,6 +279,25 @@ test "lines are counted across pieces, from a file or a pipe" with scenarios {
   })
 }
 
+fn cut_off(file: Str, line: Int) -> CommandResult {
+  refusal(1, "{file}:{line}: the line doesn't end in a line feed, so the file may be cut off")
+}
+
+test "a file that's cut off in its last price, or in its last hotel, saves nothing" with scenarios {
+  start = "{header}Alba,2027-01-05,standard,2027-01-05,closed\nAlba,2027-01-05,standard,2027-01-06,"
+  hotel_last = "snapshot,room,night,price,hotel\r\n"
+    + "2027-01-06,standard,2027-01-06,139.50,Alba\r\n2027-01-06,standard,2027-01-07,99.00,Al"
+  scenarios.run(main, autostart: false, () => {
+    write_file("cut.csv", "{start}12")
+    write_file("whole.csv", "{start}129.50\n")
+    write_file("other.csv", "{header}Bruno,2027-01-05,twin,2027-01-06,0.00\n")
+    expect run_command("pack cut.csv -o a.pack") == cut_off("cut.csv", 3)
+    expect run_command("pack whole.csv -o a.pack") == CommandResult {}
+    expect run_command("add other.csv - --to a.pack", input: hotel_last) == cut_off("-", 3)
+    expect run_command("unpack a.pack") == CommandResult { stdout: "{start}129.50\n" }
+  })
+}
+
 test "a blank line before the header is skipped" with scenarios {
   with_archive(() => {
     write_file("spooled.csv", "\n{header}{friday}{saturday}")
