@@ -76,6 +76,9 @@ pub fn Batch.add_to(self, edit group: Group) fails Duplicate {
 
 // Reads more lines, which have to be whole, unless there has been a problem.
 pub fn Batch.add_lines(edit self, lines: [u8], layout: Layout, finds_runs: Bool = true) {
+  // Bytes that stop in the middle of a line are never taken as good.
+  claim if @problem is none { lines.is_empty() or lines[lines.size - 1] == '\n' }
+
   var reader = csv.line_reader(',')
 
   // A reader drops a byte-order mark from its first line, but here that would be part of a name.

@@ -298,6 +298,79 @@ test "a file that's cut off in its last price, or in its last hotel, saves nothi
   })
 }
 
+// Returns the lines with their first few columns moved to the end.
+fn rotated(text: Str, count: Int, line_break: Str) -> Text {
+  var out = ""
+  for line in text.lines() {
+    var cells = line.split(',').list()
+    if not line.is_empty() { cells = cells[count..] + cells[..count] }
+    out.add(cells.join(",") + line_break)
+  }
+
+  out
+}
+
+test "wherever a file is cut, it's refused, unless that's between two lines" with scenarios {
+  set_time_limit(120s)
+  lines = """
+    Zoë,2027-01-08,twin,2027-01-08,129.50
+    Zoë,2027-01-08,twin,2027-01-09,closed
+
+    "Zoë",2027-01-08,twin,2027-01-10,"0.00"
+    Zoë,2027-01-08,twin,2027-01-11,99.95
+
+    """
+
+  (start, line_break) = each(("", "\n"), ("\u{feff}\r\n", "\r\n"))
+  whole = (start + rotated(header + lines, each(0..5), line_break)).into_bytes()
+  name = each("-", "cut.csv")
+  with_archive(() => {
+    before = read_file_bytes("both")
+    for size in 1..=whole.size {
+      cut = whole[..size]
+      write_file("cut.csv", cut)
+      line_feeds = cut.count(byte => byte == '\n')
+      if not cut.ends_with("\n") {
+        refused = cut_off(name, line_feeds + 1)
+        expect run_command("pack sunday.csv {name} monday.csv -o new", input: cut) == refused
+        expect run_command("add sunday.csv {name} --to both", input: cut) == refused
+        expect read_file_bytes("new") is none and read_file_bytes("both") == before
+      } else if size > start.size {
+        kept = lines.lines()[..line_feeds - start.count("\n") - 1].filter(line => line != "")
+        expect run_command("pack {name} -o whole{size}", input: cut) == CommandResult {}
+        expect run_command("unpack whole{size}").stdout
+          == header + kept.map(line => "{line.replace("\"", "")}\n").join("")
+      }
+    }
+  })
+}
+
+test "a cut is noticed on either side of a piece's end, and in a line of several pieces"
+    with scenarios {
+  set_time_limit(120s)
+  last = "Quay,2027-01-08,twin,2027-01-08,12"
+  ahead = each(-1, 0, 1, last.size - 1, last.size, last.size + 1)
+  name = "x".repeat(intake.piece_bytes - ahead - header.size - 33)
+  text = "{header}Quay,2027-01-08,{name},2027-01-08,1.00\n{last}"
+  scenarios.run(main, autostart: false, () => {
+    for cut in [text, text + "9".repeat(intake.piece_bytes)] {
+      write_file("long.csv", cut)
+      expect run_command("pack long.csv -o new") == cut_off("long.csv", 3)
+      expect run_command("pack - -o new", input: cut) == cut_off("-", 3)
+    }
+  })
+}
+
+test "a last line that's cut off is reported so, whatever else is wrong with it" with scenarios {
+  text = each("hotel,room", "\r", "{header}x", header + friday + friday.lines()[0])
+  with_archive(() => {
+    write_file("cut.csv", text)
+    for name in ["-", "cut.csv"] {
+      expect run_command("add {name} --to both", input: text) == cut_off(name, text.count("\n") + 1)
+    }
+  })
+}
+
 test "a blank line before the header is skipped" with scenarios {
   with_archive(() => {
     write_file("spooled.csv", "\n{header}{friday}{saturday}")
