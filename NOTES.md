@@ -1,10 +1,6 @@
 # Notes
 
 ## Open questions about the spec
-- **Should a file's last line have to end in a line break?** It needn't now, as CSV allows. So a file
-  that's cut short, or is still being written, can turn `129.50` into `12`, which is saved as 12.00
-  with no warning, and `add` can't correct it. Requiring the line break would stop that, but would
-  refuse some good files, and still miss a cut between two lines.
 - **Should a wrong price be correctable?** Now the only way is to unpack, edit and pack again.
 - **Should output be kept off other archives?** `unpack` and `night` refuse an `-o` that's the archive
   they read. But `-o` replaces any other file, even an archive, and `>> rates.pack` adds CSV to the
@@ -27,6 +23,7 @@
 5. One night's history is complete, and I don't wait for the other nights to be unpacked.
 6. A damaged archive is refused. It never gives me wrong prices.
 7. A run that's refused leaves my archive as it was, and one that's cut off never leaves half of one.
+8. A file that stops in the middle of a line never puts anything into an archive.
 
 ## Other rules
 - Names are compared and sorted byte by byte, so `Twin` and `twin` are two rooms.

@@ -48,8 +48,9 @@ and `add` take any number of files, or `-` for standard input, and the lines may
 - `price` is `closed`, or an amount from 0 to below 10^15 with at most two decimal places. `0.00` is
   a free night. Nothing is rounded or guessed: any other price, even an empty one, is refused.
 - A second line for the same hotel, snapshot, room and night is refused.
-- Only give it files that are complete. If the last line is cut off in its price, what's left of the
-  price is saved.
+- Every input has to end in a line feed, standard input too. Any other may have been cut off, so it's
+  refused, and nothing is saved from any file of that run. A cut exactly between two lines can't be
+  noticed.
 
 `unpack` and `night` write the same columns, in order of hotel, snapshot, room and night, with two
 decimal places. Both take `--hotel NAME` and `-o FILE`. `pack` never replaces a file.

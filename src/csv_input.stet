@@ -11,6 +11,7 @@ import ./rate_words
 
 pub table Problem | message: Str {
   bad_header      | "the header must name hotel, snapshot, room, night and price, and nothing else"
+  cut_off         | "the line doesn't end in a line feed, so the file may be cut off"
   not_utf8        | "the line isn't UTF-8"
   bad_quotes      | "a quote or a line break is out of place"
   cell_count      | "expected five cells"
@@ -21,7 +22,7 @@ pub table Problem | message: Str {
   bad_price       | "the price isn't `closed` or an amount such as 129.50, below 10^15"
 }
 
-pub data BadLine { number: Int, problem: Problem }
+pub data BadLine { number: Size, problem: Problem }
 
 // Where each column is in a line.
 pub type Layout { hotel: Place, snapshot: Place, room: Place, night: Place, price: Place }
@@ -59,8 +60,8 @@ pub type Batch {
 // It counts that many lines as read already.
 pub fn Batch.new(line_count: Size = 0) -> Batch { Batch { line_count } }
 
-pub fn Batch.with_bad_header(line_count: Size) -> Batch {
-  Batch { line_count, problem: :bad_header }
+pub fn Batch.of_bad_line(bad: BadLine) -> Batch {
+  Batch { line_count: bad.number, problem: bad.problem }
 }
 
 // Makes room for the lines that there usually are in that many bytes.
@@ -74,7 +75,7 @@ pub fn Batch.add_to(self, edit group: Group) fails Duplicate {
   }
 }
 
-// Reads more lines, which have to be whole, unless there has been a problem.
+// Reads more lines, unless there has been a problem.
 pub fn Batch.add_lines(edit self, lines: [u8], layout: Layout, finds_runs: Bool = true) {
   // Bytes that stop in the middle of a line are never taken as good.
   claim if @problem is none { lines.is_empty() or lines[lines.size - 1] == '\n' }
@@ -89,6 +90,11 @@ pub fn Batch.add_lines(edit self, lines: [u8], layout: Layout, finds_runs: Bool 
     ended = lines[at..at + lines[at..].find_or_end('\n')]
     at += ended.size + 1
     @line_count += 1
+    if at > lines.size {
+      @problem = :cut_off
+      return
+    }
+
     line = ended.strip_suffix("\r") else ended
     if line.is_empty() { continue }
     @add_line(line, layout, edit reader) catch problem {

@@ -24,6 +24,7 @@ test "each line lands on its room, snapshot and night" {
     Quay,2027-01-01,twin,2027-01-01,closed
     Quay,2027-01-01,king,2028-01-01,0
     Quay,2026-12-30,twin,2027-01-01,99.5
+
     """)
 
   [king, twin] = hotels[0].tracks else panic("expected two rooms")
@@ -43,7 +44,7 @@ test "columns in any order, quotes, CR LF and blank lines" {
 }
 
 test "a name is read the same with or without quotes in its line" {
-  hotels = parse(header, "\u{feff}Quay,2027-01-01,twin,2027-01-01,{each("1", "\"1\"")}")
+  hotels = parse(header, "\u{feff}Quay,2027-01-01,twin,2027-01-01,{each("1", "\"1\"")}\n")
   expect hotels[0].name == "\u{feff}Quay"
 }
 
@@ -72,7 +73,7 @@ test "a bad line is refused, with its number" {
 }
 
 test "a name that isn't UTF-8 is refused" {
-  line = concat(["Qu", [u8(0xff)], ",2027-01-01,twin,2027-01-01,", each("1", "\"1\"")])
+  line = concat(["Qu", [u8(0xff)], ",2027-01-01,twin,2027-01-01,", each("1", "\"1\""), "\n"])
   expect parse(header, line) fails BadLine { number: 2, problem: :not_utf8 }
 }
 

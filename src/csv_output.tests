@@ -80,7 +80,7 @@ const in_order = """
   """
 
 test "lines come out in order of hotel, snapshot, room and night" {
-  expect rewritten(in_order.lines().reversed().join("\n"), all_nights) == in_order
+  expect rewritten(in_order.lines().reversed().join("\n") + "\n", all_nights) == in_order
 }
 
 test "only the nights that were asked for come out" {

@@ -86,22 +86,34 @@ fn read_pieces(take intake: Intake, files: [Opened]) -> Intake {
   )
 }
 
-// The header is the first line that isn't blank. Returns its layout if it's good, and its number.
-fn read_header(edit input: io.Reader) -> (Layout?, Size) {
+const byte_order_mark = "\u{feff}"
+
+// The header is the first line that isn't blank. Returns its layout and its number.
+fn read_header(edit input: io.Reader) -> (Layout, Size) {
   var number: Size = 1
-  while input.read_line() is some(line) {
-    if not line.is_empty() { return (Layout.of(line), number) }
+  loop {
+    start = input.position()
+    ended = input.read_until('\n') else fail BadLine { number, problem: :bad_header }
+    has_line_feed = input.position() > start + ended.size
+    if not has_line_feed { fail BadLine { number, problem: :cut_off } }
+
+    var line = ended.strip_suffix("\r") else ended
+    if number == 1 { line = line.strip_prefix(byte_order_mark) else line }
+    if not line.is_empty() {
+      return (Layout.of(line) else fail BadLine { number, problem: :bad_header }, number)
+    }
+
     number += 1
   }
-
-  (none, number)
 }
 
 // Reads the lines that begin in the piece. The first piece counts those up to the header too.
 fn read_piece(opened: Opened, start: Size) -> Batch {
   var top = opened.file.reader(max_bytes: opened.size)
-  (found, header_number) = read_header(edit top)
-  layout = found else return Batch.with_bad_header(header_number)
+  (layout, header_number) = read_header(edit top) catch BadLine(bad) {
+    return Batch.of_bad_line(bad)
+  }
+
   end = min(start + piece_bytes, opened.size)
   var batch = Batch.new(if start == 0 { header_number } else { 0 })
   var buffer = List.filled(min(read_bytes, opened.size), u8(0))
@@ -125,16 +137,17 @@ fn read_piece(opened: Opened, start: Size) -> Batch {
   batch
 }
 
-// Returns the size of the whole lines that begin in the first `wanted` bytes.
+// Returns the size of the whole lines that begin in the first `wanted` bytes. A file's last line
+// counts even if it's cut off, so that its batch can refuse it.
 fn whole_lines(bytes: [u8], wanted: Size, ends_file: Bool) -> Size {
   if wanted <= bytes.size and bytes[wanted - 1..].find('\n') is some(more) { return wanted + more }
   if ends_file { bytes.size } else { (bytes.find_last('\n') else -1) + 1 }
 }
 
 fn read_stream(take intake: Intake, file: Size, take input: io.Reader) -> Intake {
-  (found, number) = read_header(edit input)
-  layout = found
-    else fail Refused { file, cause: :bad_line(BadLine { number, problem: :bad_header }) }
+  (layout, number) = read_header(edit input) catch BadLine(bad) {
+    fail Refused { file, cause: :bad_line(bad) }
+  }
 
   intake.add(file, Batch.new(number))
   cores.fold_stream(

@@ -90,7 +90,7 @@ test "inspect lists each hotel's rooms" with scenarios {
 
 test "an archive doesn't depend on how its lines arrived" with scenarios {
   with_archive(() => {
-    lines = (friday + saturday).lines().reversed().join("\r\n")
+    lines = (friday + saturday).lines().reversed().join("\r\n") + "\r\n"
     expect run_command("pack - -o again", input: header + lines) == CommandResult {}
     expect read_file_bytes("again") == read_file_bytes("both")
   })
