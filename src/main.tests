@@ -136,6 +136,18 @@ test "a run that's refused says why, and leaves the archive alone" with scenario
   })
 }
 
+fn kept_archive(path: Str) -> CommandResult {
+  refusal(2, "{path} is an archive, and -o never replaces one")
+}
+
+test "night doesn't write over another archive" with scenarios {
+  with_archive(() => {
+    expect run_command("pack sunday.csv -o other") == CommandResult {}
+    expect run_command("night other 2027-01-10 -o both") == kept_archive("both")
+    expect run_command("unpack both") == CommandResult { stdout: header + friday + saturday }
+  })
+}
+
 test "add exits with 2 if the archive's folder is missing" with scenarios {
   with_archive(() => {
     expect run_command("add sunday.csv --to nowhere/both")
