@@ -18,6 +18,18 @@ import ./version1/hotel_codec as first_codec
 // Files are only written by these. The first two save an archive whole, and the others are for CSV.
 claim never uses files except [files.read, io.save_new, io.update, sink.save_or_print, Sink.add]
 
+// CSV is only sent to a plain file once that has been found not to begin as an archive does.
+claim before sink.save_or_print(out, _) {
+  if out is some(to) {
+    any io.stat(path) returned stat {
+      path == to
+        and (stat?.kind != :file or any io.File.read_exact(file, at, size) returned start {
+          file.name == to.display() and at == 0 and size == 7 and start != "RATEPAK".bytes
+        })
+    }
+  }
+}
+
 // Packs daily snapshots of room prices.
 data Options { command: Command }
 

@@ -5,6 +5,7 @@ import server/scenarios {
 }
 import crc
 import cursor
+import file_details
 import ./hotel_codec { Coding }
 import ./packer
 import ./page
@@ -146,6 +147,61 @@ test "night doesn't write over another archive" with scenarios {
     expect run_command("night other 2027-01-10 -o both") == kept_archive("both")
     expect run_command("unpack both") == CommandResult { stdout: header + friday + saturday }
   })
+}
+
+type Route = direct | symbolic_link | two_links | hard_link
+
+// Returns a name that leads to the file.
+fn lead_to(file: Path, route: Route) -> Text {
+  scenarios.main_host().run_function(() => match route {
+    :direct => {}
+    :symbolic_link => file_details.make_symlink(file, "link")
+    :two_links => {
+      file_details.make_symlink(file, "between")
+      file_details.make_symlink("between", "link")
+    }
+    :hard_link => file_details.make_hard_link(file, "link")
+  })
+
+  if route is :direct { "{file}" } else { "link" }
+}
+
+test "-o replaces a file unless it begins with RATEPAK, however it's reached" (
+  start: Small,
+  rest: List<u8>,
+  route: Route,
+) with scenarios {
+  contents = concat(["RATEPAK"[..each(start, 7)], rest])
+  command = each("unpack both", "night both 2027-01-09")
+  with_archive(() => {
+    write_file("old.csv", contents)
+    name = lead_to("old.csv", route)
+    result = run_command("{command} -o {name}")
+    if contents.starts_with("RATEPAK") {
+      expect result == kept_archive(name)
+      expect read_file_bytes("old.csv") == contents
+    } else {
+      expect result == CommandResult {}
+      expect read_file(if route is :hard_link { name } else { "old.csv" })
+        == run_command(command).stdout
+    }
+  })
+}
+
+test "-o doesn't replace a file that it can't read" with scenarios {
+  (command, route) = (each("unpack both", "night both 2027-01-09"), each(Route.all))
+  with_archive(() => {
+    name = lead_to("friday.csv", route)
+    scenarios.main_host().run_function(() => file_details.chmod("friday.csv", 0x80))  // write-only
+    expect run_command("{command} -o {name}") == refusal(2, "\"{name}\": access is denied")
+    scenarios.main_host().run_function(() => file_details.chmod("friday.csv", 0x180))
+    expect read_file("friday.csv") == header + friday
+  })
+}
+
+test "-o doesn't replace an archive that's packed meanwhile" with scenarios {
+  command = each("unpack both -o new", "night both 2027-01-09 -o new")
+  with_archive(() => check_concurrent(command, "pack sunday.csv -o new"))
 }
 
 test "add exits with 2 if the archive's folder is missing" with scenarios {
