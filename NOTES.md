@@ -2,9 +2,6 @@
 
 ## Open questions about the spec
 - **Should a wrong price be correctable?** Now the only way is to unpack, edit and pack again.
-- **Should output be kept off other archives?** `unpack` and `night` refuse an `-o` that's the archive
-  they read. But `-o` replaces any other file, even an archive, and `>> rates.pack` adds CSV to the
-  archive, which is then refused until that's cut off again.
 - **Should a damaged hotel be passed over?** Now it stops every command, `add` too, and the message
   doesn't name it. The hotels after it can only be read by someone who knows their names.
 - **Do "the next 365 nights" begin tonight or tomorrow?** Both are accepted: a night may be 0 to 365
@@ -24,6 +21,7 @@
 6. A damaged archive is refused. It never gives me wrong prices.
 7. A run that's refused leaves my archive as it was, and one that's cut off never leaves half of one.
 8. A file that stops in the middle of a line never puts anything into an archive.
+9. `-o` never replaces an archive.
 
 ## Other rules
 - Names are compared and sorted byte by byte, so `Twin` and `twin` are two rooms.

@@ -53,7 +53,12 @@ and `add` take any number of files, or `-` for standard input, and the lines may
   noticed.
 
 `unpack` and `night` write the same columns, in order of hotel, snapshot, room and night, with two
-decimal places. Both take `--hotel NAME` and `-o FILE`. `pack` never replaces a file.
+decimal places. Both take `--hotel NAME` and `-o FILE`.
+
+`-o` never replaces an archive. `pack` replaces no file at all. `unpack` and `night` exit with 2 if
+`-o` leads to a plain file that begins with `RATEPAK`, or that can't be read to find out. The shell's
+`>` and `>>` are your responsibility: they can wipe out or spoil an archive, and ratepack won't stop
+them.
 
 The exit code is 1 for bad data, a damaged archive or an unknown hotel, 2 for a wrong argument or a
 file that can't be read, and 3 for one that can't be written.

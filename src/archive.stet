@@ -27,6 +27,12 @@ const checksum_size = 4
 
 pub data NotAnArchive {}
 
+// Returns whether the path leads to a plain file that begins as an archive of any version does,
+// damaged or not. Anything else, such as a pipe, isn't read.
+pub fn exists_at(path: Path) -> Bool {
+  io.stat(path)?.kind == :file and io.open(path).read_exact(0, signature.size) == signature.bytes
+}
+
 pub fn pack(hotels: [Hotel]) -> List<u8> {
   assemble(parallel.map(hotels, hotel => Part.of(hotel.name, packer.pack_tracks(hotel.tracks))))
 }

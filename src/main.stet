@@ -71,8 +71,16 @@ table FailureKind | exit_code: u8 {
 
 fn failure(kind: FailureKind, message: Text) -> Failure { Failure { kind, message } }
 
+fn refuse_to_replace_archive(output: Path) {
+  is_archive = archive.exists_at(output) catch e { fail failure(:read_failed, "{e}") }
+  if is_archive {
+    fail failure(:bad_arguments, "{output} is an archive, and -o never replaces one")
+  }
+}
+
 fn refuse_to_overwrite(input: Path, output: Path?) {
   to = output else return
+  refuse_to_replace_archive(to)
   is_same = io.is_same_file(input, to) catch e { fail failure(:read_failed, "{e}") }
   if is_same {
     fail failure(:bad_arguments, "the output would overwrite an input")
@@ -185,11 +193,15 @@ fn write_prices(path: Path, night: Day?, output: Output) {
 
   sink.save_or_print(output.out?.path(), (take out, flush) => {
     out.add(csv_output.header)
-    if night is some(day) {
+    filled = if night is some(day) {
       write_night(path, file, entries, day, out, flush)
     } else {
       write_hotels(path, file, entries, out, flush)
     }
+
+    // One may have been put there since the first look. By now, `pack` would wait for this save.
+    if output.out is some(to) { refuse_to_replace_archive(to.path()) }
+    filled
   }) catch io.Error(reason) {
     fail failure(:write_failed, "{reason}")
   }

@@ -129,8 +129,11 @@ test "a run that's refused says why, and leaves the archive alone" with scenario
       == refusal(2, "new doesn't exist; `pack` starts an archive")
     expect run_command("pack sunday.csv -o both")
       == refusal(2, "both already exists; `add` adds to an archive")
-    expect run_command("unpack both -o both") == refusal(2, "the output would overwrite an input")
-    expect run_command("unpack friday.csv -o both")
+    expect run_command("unpack both -o both") == kept_archive("both")
+    expect run_command("unpack friday.csv -o both") == kept_archive("both")
+    expect run_command("unpack friday.csv -o friday.csv")
+      == refusal(2, "the output would overwrite an input")
+    expect run_command("unpack friday.csv -o new")
       == refusal(1, "friday.csv: not an archive that this version can read")
     expect run_command("pack friday.csv -o nowhere/both").exit_code == 3
     expect read_file_bytes("both") == before and read_file_bytes("new") is none

@@ -20,7 +20,16 @@ cmp pipe rates.csv &
 "$PROGRAM" unpack rates.pack -o pipe
 wait $!
 
-# An archive can't be one, and add mustn't wait for its writer.
+# -o may name standard output, even if that's a file, but not an archive, even by a link.
+"$PROGRAM" unpack rates.pack -o /dev/stdout > out.csv
+cmp out.csv rates.csv
+ln -s again.pack link
+"$PROGRAM" unpack rates.pack -o link 2> complaint || refused=$?
+test "$refused" -eq 2
+grep -q 'link is an archive' complaint
+cmp again.pack rates.pack
+
+# An archive can't be a pipe, and add mustn't wait for its writer.
 "$PROGRAM" add rates.csv --to pipe 2> complaint || status=$?
 test "$status" -eq 2
 
