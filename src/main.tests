@@ -285,6 +285,37 @@ test "the hotel before a damaged one is unpacked in full" with scenarios {
   })
 }
 
+fn damage_in(path: Str, hotel: Str) -> CommandResult {
+  refusal(1, "{path}: the archive is damaged, in the part for {hotel}")
+}
+
+test "a damaged hotel is named, and inspect describes the others" with scenarios {
+  lines = ["Alba", "Bruno", "Cora"].map(name => "{name},2027-01-05,twin,2027-01-06,99.00\n")
+  scenarios.run(main, autostart: false, () => {
+    expect run_command("pack - -o all", input: header + lines.join("")) == CommandResult {}
+    expect run_command("pack - -o others", input: header + lines[0] + lines[2]) == CommandResult {}
+    var bytes = read_file_bytes("all") else panic("it was just packed")
+    first_room = bytes.find_bytes("twin") else panic("Alba has a room")
+    bytes[(first_room + bytes.size) / 2] ^= 1  // The parts are of one size, so this is in Bruno's.
+    write_file("all", bytes)
+    expect run_command("inspect all")
+      == CommandResult { ..damage_in("all", "Bruno"), stdout: run_command("inspect others").stdout }
+    expect run_command("unpack all --hotel Cora") == CommandResult { stdout: header + lines[2] }
+  })
+}
+
+test "of two damaged hotels, unpack names the first, and inspect both" with scenarios {
+  entry = "\u{4}\0\0\0\0\0\0\00067"
+  bad = "RATEPAK\u{2}#\0\0\0\0\0\0\0\u{4}Alba{entry}\u{5}Bruno{entry}BRv`junkjunk"
+  scenarios.run(main, autostart: false, () => {
+    write_file("bad", bad)
+    (alba, bruno) = (damage_in("bad", "Alba"), damage_in("bad", "Bruno"))
+    expect run_command("unpack bad") == CommandResult { ..alba, stdout: header }
+    expect run_command("inspect bad")
+      == CommandResult { ..alba, stderr: alba.stderr + bruno.stderr }
+  })
+}
+
 // A long history is written in several batches.
 table Span | days: Int {
   morning  | 1
