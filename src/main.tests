@@ -7,6 +7,7 @@ import crc
 import cursor
 import file_details
 import ./hotel_codec { Coding }
+import ./ladder { Ladder }
 import ./packer
 import ./page
 import ./samples
@@ -350,6 +351,75 @@ test "up to a damaged hotel, each command prints just what it would have" (spans
   })
 }
 
+// A part that's forged has the right checksum, but can't be decoded.
+type Harm = intact | changed(at: u8, bit: Small) | forged
+type Harms = List<Harm> where 1 <= it.size <= 5
+
+// Returns an archive with a hotel for each of those numbers.
+fn harmed_archive(version: u8, hotels: [(Int, Harm)]) -> List<u8> {
+  var parts = List<(Text, List<u8>)>(), body = List<u8>()
+  for (number, harm) in hotels {
+    room = samples.busy_room("twin", number, 9, 20)
+    var part = if harm is :forged {
+      nonsense
+    } else if version == 1 {
+      first_codec.encode_room(room, :own(Ladder.of([])), [], [])
+    } else {
+      packer.pack_tracks([Track.of(room)])
+    }
+
+    parts.push(("Hotel{number}", part))
+    if harm is :changed(at, bit) { part[Int(at) % part.size] ^= u8(1) << bit }
+    body.extend(part)
+  }
+
+  front_of(version, parts) + body
+}
+
+test "whichever hotels are damaged, just those are named, and just the others are printed" (
+  harms: Harms,
+  is_first_version: Bool,
+) with scenarios {
+  set_time_limit(120s)
+  version: u8 = if is_first_version { 1 } else { 2 }
+  hotels = List.filled_by(harms.size, i => (i, harms[i]))
+  first = harms.find_where(harm => harm is not :intact) else return
+  bad = harmed_archive(version, hotels)
+  night = time.Date.from_day_number(samples.monday + 10)
+  scenarios.run(main, autostart: false, () => {
+    write_file("bad", bad)
+    write_file("intact", harmed_archive(version, hotels.filter(hotel => hotel.1 is :intact)))
+    write_file("before", harmed_archive(version, hotels[..first]))
+    complaints = hotels
+      .filter(hotel => hotel.1 is not :intact)
+      .map(hotel => damage_in("bad", "Hotel{hotel.0}").stderr)
+    expect run_command("inspect bad") == CommandResult {
+      ..run_command("inspect intact"),
+      exit_code: 1,
+      stderr: complaints.join(""),
+    }
+
+    stopped = damage_in("bad", "Hotel{first}")
+    for (command, date) in [("unpack", ""), ("night", "{night}")] {
+      expect run_command("{command} bad {date}")
+        == CommandResult { ..stopped, stdout: run_command("{command} before {date}").stdout }
+      for (number, harm) in hotels {
+        name = "Hotel{number}"
+        expect run_command("{command} bad {date} --hotel {name}")
+          == if harm is :intact {
+            run_command("{command} intact {date} --hotel {name}")
+          } else {
+            CommandResult { ..damage_in("bad", name), stdout: header }
+          }
+      }
+    }
+
+    more = hotels.map(hotel => "Hotel{hotel.0},{night},twin,{night},79.00\n").join("")
+    expect run_command("add - --to bad", input: header + more) == stopped
+    expect read_file_bytes("bad") == bad
+  })
+}
+
 test "whatever fails, the archive is the old one or the new one" with scenarios {
   command = each("add sunday.csv --to both", "pack sunday.csv -o new")
   with_archive(() => check_all_or_nothing(command, reads: ["unpack both", "unpack new"]))
@@ -554,13 +624,21 @@ fn readable_only_on(night: Day, tracks: [Track]) -> List<u8> {
     )
   }
 
+  front_of(2, [("Quay", part)]) + part
+}
+
+// Returns all that comes before those hotels' parts in an archive.
+fn front_of(version: u8, parts: [(Text, List<u8>)]) -> List<u8> {
   var directory = List<u8>()
-  cursor.put_length_prefixed(edit directory, "Quay")
-  directory.put_le64(u64(part.size))
-  directory.put_le32(crc.crc32c(0, part))
-  var out = concat(["RATEPAK", [u8(2)], u64(directory.size).le_bytes(), directory])
+  for (name, part) in parts {
+    cursor.put_length_prefixed(edit directory, name)
+    directory.put_le64(u64(part.size))
+    directory.put_le32(crc.crc32c(0, part))
+  }
+
+  var out = concat(["RATEPAK", [version], u64(directory.size).le_bytes(), directory])
   out.put_le32(crc.crc32c(0, out))
-  out + part
+  out
 }
 
 const nonsense: List<u8> = List.filled(40, u8(0xff))
