@@ -2,8 +2,9 @@
 
 ## Open questions about the spec
 - **Should a wrong price be correctable?** Now the only way is to unpack, edit and pack again.
-- **Should a damaged hotel be passed over?** Now it stops every command, `add` too, and the message
-  doesn't name it. The hotels after it can only be read by someone who knows their names.
+- **Should an archive of the wrong length be read as far as it goes?** One that's cut short or added
+  to disagrees with its directory, and nothing says where the bytes were lost or added. So it counts as
+  damage to the directory: it stops everything, `inspect` too, and no hotel is named.
 - **Do "the next 365 nights" begin tonight or tomorrow?** Both are accepted: a night may be 0 to 365
   days after its snapshot. Any other night is refused.
 - **What does a snapshot look like?** The spec gives no format, so it's CSV, as README.md describes.
@@ -22,6 +23,7 @@
 7. A run that's refused leaves my archive as it was, and one that's cut off never leaves half of one.
 8. A file that stops in the middle of a line never puts anything into an archive.
 9. `-o` never replaces an archive.
+10. A hotel that's called damaged is damaged, and none of its prices is ever printed.
 
 ## Other rules
 - Names are compared and sorted byte by byte, so `Twin` and `twin` are two rooms.
@@ -32,9 +34,10 @@
 - `add` rewrites an archive from the format's first version in the second, which the first version of
   the program can't read.
 - A night with no prices gives just the header, and exits with 0.
-- Damage to one hotel stops a command when it gets there, so standard output has the hotels before
-  it, each in full. With `-o`, a file isn't saved, and a pipe may stop sooner. The other hotels can
-  still be read with `--hotel`.
+- Damage to one hotel stops `unpack` or `night` when it gets there, so standard output has the hotels
+  before it, each in full. With `-o`, a file isn't saved, and a pipe may stop sooner.
+- A part that was forged with the right checksum is only found to be damaged by a command that decodes
+  the bad bytes. So `night` may print one of its nights, though `unpack` calls it damaged.
 - A link is to a room of the same hotel that's no dearer. A percentage is in hundredths of a percent,
   up to 10,000%, and is rounded to 0.01, 0.05, 0.10, 0.50, 1, 5, 10, 100 or 1,000.
 - Of the parents that fit a room about equally well, the cheapest is tried. If that link doesn't save

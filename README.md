@@ -60,6 +60,11 @@ decimal places. Both take `--hotel NAME` and `-o FILE`.
 `>` and `>>` are your responsibility: they can wipe out or spoil an archive, and ratepack won't stop
 them.
 
+If a hotel's part of an archive is damaged, `unpack`, `night` and `add` stop, and name the first such
+hotel of those that they read. `inspect` describes every intact hotel, names each damaged one on
+standard error, and exits with 1. The intact ones can still be read with `--hotel`. Damage to the
+archive's directory stops everything, and names no hotel.
+
 The exit code is 1 for bad data, a damaged archive or an unknown hotel, 2 for a wrong argument or a
 file that can't be read, and 3 for one that can't be written.
 

@@ -27,6 +27,9 @@ const checksum_size = 4
 
 pub data NotAnArchive {}
 
+// The directory is good, but this hotel's part isn't. Any other damage is just Damaged.
+pub data DamagedHotel { name: Text }
+
 // Returns whether the path leads to a plain file that begins as an archive of any version does,
 // damaged or not. Anything else, such as a pipe, isn't read.
 pub fn exists_at(path: Path) -> Bool {
@@ -52,8 +55,13 @@ pub fn add(archive: [u8], take hotels: List<Hotel>) -> List<u8> {
   for at, entry in directory {
     invariant every done in directory[..at] { done.is_whole_in(archive) }
 
-    part = archive[entry.offset..entry.offset + entry.size]
-    entry.check(part)
+    part = entry.part_in(archive)
+    entry.check(part) catch damaged {
+      // The first damaged hotel is the one to name, and an earlier one may only fail to decode.
+      for earlier in directory[..at] { _ = earlier.decode(earlier.part_in(archive), all_nights) }
+      fail damaged
+    }
+
     jobs[entry.name] = Job { name: entry.name, packed: (entry, part) }
   }
 
@@ -65,7 +73,9 @@ pub fn add(archive: [u8], take hotels: List<Hotel>) -> List<u8> {
   var in_order = List<Job>()
   for _, job in take jobs { in_order.push(job) }
   in_order.sort_by(job => job.name[..])
-  assemble(parallel.map(in_order, job => Part.of(job.name, job.repacked())))
+  assemble(parallel.map(in_order, job => {
+    Part.of(job.name, job.repacked() catch Damaged(_) { fail DamagedHotel { name: job.name } })
+  }))
 }
 
 // What an archive has for a hotel, and what's to be added to that.
@@ -131,6 +141,8 @@ pub type Entry {
   pub readonly is_first_version: Bool,
 }
 
+fn Entry.part_in(self, archive: [u8]) -> [u8] { archive[@offset..@offset + @size] }
+
 pub spec fn Entry.matches(self, part: [u8]) -> Bool { crc.crc32c(0, part) == @checksum }
 
 spec fn Entry.is_whole_in(self, archive: [u8]) -> Bool {
@@ -138,17 +150,20 @@ spec fn Entry.is_whole_in(self, archive: [u8]) -> Bool {
 }
 
 // Decodes at least those nights of the hotel's part.
-pub fn Entry.decode(self, part: [u8], nights: history.Nights) -> Hotel {
+pub fn Entry.decode(self, part: [u8], nights: history.Nights) -> Hotel fails DamagedHotel {
   proved require @matches(part)
 
-  if @is_first_version {
-    return Hotel {
-      name: @name,
-      tracks: parallel.map(first_codec.decode_rooms(part, nights), room => Track.of(room)),
+  tracks = {
+    if @is_first_version {
+      parallel.map(first_codec.decode_rooms(part, nights), room => Track.of(room))
+    } else {
+      hotel_codec.decode_tracks(part, nights)
     }
+  } catch Damaged(_) {
+    fail DamagedHotel { name: @name }
   }
 
-  Hotel { name: @name, tracks: hotel_codec.decode_tracks(part, nights) }
+  Hotel { name: @name, tracks }
 }
 
 pub fn read_directory(source: Source) -> List<Entry> {
@@ -189,11 +204,11 @@ fn read_entry(edit input: Cursor, offset: Size, is_first_version: Bool) -> Entry
 pub fn read_part(source: Source, entry: Entry) -> List<u8> {
   claim if succeeds { entry.matches(result) }
 
-  part = source.read_exact(entry.offset, entry.size) else fail Damaged {}
+  part = source.read_exact(entry.offset, entry.size) else fail DamagedHotel { name: entry.name }
   entry.check(part)
   part
 }
 
 fn Entry.check(self, part: [u8]) {
-  if crc.crc32c(0, part) != @checksum { fail Damaged {} }
+  if crc.crc32c(0, part) != @checksum { fail DamagedHotel { name: @name } }
 }

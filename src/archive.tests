@@ -36,7 +36,7 @@ test "add refuses an archive that lists a hotel twice" {
 
 test "add refuses a hotel whose rooms are out of order" {
   forged = assemble([part_of("Quay", [track_of("twin", 0, 5), track_of("king", 0, 5)])])
-  expect add(forged, [quay([track_of("twin", 4, 5)])]) fails Damaged {}
+  expect add(forged, [quay([track_of("twin", 4, 5)])]) fails DamagedHotel { name: "Quay" }
 }
 
 test "add copes with a price for a night that no snapshot covers" {
@@ -59,7 +59,7 @@ test "add copes with a price for a night that no snapshot covers" {
 // which is a second price for a snapshot, room and night.
 fn expect_refused_or_added(forged: [u8], more: Hotel) {
   added = add(forged, [more]) catch e {
-    expect e is Damaged(_) | history.Duplicate(_)
+    expect e is Damaged(_) | DamagedHotel(_) | history.Duplicate(_)
     return
   }
 

@@ -4,7 +4,7 @@ import cores
 import io
 import system
 import time
-import ./archive { Entry, NotAnArchive }
+import ./archive { DamagedHotel, Entry, NotAnArchive }
 import ./csv_output
 import ./history { Day, Duplicate, Nights, all_nights }
 import ./basis { Damaged }
@@ -70,6 +70,11 @@ table FailureKind | exit_code: u8 {
 }
 
 fn failure(kind: FailureKind, message: Text) -> Failure { Failure { kind, message } }
+
+// Writes it on standard error, and returns its exit code.
+fn Failure.report(self) -> u8 {
+  io.report(@kind.exit_code, "ratepack: {system.unquoted_line(@message)}")
+}
 
 fn refuse_to_replace_archive(output: Path) {
   is_archive = archive.exists_at(output) catch e { fail failure(:read_failed, "{e}") }
@@ -146,16 +151,21 @@ fn is_readable_file(path: Path) -> Bool {
   }
 }
 
+fn damage_to(path: Path, hotel: Str) -> Failure {
+  failure(:bad_data, "{path}: the archive is damaged, in the part for {hotel}")
+}
+
 // Runs a step that reads an archive, and words its failure.
 fn reading<T: Owned>(
   path: Path,
-  step: fn() -> T fails NotAnArchive | Damaged | io.Error | Failure,
+  step: fn() -> T fails NotAnArchive | Damaged | DamagedHotel | io.Error | Failure,
 ) -> T {
   step() catch e {
     fail match e {
       Failure(worded) => worded
       NotAnArchive(_) => failure(:bad_data, "{path}: not an archive that this version can read")
       Damaged(_) => failure(:bad_data, "{path}: the archive is damaged")
+      DamagedHotel(hotel) => damage_to(path, hotel.name)
       io.Error(reason) => failure(:read_failed, "{reason}")
     }
   }
@@ -252,26 +262,36 @@ fn write_night(
   out
 }
 
-fn inspect(path: Path) {
+type Finding = intact(description: Text) | damaged(hotel: Text)
+
+fn examine(file: io.File, entry: Entry) -> Finding {
+  {
+    part = archive.read_part(:file(file), entry)
+    :intact(summary.describe_hotel(entry.name, part, entry.is_first_version))
+  } catch Damaged(_) | DamagedHotel(_) {
+    :damaged(entry.name)
+  }
+}
+
+// It goes on past a damaged hotel, and returns the exit code.
+fn inspect(path: Path) -> u8 {
   file = reading(path, () => io.open(path))
-  _ = cores.fold(
+  cores.fold(
     reading(path, () => archive.read_directory(:file(file))),
     :in_order,
-    0,
-    entry => reading(path, () => {
-      summary.describe_hotel(
-        entry.name,
-        archive.read_part(:file(file), entry),
-        entry.is_first_version,
-      )
-    }),
-    (edit _, take text) => io.with_stdout(add => add(text)) catch e {
-      fail failure(:write_failed, "{e}")
+    u8(0),
+    entry => reading(path, () => examine(file, entry)),
+    (edit exit_code, take finding) => match finding {
+      :intact(text) => io.with_stdout(add => add(text)) catch e {
+        fail failure(:write_failed, "{e}")
+      }
+      :damaged(hotel) => exit_code = damage_to(path, hotel).report()
     },
   )
 }
 
-fn run(command: Command) {
+// Returns the exit code.
+fn run(command: Command) -> u8 {
   claim before write_prices(_, night, _) {
     if command is :night(_, date, _) { night == date.day_number() }
   }
@@ -279,17 +299,15 @@ fn run(command: Command) {
   match command {
     :pack(files, options) => pack(files, options.out.path())
     :add(files, options) => add_to_archive(files, options.to.path())
-    :inspect(file) => inspect(file.path())
+    :inspect(file) => return inspect(file.path())
     :unpack(file, output) => write_prices(file.path(), none, output)
     :night(file, date, output) => write_prices(file.path(), date.day_number(), output)
   }
+
+  0
 }
 
 fn main() -> u8 {
   options = cli.read<Options>("ratepack") catch e { return cli.report(e) }
-  run(options.command) catch e {
-    return io.report(e.kind.exit_code, "ratepack: {system.unquoted_line(e.message)}")
-  }
-
-  0
+  run(options.command) catch e { e.report() }
 }

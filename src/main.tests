@@ -251,18 +251,26 @@ test "and with 3 for any that it can't write" with scenarios {
 test "an archive that's changed, cut short or added to anywhere is refused" with scenarios {
   with_archive(() => {
     good = read_file_bytes("both") else panic("it was just packed")
-    var damaged: List<List<u8>> = [good + [0]]
+    first_part = 20 + Int(good.load_le64(8))
+    second_part = first_part + Int(good.load_le64(21))
+
+    // Each has the hotel to name. If the size is wrong, nothing says where bytes were lost or
+    // added.
+    var damaged: List<(List<u8>, Text?)> = [(good + [0], none)]
     for at in 0..good.size {
       var flipped = copy good
       flipped[at] ^= u8(1) << (at % 8)
-      damaged.push(flipped)
-      damaged.push(good[..at])
+      hotel: Text? = if at < first_part { none } else if at < second_part { "Quay" } else { "Tarn" }
+      damaged.push((flipped, hotel))
+      damaged.push((good[..at], none))
     }
 
-    for bytes in damaged {
+    for (bytes, hotel) in damaged {
       write_file("bad", bytes)
       is_recognized = bytes.size >= 16 and bytes[..8] == good[..8]
-      reason = if is_recognized {
+      reason = if hotel is some(name) {
+        "the archive is damaged, in the part for {name}"
+      } else if is_recognized {
         "the archive is damaged"
       } else {
         "not an archive that this version can read"
@@ -270,6 +278,10 @@ test "an archive that's changed, cut short or added to anywhere is refused" with
 
       expect run_command("unpack bad -o all.csv") == refusal(1, "bad: {reason}")
       expect run_command("add monday.csv --to bad") == refusal(1, "bad: {reason}")
+      if hotel is none {
+        expect run_command("inspect bad") == refusal(1, "bad: {reason}")
+      }
+
       expect read_file("all.csv") is none and read_file_bytes("bad") == bytes
     }
   })
@@ -282,7 +294,7 @@ test "the hotel before a damaged one is unpacked in full" with scenarios {
     write_file("bad", bytes)
     quay = (friday + saturday).lines().filter(line => line.starts_with("Quay")).join("\n")
     expect run_command("unpack bad")
-      == CommandResult { ..refusal(1, "bad: the archive is damaged"), stdout: "{header}{quay}\n" }
+      == CommandResult { ..damage_in("bad", "Tarn"), stdout: "{header}{quay}\n" }
   })
 }
 
@@ -344,9 +356,14 @@ test "up to a damaged hotel, each command prints just what it would have" (spans
       write_file("all", good)
       whole = run_command(command).stdout
       (before, some(_)) = whole.cut_text(hotels[damaged].name) else panic("each hotel is printed")
+      var printed = "{before}"
+      if command == "inspect all" and whole.find_bytes("Hotel{damaged + 1}") is some(next) {
+        printed.add(whole[next..])
+      }
+
       write_file("all", bad)
       expect run_command(command)
-        == CommandResult { ..refusal(1, "all: the archive is damaged"), stdout: before }
+        == CommandResult { ..damage_in("all", hotels[damaged].name), stdout: printed }
     }
   })
 }
@@ -658,8 +675,7 @@ test "night decodes no page but its own" with scenarios {
     // Every other page would have been refused.
     for number in tracks[0].page_numbers().filter(number => number != page.page_of(night)) {
       other = time.Date.from_day_number(page.first_night(number))
-      expect run_command("night forged {other} -o out.csv")
-        == refusal(1, "forged: the archive is damaged")
+      expect run_command("night forged {other} -o out.csv") == damage_in("forged", "Quay")
     }
   })
 }
