@@ -5,12 +5,6 @@
 - **Should an archive of the wrong length be read as far as it goes?** One that's cut short or added
   to disagrees with its directory, and nothing says where the bytes were lost or added. So it counts as
   damage to the directory: it stops everything, `inspect` too, and no hotel is named.
-- **Do "the next 365 nights" begin tonight or tomorrow?** Both are accepted: a night may be 0 to 365
-  days after its snapshot. Any other night is refused.
-- **What does a snapshot look like?** The spec gives no format, so it's CSV, as README.md describes.
-  The prices come back exactly, but not the order of the lines or the spelling of a number.
-- **Does a hotel have just one ladder?** It has one if all its rooms are linked. A room that follows
-  no other gets a ladder of its own, and a linked room uses that of the room it follows, marked up.
 
 ## Rules that must always hold
 1. Every price that I pack comes back to the cent, for the same hotel, snapshot, room and night, and
@@ -27,6 +21,9 @@
 
 ## Other rules
 - Names are compared and sorted byte by byte, so `Twin` and `twin` are two rooms.
+- The prices come back exactly, but not the order of the lines or the spelling of a number.
+- Each room that follows no other has a ladder of its own. A linked room uses that of the room it
+  follows, marked up.
 - Blank lines are skipped. A column beyond the five is refused, since it couldn't come back.
 - A price that's in an archive can't be corrected by `add`, and a repeated line is refused even if
   its price is the same.

@@ -144,6 +144,11 @@ These are about runs that finish. Only the one that says so rules out a crash.
   That holds for both versions of the format.
 - `pack` only writes by the library's call that saves a new file whole, and `add` by the one that
   replaces a file whole.
+- Before `unpack` or `night` writes to a plain file that `-o` names, it has read that file's start, and
+  found that it isn't `RATEPAK`. That an archive that's packed there meanwhile is kept is only tested,
+  and one that another program moves there just as the save ends can still be missed.
+- When rows stop in the middle of a line, the code that parses them reports a bad line. That it's
+  given the file's end, that nothing is then saved, and that a cut header is refused are only tested.
 
 ## What's checked on every run
 
@@ -164,6 +169,7 @@ only tested.
 - The rest of the archive's directory, and that each hotel's part is filed under its name.
 - That the lines that were read are sorted into one list of rooms for each hotel, and that `add` hands
   each list to that hotel's merge, and keeps the other hotels.
+- That the hotels that are named as damaged are the right ones, and that `inspect` describes the rest.
 - That an archive whose checksums were forged can't crash `add` or `unpack` after it's decoded.
 - That `add` gives the bytes that packing everything at once would.
 - That the ladders and links it finds are the hotel's real ones, on made-up hotels.
