@@ -1,23 +1,24 @@
 # Notes
 
 ## Open questions about the spec
-- **Should a wrong price be correctable?** Now the only way is to unpack, edit and pack again.
-- **Should an archive of the wrong length be read as far as it goes?** One that's cut short or added
-  to disagrees with its directory, and nothing says where the bytes were lost or added. So it counts as
-  damage to the directory: it stops everything, `inspect` too, and no hotel is named.
+None.
 
 ## Rules that must always hold
-1. Every price that I pack comes back to the cent, for the same hotel, snapshot, room and night, and
-   nothing comes back that I didn't pack.
+1. Every price that I pack comes back to the cent, for the same hotel, snapshot, room and night, until
+   I correct it or drop it. Nothing comes back that I didn't pack.
 2. A closed night never comes back as a free one, nor a free night as a closed one.
 3. Room types never depend on each other in a circle.
 4. A pricing link is kept only when it saves more than its exceptions cost.
 5. One night's history is complete, and I don't wait for the other nights to be unpacked.
-6. A damaged archive is refused. It never gives me wrong prices.
+6. A damaged archive is refused, except to drop its damaged hotels whole. It never gives me wrong
+   prices.
 7. A run that's refused leaves my archive as it was, and one that's cut off never leaves half of one.
 8. A file that stops in the middle of a line never puts anything into an archive.
 9. `-o` never replaces an archive.
 10. A hotel that's called damaged is damaged, and none of its prices is ever printed.
+11. From an intact archive, `drop` removes exactly the prices that `unpack` prints with the same
+    selectors, and adding those back restores what I had.
+12. A correction changes only the prices that its lines name.
 
 ## Other rules
 - Names are compared and sorted byte by byte, so `Twin` and `twin` are two rooms.
@@ -25,16 +26,24 @@
 - Each room that follows no other has a ladder of its own. A linked room uses that of the room it
   follows, marked up.
 - Blank lines are skipped. A column beyond the five is refused, since it couldn't come back.
-- A price that's in an archive can't be corrected by `add`, and a repeated line is refused even if
-  its price is the same.
-- `add` needs an archive that exists, and gives the bytes that packing everything at once would.
-- `add` rewrites an archive from the format's first version in the second, which the first version of
-  the program can't read.
+- A line that's repeated in one run is refused even if its price is the same, with `--replace` too.
+  So is one that's already saved, without `--replace`.
+- `add` and `drop` need an archive that exists, and give the bytes that packing its prices at once
+  would.
+- They rewrite an archive from the format's first version in the second, which the first version of
+  the program can't read. Apart from that, they don't unpack a hotel that they aren't asked to change.
+- A closed night counts as a price in a report.
+- If a report can't be written, the exit code is 3, though the archive has been saved.
+- A range counts as a selector even if it covers the whole calendar.
+- `unpack --nights` doesn't wait for distant nights to be unpacked.
+- An archive that's cut short or added to counts as damage to the directory, since nothing says where
+  the bytes were lost or added. It stops everything, `inspect` and `drop` too, and no hotel is named.
 - A night with no prices gives just the header, and exits with 0.
 - Damage to one hotel stops `unpack` or `night` when it gets there, so standard output has the hotels
   before it, each in full. With `-o`, a file isn't saved, and a pipe may stop sooner.
 - A part that was forged with the right checksum is only found to be damaged by a command that decodes
-  the bad bytes. So `night` may print one of its nights, though `unpack` calls it damaged.
+  the bad bytes. So `night` or `unpack --nights` may print some of its nights, and `add` or `drop` may
+  copy it, though a whole `unpack` calls it damaged.
 - A link is to a room of the same hotel that's no dearer. A percentage is in hundredths of a percent,
   up to 10,000%, and is rounded to 0.01, 0.05, 0.10, 0.50, 1, 5, 10, 100 or 1,000.
 - Of the parents that fit a room about equally well, the cheapest is tried. If that link doesn't save
