@@ -61,6 +61,26 @@ test "merging gives the track of all the rates, unless one is given twice" (
   }
 }
 
+test "a correction gives the track of its own rates, and of the others that were saved" (
+  saved: List<Run>,
+  sent: List<Run>,
+) {
+  // Of two runs' rates for a night, a sample room keeps the first.
+  (before, more) = (room_from("twin", saved), room_from("twin", sent))
+  (after, kept) = (room_from("twin", sent + saved), room_from("twin", saved + sent))
+  var hotel = Hotel { name: "Quay", tracks: [Track.of(before)] }
+  added = rate_count(after) - rate_count(before)
+  corrected = after.snapshots().sum(day => {
+    (now, then) = (snapshot_of(after, day), snapshot_of(kept, day))
+    List.filled_by(now.size, lead => Int(now[lead] != then[lead])).sum()
+  })
+
+  expect compare(hotel.tracks, [Track.of(more)])
+    == Comparison { added, corrected, unchanged: rate_count(more) - added - corrected }
+  hotel.merge([Track.of(more)], :replace)
+  expect hotel.tracks == [Track.of(after)]
+}
+
 fn rate_count(room: Room) -> Int {
   room.snapshots().sum(day => snapshot_of(room, day).count(rate => rate != missing))
 }
@@ -80,5 +100,5 @@ test "no snapshot follows a track that lacks a page, or has a change that's yet 
   later =
     Track.of(room_of("double", 61, 1, (day, _) => if day == 60 { Rate.of(1) } else { missing }))
   expect whole.can_resume()
-  expect merged(forged, later) fails Damaged {}
+  expect merged(forged, later, :refuse) fails Damaged {}
 }

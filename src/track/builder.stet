@@ -69,7 +69,7 @@ fn Builder.add_all(edit self, more: Track) {
   proved require every days in more.snapshots { @is_before(days.first) }
   claim @track.name == old @track.name
   claim every day: Day, lead: Lead {
-    are_merged(@rate_on(day, lead), (old self).rate_on(day, lead), more.rate_on(day, lead))
+    are_merged(@rate_on(day, lead), (old self).rate_on(day, lead), more.rate_on(day, lead), :refuse)
   }
 
   var replay = Replay.new(more)

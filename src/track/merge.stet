@@ -5,15 +5,28 @@ pub spec fn are_named_in_order(tracks: [Track]) -> Bool {
   every j in 0..tracks.size, i in 0..j { tracks[i].name < tracks[j].name }
 }
 
+// What to do with a rate for a snapshot, room and night that already has one.
+pub type OnRepeat = refuse | replace
+
 // Adds the rates in `more`, and any rooms that are new.
-pub fn Hotel.merge(edit self, more: [Track]) fails Duplicate | Damaged {
+pub fn Hotel.merge(edit self, more: [Track], on_repeat: OnRepeat = :refuse)
+    fails Duplicate | Damaged {
   // No line is lost or changed, none is made up, and no room is listed twice.
-  claim if succeeds {
+  claim if succeeds and on_repeat is :refuse {
     every line: Line {
       has_line(@tracks, line) == (has_line(old @tracks, line) or has_line(more, line))
     }
   }
 
+  // A correction puts in each of its lines, and changes only the prices that they name.
+  claim if succeeds and on_repeat is :replace and are_named_in_order(more) {
+    every line: Line {
+      has_line(@tracks, line)
+        == (has_line(more, line) or (has_line(old @tracks, line) and not is_named_in(more, line)))
+    }
+  }
+
+  claim if fails Duplicate(_) { on_repeat is :refuse }
   claim if succeeds { are_named_in_order(@tracks) }
   claim @name == old @name
 
@@ -22,38 +35,62 @@ pub fn Hotel.merge(edit self, more: [Track]) fails Duplicate | Damaged {
   }
 
   for other in more {
-    merge_room(edit @tracks, other) catch Quote(quote) {
+    merge_room(edit @tracks, other, on_repeat) catch Quote(quote) {
       fail Duplicate { hotel: @name, room: other.name, quote }
     }
   }
 }
 
-fn merge_room(edit tracks: List<Track>, more: Track) fails Quote | Damaged {
-  claim if succeeds {
+// It has a rate for the line's snapshot, room and night, which may not be the line's.
+spec fn Track.names(self, line: Line) -> Bool {
+  line.room == @name and @rate_on(line.day, line.lead) != missing
+}
+
+spec fn is_named_in(tracks: [Track], line: Line) -> Bool {
+  any track in tracks { track.names(line) }
+}
+
+fn merge_room(edit tracks: List<Track>, more: Track, on_repeat: OnRepeat) fails Quote | Damaged {
+  claim if succeeds and on_repeat is :refuse {
     every line: Line {
       has_line(tracks, line) == (has_line(old tracks, line) or more.has_line(line))
     }
   }
 
+  claim if succeeds and on_repeat is :replace and are_named_in_order(old tracks) {
+    every line: Line {
+      has_line(tracks, line)
+        == (more.has_line(line) or (has_line(old tracks, line) and not more.names(line)))
+    }
+  }
+
+  claim if fails Quote(_) { on_repeat is :refuse }
   claim if succeeds and are_named_in_order(old tracks) { are_named_in_order(tracks) }
 
   at = tracks.partition_point(track => track.name < more.name)
   if tracks.get(at)?.name != more.name { return tracks.insert(at, more) }
   edit track = tracks[at]
-  track = merged(replace(edit track, Track.new("")), more)
+  track = merged(replace(edit track, Track.new("")), more, on_repeat)
 }
 
-// Fails with the first of `more`'s rates that's for a snapshot and night that the track has.
-fn merged(take track: Track, more: Track) -> Track fails Quote | Damaged {
+// If repeats are refused, it fails with the first of `more`'s rates that is one.
+fn merged(take track: Track, more: Track, on_repeat: OnRepeat) -> Track fails Quote | Damaged {
   claim if succeeds {
     result.name == old track.name and every day: Day, lead: Lead {
-      are_merged(result.rate_on(day, lead), (old track).rate_on(day, lead), more.rate_on(day, lead))
+      are_merged(
+        result.rate_on(day, lead),
+        (old track).rate_on(day, lead),
+        more.rate_on(day, lead),
+        on_repeat,
+      )
     }
   }
 
   claim if fails Quote(quote) {
     day = quote.night - quote.lead
-    (old track).rate_on(day, quote.lead) != missing and more.rate_on(day, quote.lead) != missing
+    on_repeat is :refuse
+      and (old track).rate_on(day, quote.lead) != missing
+      and more.rate_on(day, quote.lead) != missing
   }
 
   if track.is_followed_by(more) {
@@ -73,41 +110,90 @@ fn merged(take track: Track, more: Track) -> Track fails Quote | Damaged {
 
     invariant every done: Day, lead: Lead {
       if days[..at].has(done) {
-        are_merged(builder.rate_on(done, lead), track.rate_on(done, lead), more.rate_on(done, lead))
+        are_merged(
+          builder.rate_on(done, lead),
+          track.rate_on(done, lead),
+          more.rate_on(done, lead),
+          on_repeat,
+        )
       } else {
         builder.rate_on(done, lead) == missing
       }
     }
 
     var rates = replay.snapshot(track, day)
-    if more.has_snapshot(day) { fill_in(edit rates, day, other.snapshot(more, day)) }
+    if more.has_snapshot(day) {
+      fill_in(edit rates, day, other.snapshot(more, day), on_repeat)
+    }
+
     builder.add(day, rates)
   }
 
   builder.finish()
 }
 
-// No more than one of the two is a rate, and it's the one that's kept.
-spec fn are_merged(kept: Rate, one: Rate, other: Rate) -> Bool {
-  (kept == one and other == missing) or (kept == other and one == missing)
+// The new rate is kept if there's one, and otherwise the saved one. Unless repeats replace, there
+// aren't both.
+spec fn are_merged(kept: Rate, saved: Rate, new: Rate, on_repeat: OnRepeat) -> Bool {
+  if new == missing {
+    kept == saved
+  } else {
+    kept == new and (saved == missing or on_repeat is :replace)
+  }
 }
 
-// Fails with the first of `more`'s rates that's for a night that already has one.
-fn fill_in(edit rates: Snapshot, day: Day, more: Snapshot) fails Quote {
+// If repeats are refused, it fails with the first of `more`'s rates that is one.
+fn fill_in(edit rates: Snapshot, day: Day, more: Snapshot, on_repeat: OnRepeat) fails Quote {
   claim if succeeds {
-    every lead: Lead { are_merged(rates[lead], (old rates)[lead], more[lead]) }
+    every lead: Lead {
+      are_merged(rates[lead], (old rates)[lead], more[lead], on_repeat)
+    }
   }
 
   claim if fails quote {
-    quote.night - quote.lead == day
+    on_repeat is :refuse
+      and quote.night - quote.lead == day
       and (old rates)[quote.lead] != missing
       and more[quote.lead] != missing
   }
 
   for lead, rate in more {
     if rate == missing { continue }
-    if rates[lead] != missing { fail Quote { night: day + lead, lead, rate } }
+    if rates[lead] != missing and on_repeat is :refuse {
+      fail Quote { night: day + lead, lead, rate }
+    }
+
     rates[lead] = rate
+  }
+}
+
+// How many of some lines are new, differ from the saved rate, and agree with it.
+pub data Comparison { added: Int = 0, corrected: Int = 0, unchanged: Int = 0 }
+
+pub fn compare(saved: [Track], more: [Track]) -> Comparison {
+  var counts = Comparison {}
+  no_room = Track.new("")
+  for other in more {
+    track = saved.first_where(track => track.name == other.name) else no_room
+    var replay = Replay.new(track), other_replay = Replay.new(other)
+    for day in days_in(other.snapshots) {
+      before = replay.snapshot(track, day)
+      for lead, rate in other_replay.snapshot(other, day) {
+        if rate != missing { counts.add(before[lead], rate) }
+      }
+    }
+  }
+
+  counts
+}
+
+fn Comparison.add(edit self, saved: Rate, new: Rate) {
+  if saved == missing {
+    @added += 1
+  } else if saved == new {
+    @unchanged += 1
+  } else {
+    @corrected += 1
   }
 }
 
