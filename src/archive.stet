@@ -18,7 +18,7 @@ import ./basis { Damaged }
 import ./hotel_codec
 import ./version1/hotel_codec as first_codec
 import ./packer
-import ./track { Hotel, Track }
+import ./track { Comparison, Hotel, OnRepeat, Track }
 
 const signature = "RATEPAK"
 const version = 2
@@ -40,9 +40,13 @@ pub fn pack(hotels: [Hotel]) -> List<u8> {
   assemble(parallel.map(hotels, hotel => Part.of(hotel.name, packer.pack_tracks(hotel.tracks))))
 }
 
+// An archive's new bytes, and what there is to report, in order of the hotels' names.
+pub data Changed { bytes: List<u8>, outcomes: List<(Text, Outcome)> }
+pub type Outcome = corrected(Comparison)
+
 // Returns the archive with more rates in it. It's what packing them all at once would give, so an
 // archive of the first version comes out in the second.
-pub fn add(archive: [u8], take hotels: List<Hotel>) -> List<u8> {
+pub fn add(archive: [u8], take hotels: List<Hotel>, on_repeat: OnRepeat = :refuse) -> Changed {
   // Damage to any hotel is refused, even one that's only copied, so it never gets a new checksum.
   claim if succeeds {
     any read_directory(_) returned entries {
@@ -73,25 +77,49 @@ pub fn add(archive: [u8], take hotels: List<Hotel>) -> List<u8> {
   var in_order = List<Job>()
   for _, job in take jobs { in_order.push(job) }
   in_order.sort_by(job => job.name[..])
-  assemble(parallel.map(in_order, job => {
-    Part.of(job.name, job.repacked() catch Damaged(_) { fail DamagedHotel { name: job.name } })
+  Changed.of(parallel.map(in_order, job => {
+    job.repacked(on_repeat) catch Damaged(_) { fail DamagedHotel { name: job.name } }
   }))
+}
+
+// What has become of one hotel.
+type Repacked { part: Part, outcome: Outcome? = none }
+
+fn Changed.of(take hotels: List<Repacked>) -> Changed {
+  var parts = List<Part>(), outcomes = List<(Text, Outcome)>()
+  for hotel in take hotels {
+    if hotel.outcome is some(outcome) { outcomes.push((hotel.part.name, outcome)) }
+    parts.push(take hotel.part)
+  }
+
+  Changed { bytes: assemble(parts), outcomes }
 }
 
 // What an archive has for a hotel, and what's to be added to that.
 type Job { name: Text, packed: (Entry, [u8])? = none, more: List<Track> = [] }
   claim if @packed is some((entry, part)) { entry.matches(part) }
 
-fn Job.repacked(self) -> List<u8> {
-  (entry, part) = @packed else return packer.pack_tracks(@more)
+fn Job.repacked(self, on_repeat: OnRepeat) -> Repacked {
+  (entry, part) = @packed else return @with_all_new(packer.pack_tracks(@more), on_repeat)
   if not entry.is_first_version {
-    if @more.is_empty() { return part }
-    if packer.extend(part, @more) is some(extended) { return extended }
+    if @more.is_empty() { return Repacked { part: Part.of(@name, part) } }
+    if packer.extend(part, @more) is some(extended) { return @with_all_new(extended, on_repeat) }
   }
 
   var hotel = entry.decode(part, all_nights)
-  hotel.merge(@more)
-  packer.pack_tracks(hotel.tracks)
+  outcome = @outcome(hotel.tracks, on_repeat)
+  hotel.merge(@more, on_repeat)
+  Repacked { part: Part.of(@name, packer.pack_tracks(hotel.tracks)), outcome }
+}
+
+// None of the job's lines was saved already.
+fn Job.with_all_new(self, take bytes: List<u8>, on_repeat: OnRepeat) -> Repacked {
+  Repacked { part: Part.of(@name, bytes), outcome: @outcome([], on_repeat) }
+}
+
+fn Job.outcome(self, saved: [Track], on_repeat: OnRepeat) -> Outcome? {
+  if on_repeat is :refuse or @more.is_empty() { return none }
+  Outcome.corrected(track.compare(saved, @more))
 }
 
 type Part { name: Text, bytes: List<u8>, checksum: u32 }

@@ -52,7 +52,7 @@ test "add copes with a price for a night that no snapshot covers" {
   )
 
   added = add(assemble([Part.of("Quay", part)]), [quay([track_of("twin", 9, 10)])])
-  expect lines_in(added) == lines_in(pack([quay([track_of("twin", 2, 10)])]))
+  expect lines_in(added.bytes) == lines_in(pack([quay([track_of("twin", 2, 10)])]))
 }
 
 // The archive is refused, or it comes out with the lines that it had and the new ones, none of
@@ -64,7 +64,7 @@ fn expect_refused_or_added(forged: [u8], more: Hotel) {
   }
 
   (had, new_lines) = (lines_in(forged), lines_in(pack([more])))
-  expect lines_in(added).sorted() == (had + new_lines).sorted()
+  expect lines_in(added.bytes).sorted() == (had + new_lines).sorted()
   priced = Set.of(had.map(line => "{line.cut_last(',').0}"))
   expect new_lines.all(line => not priced.has(line.cut_last(',').0))
 }

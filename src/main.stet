@@ -2,9 +2,10 @@
 import cli
 import cores
 import io
+import printf
 import system
 import time
-import ./archive { DamagedHotel, Entry, NotAnArchive }
+import ./archive { Changed, DamagedHotel, Entry, NotAnArchive, Outcome }
 import ./csv_output
 import ./history { Day, Duplicate, Nights, all_nights }
 import ./basis { Damaged }
@@ -12,7 +13,7 @@ import ./hotel_codec
 import ./intake { Refused }
 import ./sink { Sink }
 import ./summary
-import ./track { Hotel }
+import ./track { Hotel, OnRepeat }
 import ./version1/hotel_codec as first_codec
 
 // Files are only written by these. The first two save an archive whole, and the others are for CSV.
@@ -47,7 +48,8 @@ data Pack {
 }
 
 data Add {
-  to: cli.File,  // the archive to add to
+  to: cli.File,   // the archive to add to
+  replace: Bool,  // let a line correct a price that's already saved
 }
 
 data Output {
@@ -124,20 +126,44 @@ fn pack(files: Inputs, out: Path) {
   }
 }
 
-fn add_to_archive(files: Inputs, path: Path) {
+fn add_to_archive(files: Inputs, path: Path, on_repeat: OnRepeat) {
   claim never uses files except [files.read, io.update]
 
   hotels = read_hotels(files)
+  change_archive(path, bytes => {
+    reading(path, () => archive.add(bytes, hotels, on_repeat) catch Duplicate(twice) {
+      fail failure(:bad_data, "{path}: {describe_duplicate(twice)}; `--replace` corrects it")
+    })
+  })
+}
+
+// Replaces the archive whole, in turn with any other run that does, and then prints the report.
+fn change_archive(path: Path, change: readonly fn([u8]) -> Changed fails Failure) {
+  var report = ""
   io.update(path, contents => {
     bytes =
       contents else fail failure(:read_failed, "{path} doesn't exist; `pack` starts an archive")
-    reading(path, () => archive.add(bytes, hotels) catch Duplicate(twice) {
-      fail failure(:bad_data, "{path}: {describe_duplicate(twice)}")
-    })
+    changed = change(bytes)
+    report = changed.outcomes.map(((hotel, outcome)) => report_line(hotel, outcome)).join("")
+    take changed.bytes
   }) catch io.Error(reason) {
     // The failure doesn't say whether it came in reading or in writing.
     fail failure(if is_readable_file(path) { :write_failed } else { :read_failed }, "{reason}")
   }
+
+  if report.is_empty() { return }
+  io.with_stdout(add => add(report)) catch e {
+    fail failure(:write_failed, "{path} was saved, but the report was lost: {e}")
+  }
+}
+
+fn report_line(hotel: Str, outcome: Outcome) -> Text {
+  what = match outcome {
+    :corrected(lines) =>
+      "{lines.added} added, {lines.corrected} corrected, {lines.unchanged} unchanged"
+  }
+
+  "{printf.replace_control_chars(hotel)}: {what}\n"
 }
 
 // A pipe or a device doesn't count, and isn't tried, since reading it might never end.
@@ -298,7 +324,8 @@ fn run(command: Command) -> u8 {
 
   match command {
     :pack(files, options) => pack(files, options.out.path())
-    :add(files, options) => add_to_archive(files, options.to.path())
+    :add(files, options) =>
+      add_to_archive(files, options.to.path(), if options.replace { :replace } else { :refuse })
     :inspect(file) => return inspect(file.path())
     :unpack(file, output) => write_prices(file.path(), none, output)
     :night(file, date, output) => write_prices(file.path(), date.day_number(), output)

@@ -39,6 +39,8 @@ const sunday = """
 
 const monday = "Quay,2027-01-11,twin,2027-01-12,79.00\n"
 
+const fix = "Quay,2027-01-08,twin,2027-01-09,89.95\nQuay,2027-01-11,twin,2027-01-12,69.00\n"
+
 // Runs a test's commands on a machine that has the snapshots, and an archive of the first two.
 fn with_archive(scene: fn()) {
   scenarios.run(main, autostart: false, () => {
@@ -46,6 +48,7 @@ fn with_archive(scene: fn()) {
     write_file("saturday.csv", header + saturday)
     write_file("sunday.csv", header + sunday)
     write_file("monday.csv", header + monday)
+    write_file("fix.csv", header + fix)
     expect run_command("pack saturday.csv friday.csv -o both") == CommandResult {}
     scene()
   })
@@ -108,6 +111,67 @@ test "adding snapshots, in any order, gives what packing them all would" with sc
   })
 }
 
+const three_hotels = """
+  Alba,2027-01-05,standard,2027-01-07,100.00
+  Alba,2027-01-05,standard,2027-01-08,closed
+  Alba,2027-01-05,suite,2027-01-07,150.00
+  Alba,2027-01-05,suite,2027-01-08,closed
+  Alba,2027-01-06,standard,2027-01-07,100.00
+  Alba,2027-01-06,standard,2027-01-08,closed
+  Alba,2027-01-06,suite,2027-01-07,150.00
+  Alba,2027-01-06,suite,2027-01-08,closed
+  Bruno,2027-01-05,twin,2027-01-08,129.50
+  Bruno,2027-01-06,twin,2027-01-08,129.50
+  Cora,2027-01-05,standard,2027-01-08,80.00
+
+  """
+
+const resent = """
+  Bruno,2027-01-05,twin,2027-01-08,129.5
+  Alba,2027-01-05,standard,2027-01-07,110
+  Alba,2027-01-05,standard,2027-01-08,0
+  Alba,2027-01-05,standard,2027-01-09,120.00
+  Alba,2027-01-05,suite,2027-01-08,closed
+
+  """
+
+fn success(stdout: Text) -> CommandResult { CommandResult { stdout } }
+
+// Runs a test's commands on a machine that has a.pack, which has been corrected.
+fn with_corrected_archive(scene: fn()) {
+  scenarios.run(main, autostart: false, () => {
+    expect run_command("pack - -o a.pack", input: header + three_hotels) == CommandResult {}
+    expect run_command("add - --to a.pack --replace", input: header + resent) == success(
+      "Alba: 1 added, 2 corrected, 1 unchanged\nBruno: 0 added, 0 corrected, 1 unchanged\n"
+    )
+    scene()
+  })
+}
+
+test "a correction leaves later snapshots and other rooms alone" with scenarios {
+  corrected = """
+    Alba,2027-01-05,standard,2027-01-07,110.00
+    Alba,2027-01-05,standard,2027-01-08,0.00
+    Alba,2027-01-05,standard,2027-01-09,120.00
+
+    """
+
+  others = three_hotels.lines()[2..].join("\n")
+  with_corrected_archive(() => {
+    expect run_command("unpack a.pack") == success("{header}{corrected}{others}\n")
+  })
+}
+
+test "a report has plain digits, and names as inspect shows them" with scenarios {
+  lines = List.filled_by(1200, i => "Qu\u{1b}ay,2027-01-08,{i % 4},{date_text(i / 4 - 340)},1\n")
+  with_archive(() => {
+    expect run_command("add - --to both --replace", input: header + lines.join(""))
+      == success("Qu\u{fffd}ay: 1200 added, 0 corrected, 0 unchanged\n")
+    expect run_command("inspect both").stdout.starts_with("Qu\u{fffd}ay: ")
+    expect run_command("add - --to both --replace", input: header) == CommandResult {}
+  })
+}
+
 test "a history with no prices" with scenarios {
   with_archive(() => {
     expect run_command("pack - -o empty", input: header) == CommandResult {}
@@ -123,7 +187,10 @@ test "a run that's refused says why, and leaves the archive alone" with scenario
     expect run_command("add - --to both", input: header + sunday + "Quay,x\n")
       == refusal(1, "-:5: expected five cells")
     expect run_command("pack friday.csv friday.csv -o new") == refusal(1, "friday.csv: {twice}")
-    expect run_command("add sunday.csv friday.csv --to both") == refusal(1, "both: {twice}")
+    expect run_command("add sunday.csv friday.csv --to both")
+      == refusal(1, "both: {twice}; `--replace` corrects it")
+    expect run_command("add sunday.csv friday.csv friday.csv --to both --replace")
+      == refusal(1, "friday.csv: {twice}")
     expect run_command("add lost.csv --to both")
       == refusal(2, "\"lost.csv\": no such file or folder")
     expect run_command("add sunday.csv --to new")
@@ -240,10 +307,12 @@ test "and with 3 for any that it can't write" with scenarios {
     for command in [
       "pack sunday.csv -o new",
       "add sunday.csv --to both",
+      "add fix.csv --to both --replace",
       "unpack both -o new",
       "night both 2027-01-09 -o new",
     ] {
-      expect (command, run_command(command).exit_code) == (command, 3)
+      result = run_command(command)
+      expect (command, result.exit_code, result.stdout) == (command, 3, "")
     }
   })
 }
@@ -433,12 +502,14 @@ test "whichever hotels are damaged, just those are named, and just the others ar
 
     more = hotels.map(hotel => "Hotel{hotel.0},{night},twin,{night},79.00\n").join("")
     expect run_command("add - --to bad", input: header + more) == stopped
+    expect run_command("add - --to bad --replace", input: header + more) == stopped
     expect read_file_bytes("bad") == bad
   })
 }
 
 test "whatever fails, the archive is the old one or the new one" with scenarios {
-  command = each("add sunday.csv --to both", "pack sunday.csv -o new")
+  command =
+    each("add sunday.csv --to both", "add fix.csv --to both --replace", "pack sunday.csv -o new")
   with_archive(() => check_all_or_nothing(command, reads: ["unpack both", "unpack new"]))
 }
 
@@ -447,6 +518,7 @@ table Concurrent | arguments: Str {
   pack_saturday  | "pack saturday.csv -o new"
   add_sunday     | "add sunday.csv --to both"
   add_monday     | "add monday.csv --to both"
+  correct        | "add fix.csv --to both --replace"
   unpack         | "unpack both"
 }
 
@@ -781,6 +853,53 @@ test "pack, add, unpack and night agree with a plain list of lines" (
       night = saved[at].key.3
       expect run_command("night all {night}")
         == CommandResult { stdout: csv_of(saved.filter(line => line.key.3 == night)) }
+    }
+  })
+}
+
+// Returns the archive that packing the lines at once gives.
+fn packed(lines: [Priced]) -> List<u8>? {
+  scenarios.main_host().run_function(() => io.remove("afresh"))
+  expect run_command("pack - -o afresh", input: csv_of(lines)) == CommandResult {}
+  read_file_bytes("afresh")
+}
+
+// Of two lines for the same hotel, snapshot, room and night, it keeps the first.
+fn without_repeats(lines: [Priced]) -> List<Priced> {
+  lines.sorted_by(line => line.key).chunks_by(line => line.key).map(same => same[0])
+}
+
+fn correction_report(saved: [Priced], sent: [Priced]) -> Text {
+  prices = Map.of(saved, line => (line.key, line.price))
+  var report = ""
+  for lines in sent.chunks_by(line => line.key.0) {
+    added = lines.count(line => not prices.has(line.key))
+    same = lines.count(line => prices.get(line.key) == line.price)
+    corrected = lines.size - added - same
+    report.add("{lines[0].key.0}: {added} added, {corrected} corrected, {same} unchanged\n")
+  }
+
+  report
+}
+
+test "so does add --replace" (files: Files) with scenarios {
+  set_time_limit(120s)
+  scenarios.run(main, autostart: false, () => {
+    var saved = List<Priced>()
+    expect run_command("pack - -o all", input: header) == CommandResult {}
+    for blocks in files {
+      // Some saved lines are always sent again, of which a few are corrected.
+      var lines = blocks.flat_map(block => lines_of(block))
+      for at in blocks.size..saved.size by 7 {
+        lines.push(Priced { ..saved[at], price: saved[at / 2].price })
+      }
+
+      sent = without_repeats(lines)
+      expect run_command("add - --to all --replace", input: csv_of(sent))
+        == success(correction_report(saved, sent))
+      saved = without_repeats(sent + saved)
+      expect run_command("unpack all") == success(csv_of(saved))
+      expect read_file_bytes("all") == packed(saved)
     }
   })
 }
