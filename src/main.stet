@@ -11,6 +11,7 @@ import ./history { Day, Duplicate, Nights, all_nights }
 import ./basis { Damaged }
 import ./hotel_codec
 import ./intake { Refused }
+import ./selection { DateRange, Selection }
 import ./sink { Sink }
 import ./summary
 import ./track { Hotel, OnRepeat }
@@ -37,8 +38,9 @@ data Options { command: Command }
 type Command =
   | pack(files: Inputs, Pack)  // pack CSV files into a new archive, where - is standard input
   | add(files: Inputs, Add)  // add CSV files to an archive
-  | unpack(archive: cli.File, Output)  // write every price as CSV
-  | night(archive: cli.File, date: time.Date, Output)  // write one night's history as CSV
+  | unpack(archive: cli.File, Selectors, Output)  // write every price, or the selected ones, as CSV
+  // write one night's history as CSV
+  | night(archive: cli.File, date: time.Date, Selectors, Output)
   | inspect(archive: cli.File)  // list the ladders and links that were found
 
 type Inputs = List<cli.FileOrDash> where it.size > 0
@@ -52,15 +54,32 @@ data Add {
   replace: Bool,  // let a line correct a price that's already saved
 }
 
+data Selectors {
+  hotel: List<Text>,    // only this hotel, or any of several
+  room: List<Text>,     // only this room, or any of several
+  snapshots: OneRange,  // only these snapshots: DATE, FIRST..LAST, FIRST.. or ..LAST
+}
+
+// As an optional, it would take the last of several without a word.
+type OneRange = List<DateRange> where it.size <= 1, "can only be given once"
+
 data Output {
-  hotel: Text?,    // only this hotel
   out: cli.File?,  // write to this file, and not to standard output
 }
 
 Options is cli.Cli { command as "COMMAND" }
 Pack is cli.Cli { out as "-o --out ARCHIVE" }
 Add is cli.Cli { to as "--to ARCHIVE" }
-Output is cli.Cli { hotel as "--hotel NAME", out as "-o --out FILE" }
+
+Selectors is cli.Cli {
+  hotel as "--hotel NAME", room as "--room NAME", snapshots as "--snapshots RANGE"
+}
+
+Output is cli.Cli { out as "-o --out FILE" }
+
+fn Selectors.selection(self) -> Selection {
+  Selection { hotels: Set.of(@hotel), rooms: Set.of(@room), snapshots: @snapshots.first() }
+}
 
 data Failure { kind: FailureKind, message: Text }
 
@@ -197,8 +216,8 @@ fn reading<T: Owned>(
   }
 }
 
-// Writes one night's prices, or all of them.
-fn write_prices(path: Path, night: Day?, output: Output) {
+// Writes the selected prices, for one night or for all.
+fn write_prices(path: Path, night: Day?, selection: Selection, output: Output) {
   // For one night, it only ever asks for that night to be decoded, in either version of the format.
   claim before hotel_codec.decode_tracks(_, nights) {
     night is none or (night == nights.first and night == nights.last)
@@ -220,19 +239,14 @@ fn write_prices(path: Path, night: Day?, output: Output) {
   refuse_to_overwrite(path, output.out?.path())
   file = reading(path, () => io.open(path))
   var entries = reading(path, () => archive.read_directory(:file(file)))
-  if output.hotel is some(name) {
-    entries.retain(entry => entry.name == name)
-    if entries.is_empty() {
-      fail failure(:bad_data, "{path}: there's no hotel called {name}")
-    }
-  }
-
+  refuse_unknown_hotels(path, entries, selection)
+  entries.retain(entry => selection.has_hotel(entry.name))
   sink.save_or_print(output.out?.path(), (take out, flush) => {
     out.add(csv_output.header)
     filled = if night is some(day) {
-      write_night(path, file, entries, day, out, flush)
+      write_night(path, file, entries, day, selection, out, flush)
     } else {
-      write_hotels(path, file, entries, out, flush)
+      write_hotels(path, file, entries, selection, out, flush)
     }
 
     // One may have been put there since the first look. By now, `pack` would wait for this save.
@@ -243,20 +257,37 @@ fn write_prices(path: Path, night: Day?, output: Output) {
   }
 }
 
-fn read_hotel(path: Path, file: io.File, entry: Entry, nights: Nights) -> Hotel {
-  reading(path, () => entry.decode(archive.read_part(:file(file), entry), nights))
+fn refuse_unknown_hotels(path: Path, entries: [Entry], selection: Selection) {
+  for name in selection.hotels {
+    if not entries.any(entry => entry.name == name) {
+      fail failure(:bad_data, "{path}: there's no hotel called {name}")
+    }
+  }
+}
+
+fn read_hotel(
+  path: Path,
+  file: io.File,
+  entry: Entry,
+  nights: Nights,
+  selection: Selection,
+) -> Hotel {
+  var hotel = reading(path, () => entry.decode(archive.read_part(:file(file), entry), nights))
+  hotel.narrow(selection)
+  hotel
 }
 
 fn write_hotels(
   path: Path,
   file: io.File,
   entries: [Entry],
+  selection: Selection,
   take out: Sink,
   flush: fn([u8]) fails io.Error,
 ) -> Sink {
   var writer = csv_output.Writer.new()
   for entry in entries {
-    writer.write(read_hotel(path, file, entry, all_nights), edit out, flush)
+    writer.write(read_hotel(path, file, entry, all_nights, selection), edit out, flush)
   }
 
   out
@@ -269,6 +300,7 @@ fn write_night(
   file: io.File,
   entries: [Entry],
   night: Day,
+  selection: Selection,
   take out: Sink,
   flush: fn([u8]) fails io.Error,
 ) -> Sink {
@@ -278,7 +310,7 @@ fn write_night(
       batch,
       :in_order,
       out,
-      entry => csv_output.night_lines(read_hotel(path, file, entry, nights), night),
+      entry => csv_output.night_lines(read_hotel(path, file, entry, nights, selection), night),
       (edit so_far, take lines) => so_far.add(lines.text()),
     )
 
@@ -318,8 +350,8 @@ fn inspect(path: Path) -> u8 {
 
 // Returns the exit code.
 fn run(command: Command) -> u8 {
-  claim before write_prices(_, night, _) {
-    if command is :night(_, date, _) { night == date.day_number() }
+  claim before write_prices(_, night, _, _) {
+    if command is :night(_, date, _, _) { night == date.day_number() }
   }
 
   match command {
@@ -327,8 +359,10 @@ fn run(command: Command) -> u8 {
     :add(files, options) =>
       add_to_archive(files, options.to.path(), if options.replace { :replace } else { :refuse })
     :inspect(file) => return inspect(file.path())
-    :unpack(file, output) => write_prices(file.path(), none, output)
-    :night(file, date, output) => write_prices(file.path(), date.day_number(), output)
+    :unpack(file, selectors, output) =>
+      write_prices(file.path(), none, selectors.selection(), output)
+    :night(file, date, selectors, output) =>
+      write_prices(file.path(), date.day_number(), selectors.selection(), output)
   }
 
   0

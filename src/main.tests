@@ -84,6 +84,34 @@ test "one night's history, and one hotel's" with scenarios {
   })
 }
 
+test "an unknown hotel is refused before anything is printed, and an unknown room isn't"
+    with scenarios {
+  command = each("unpack both", "night both 2027-01-09")
+  with_archive(() => {
+    for output in ["", "-o new"] {
+      expect run_command("{command} --hotel Quay --hotel Zed --hotel Tarn {output}")
+        == refusal(1, "both: there's no hotel called Zed")
+    }
+
+    expect read_file("new") is none
+    expect run_command("{command} --room cellar") == success(header)
+    expect run_command("{command} --room twin,loft") == success(header)
+    expect run_command("{command} --room cellar --hotel Tarn --hotel Quay --hotel Tarn --room loft")
+      == success("{header}Tarn,2027-01-09,loft,2027-01-09,140.00\n")
+  })
+}
+
+test "a range that's malformed, backward or repeated exits with 2" with scenarios {
+  option = each("unpack both --snapshots", "night both 2027-01-09 --snapshots")
+  with_archive(() => {
+    again = "2027-01-09 {option.cut_last(' ').1 else ""} 2027-01-09"
+    for range in ["''", "..", "today", "2027-01-09..2027-01-08", again] {
+      result = run_command("{option} {range}")
+      expect (range, result.exit_code, result.stdout) == (range, 2, "")
+    }
+  })
+}
+
 test "inspect lists each hotel's rooms" with scenarios {
   with_archive(() => {
     listing = run_command("inspect both")
@@ -900,6 +928,63 @@ test "so does add --replace" (files: Files) with scenarios {
       saved = without_repeats(sent + saved)
       expect run_command("unpack all") == success(csv_of(saved))
       expect read_file_bytes("all") == packed(saved)
+    }
+  })
+}
+
+// The ends of a range are dates that some lines have, or the days beside those.
+data Picks { hotels: Few<Hostelry>, rooms: Few<Rooms>, snapshots: Dates }
+type Few<T> = List<T> where it.size <= 2
+type Dates = any | on(End) | from(End) | until(End) | between(End, End)
+data End { line: u16, offset: Small }
+
+fn End.among(self, dates: [Text]) -> Text {
+  date = time.Date.parse(dates[Int(@line) % dates.size]) else panic("it's a date")
+  "{time.Date.from_day_number(date.day_number() + [0, 0, 0, 0, 0, 0, -1, 1][@offset])}"
+}
+
+// Returns the option, and the first and last dates that fit it.
+fn Dates.among(self, option: Str, dates: [Text]) -> (Text, Text, Text) {
+  match self {
+    :any => ("", "0", "9")
+    :on(end) => (" {option} {end.among(dates)}", end.among(dates), end.among(dates))
+    :from(end) => (" {option} {end.among(dates)}..", end.among(dates), "9")
+    :until(end) => (" {option} ..{end.among(dates)}", "0", end.among(dates))
+    :between(one, other) => {
+      ends = [one.among(dates), other.among(dates)].sorted()
+      (" {option} {ends[0]}..{ends[1]}", ends[0], ends[1])
+    }
+  }
+}
+
+// Returns the selectors, and the lines that fit them. No room is called `both`.
+fn Picks.among(self, saved: [Priced]) -> (Text, List<Priced>) {
+  hotels = @hotels.filter(hotel => saved.any(line => line.key.0 == hotel.name))
+  (snapshots, first_day, last_day) = @snapshots.among("--snapshots", saved.map(line => line.key.1))
+  selectors = hotels.map(hotel => " --hotel {hotel.name}").join("")
+    + @rooms.map(room => " --room {room.name}").join("")
+    + snapshots
+  picked = saved.filter(line => {
+    (hotels.is_empty() or hotels.any(hotel => hotel.name == line.key.0))
+      and (@rooms.is_empty() or @rooms.any(room => room.name == line.key.2))
+      and first_day <= line.key.1 <= last_day
+  })
+
+  (selectors, picked)
+}
+
+test "so do unpack and night with any selectors" (blocks: Blocks, picks: Picks) with scenarios {
+  set_time_limit(120s)
+  saved = without_repeats(blocks.flat_map(block => lines_of(block)))
+  if saved.is_empty() { return }
+  scenarios.run(main, autostart: false, () => {
+    expect run_command("pack - -o all", input: csv_of(saved)) == CommandResult {}
+    (selectors, picked) = picks.among(saved)
+    expect run_command("unpack all{selectors}") == success(csv_of(picked))
+    for at in 0..saved.size by saved.size / 4 + 1 {
+      night = saved[at].key.3
+      expect run_command("night all {night}{selectors}")
+        == success(csv_of(picked.filter(line => line.key.3 == night)))
     }
   })
 }

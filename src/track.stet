@@ -1,5 +1,5 @@
 // A room's history, as just its changes. It says what a history.Room does, in far less memory.
-part track/builder, track/merge, track/replay, track/rooms, proofs/track
+part track/builder, track/merge, track/replay, track/rooms, track/select, proofs/track
 
 import masks
 import ./basis { Damaged }
@@ -12,6 +12,7 @@ import ./page {
   page_nights, page_of, row_stride,
 }
 import ./rate { Rate, missing }
+import ./selection { Selection }
 
 // Days in a row, including both ends.
 pub data Days { first: Day, last: Day } where first <= last
