@@ -20,7 +20,7 @@ fn lines_in(archive: [u8]) -> List<Text> {
   var out = Sink.kept([]), writer = csv_output.Writer.new(), text = List<u8>()
   for entry in read_directory(:memory(archive)) {
     hotel = entry.decode(read_part(:memory(archive), entry), all_nights)
-    writer.write(hotel, edit out, bytes => text.extend(bytes))
+    writer.write(hotel, all_nights, edit out, bytes => text.extend(bytes))
   }
 
   (text.utf8() else panic("the output is UTF-8")).lines().map(line => "{line}")

@@ -5,7 +5,7 @@ import csv
 import io
 import parallel
 import ./dates { month_day_size, rest_of_year }
-import ./history { Day, Lead, max_lead }
+import ./history { Day, Lead, Nights, max_lead }
 import ./page { Column, Page, column_of, first_night, last_change, page_of, row_stride }
 import ./rate { Rate, missing }
 import ./rate_words { bytes_of }
@@ -251,15 +251,22 @@ const lane_count = 4
 // Goes through a hotel's snapshots, and writes some of them.
 type Lane { replays: List<Replay> = [], starts: List<Start> = [], lines: Lines = Lines {} }
 
-// Writes whole hotels. While one batch of lines is written, the lanes make the next.
+// Writes one hotel after another. While one batch of lines is written, the lanes make the next.
 pub type Writer { lanes: List<Lane>, made: List<Lines> }
 
 pub fn Writer.new() -> Writer {
   Writer { lanes: List.filled(lane_count, Lane {}), made: List.filled(lane_count, Lines {}) }
 }
 
-// It holds no line back for the next call, which won't come if the next hotel is damaged.
-pub fn Writer.write(edit self, hotel: Hotel, edit out: Sink, flush: fn([u8]) fails io.Error) {
+// Writes the hotel's lines for those nights, and needs no other night's pages. It holds no line
+// back for the next call, which won't come if the next hotel is damaged.
+pub fn Writer.write(
+  edit self,
+  hotel: Hotel,
+  nights: Nights,
+  edit out: Sink,
+  flush: fn([u8]) fails io.Error,
+) {
   hotel_cell = quoted(hotel.name)
   edit lanes = @lanes
   edit made = @made
@@ -268,14 +275,17 @@ pub fn Writer.write(edit self, hotel: Hotel, edit out: Sink, flush: fn([u8]) fai
     lane.starts = hotel.tracks.map(track => Start.new(hotel_cell, track.name))
   }
 
-  widest = hotel.tracks.sum(track => max(track.leads.furthest + 1 - track.leads.nearest, 0))
+  widest = hotel.tracks.sum(track => {
+    max(min(track.leads.furthest - track.leads.nearest, nights.last - nights.first) + 1, 0)
+  })
+
   days_at_once = lines_at_once.ceil_div(max(widest, 1))
   for batch in hotel.snapshots().chunks(lane_count * days_at_once) {
     shares = batch.chunks(days_at_once).list()
     _ = parallel.both_complete(
       () => for lines in made { out.add(lines.text()) },
       () => lanes.parallel_each(
-        (number, edit lane) => lane.fill(hotel, shares.get(number) else [])
+        (number, edit lane) => lane.fill(hotel, shares.get(number) else [], nights)
       ),
     )
 
@@ -291,19 +301,20 @@ pub fn Writer.write(edit self, hotel: Hotel, edit out: Sink, flush: fn([u8]) fai
   out.flush(flush)
 }
 
-fn Lane.fill(edit self, hotel: Hotel, days: [Day]) {
+fn Lane.fill(edit self, hotel: Hotel, days: [Day], wanted: Nights) {
   @lines.size = 0
   for day in days {
     today = rest_of_year(day)
     for index, track in hotel.tracks {
       if not track.has_snapshot(day) { continue }
+      leads = track.leads.reaching(day, wanted) else continue
       edit start = @starts[index]
       put_date(edit start.bytes, start.snapshot_at, DateWords.of(today.year, today.month_days[0]))
-      rates = @replays[index].advance(track, day)
+      rates = @replays[index].advance(track, day, leads)
       @lines.make_room(rates.size, start.size)
       var done = 0
-      while done < rates.size and Day.of(day + track.leads.nearest + done) is some(night) {
-        nights = rest_of_year(night)
+      while done < rates.size {
+        nights = rest_of_year(day + leads.nearest + done)
         count = min(nights.month_days.size, rates.size - done)
         start.set_year(nights.year)
         @lines.size = put_lines(

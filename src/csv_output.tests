@@ -7,8 +7,8 @@ import ./samples { Run, busy_room, monday, room_from }
 fn written(hotels: [Hotel], nights: Nights) -> Text {
   var out = Sink.kept([]), writer = Writer.new(), text = List<u8>()
   for hotel in hotels {
-    if nights == all_nights {
-      writer.write(hotel, edit out, bytes => text.extend(bytes))
+    if nights.first < nights.last {
+      writer.write(hotel, nights, edit out, bytes => text.extend(bytes))
     } else {
       out.add(night_lines(hotel, nights.first).text())
     }
@@ -60,6 +60,7 @@ test "any rooms are written as the plain version writes them" (runs: [List<Run>;
     for lead in [0, 3, 360] {
       if Day.of(day + lead) is some(night) {
         expect_plain_lines(rooms, Nights { first: night, last: night })
+        expect_plain_lines(rooms, all_nights.overlap(night - 2, night + 2))
       }
     }
   }
@@ -67,7 +68,14 @@ test "any rooms are written as the plain version writes them" (runs: [List<Run>;
 
 test "so is a history that takes several batches" {
   rooms = [busy_room("double", 1, 100, 365), busy_room("twin", 2, 95, 365)]
-  expect_plain_lines(rooms, each(all_nights, Nights { first: monday + 200, last: monday + 200 }))
+  expect_plain_lines(
+    rooms,
+    each(
+      all_nights,
+      Nights { first: monday + 200, last: monday + 200 },
+      Nights { first: monday + 30, last: monday + 400 },
+    ),
+  )
 }
 
 const in_order = """

@@ -168,6 +168,17 @@ pub fn Leads.joined(self, other: Leads) -> Leads {
   Leads { nearest: min(@nearest, other.nearest), furthest: max(@furthest, other.furthest) }
 }
 
+// Returns those of the leads that go from the day to one of the nights, unless none does.
+pub fn Leads.reaching(self, day: Day, nights: Nights) -> Leads? {
+  claim every lead: Lead {
+    (result is some(leads) and leads.covers(lead))
+      == (@covers(lead) and nights.first <= day + lead <= nights.last)
+  }
+
+  (nearest, furthest) = (max(@nearest, nights.first - day), min(@furthest, nights.last - day))
+  if nearest <= furthest { Leads { nearest, furthest } } else { none }
+}
+
 pub fn Room.leads(self) -> Leads {
   var nearest = max_lead, furthest = 0
   for _, sheet in @sheets {

@@ -7,7 +7,7 @@ import system
 import time
 import ./archive { Changed, DamagedHotel, Entry, NotAnArchive, Outcome }
 import ./csv_output
-import ./history { Day, Duplicate, Nights, all_nights }
+import ./history { Day, Duplicate, Nights }
 import ./basis { Damaged }
 import ./hotel_codec
 import ./intake { Refused }
@@ -38,7 +38,7 @@ data Options { command: Command }
 type Command =
   | pack(files: Inputs, Pack)  // pack CSV files into a new archive, where - is standard input
   | add(files: Inputs, Add)  // add CSV files to an archive
-  | unpack(archive: cli.File, Selectors, Output)  // write every price, or the selected ones, as CSV
+  | unpack(archive: cli.File, Selectors, NightSelector, Output)  // write prices as CSV
   // write one night's history as CSV
   | night(archive: cli.File, date: time.Date, Selectors, Output)
   | inspect(archive: cli.File)  // list the ladders and links that were found
@@ -60,6 +60,10 @@ data Selectors {
   snapshots: OneRange,  // only these snapshots: DATE, FIRST..LAST, FIRST.. or ..LAST
 }
 
+data NightSelector {
+  range: OneRange,  // only these nights, in the same forms
+}
+
 // As an optional, it would take the last of several without a word.
 type OneRange = List<DateRange> where it.size <= 1, "can only be given once"
 
@@ -75,10 +79,16 @@ Selectors is cli.Cli {
   hotel as "--hotel NAME", room as "--room NAME", snapshots as "--snapshots RANGE"
 }
 
+NightSelector is cli.Cli { range as "--nights RANGE" }
 Output is cli.Cli { out as "-o --out FILE" }
 
-fn Selectors.selection(self) -> Selection {
-  Selection { hotels: Set.of(@hotel), rooms: Set.of(@room), snapshots: @snapshots.first() }
+fn Selectors.selection(self, nights: OneRange) -> Selection {
+  Selection {
+    hotels: Set.of(@hotel),
+    rooms: Set.of(@room),
+    snapshots: @snapshots.first(),
+    nights: nights.first(),
+  }
 }
 
 data Failure { kind: FailureKind, message: Text }
@@ -227,6 +237,11 @@ fn write_prices(path: Path, night: Day?, selection: Selection, output: Output) {
     night is none or (night == nights.first and night == nights.last)
   }
 
+  // Nor does it ask for any but the selected nights.
+  claim before archive.Entry.decode(_, _, nights) {
+    night is not none or nights == selection.night_range()
+  }
+
   // It never writes over the archive.
   claim before sink.save_or_print(out, _) {
     if out is some(to) { io.is_same_file(path, to) returned false }
@@ -286,8 +301,9 @@ fn write_hotels(
   flush: fn([u8]) fails io.Error,
 ) -> Sink {
   var writer = csv_output.Writer.new()
+  nights = selection.night_range()
   for entry in entries {
-    writer.write(read_hotel(path, file, entry, all_nights, selection), edit out, flush)
+    writer.write(read_hotel(path, file, entry, nights, selection), nights, edit out, flush)
   }
 
   out
@@ -359,10 +375,10 @@ fn run(command: Command) -> u8 {
     :add(files, options) =>
       add_to_archive(files, options.to.path(), if options.replace { :replace } else { :refuse })
     :inspect(file) => return inspect(file.path())
-    :unpack(file, selectors, output) =>
-      write_prices(file.path(), none, selectors.selection(), output)
+    :unpack(file, selectors, nights, output) =>
+      write_prices(file.path(), none, selectors.selection(nights.range), output)
     :night(file, date, selectors, output) =>
-      write_prices(file.path(), date.day_number(), selectors.selection(), output)
+      write_prices(file.path(), date.day_number(), selectors.selection([]), output)
   }
 
   0

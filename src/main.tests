@@ -102,13 +102,20 @@ test "an unknown hotel is refused before anything is printed, and an unknown roo
 }
 
 test "a range that's malformed, backward or repeated exits with 2" with scenarios {
-  option = each("unpack both --snapshots", "night both 2027-01-09 --snapshots")
+  option =
+    each("unpack both --snapshots", "unpack both --nights", "night both 2027-01-09 --snapshots")
   with_archive(() => {
     again = "2027-01-09 {option.cut_last(' ').1 else ""} 2027-01-09"
     for range in ["''", "..", "today", "2027-01-09..2027-01-08", again] {
       result = run_command("{option} {range}")
       expect (range, result.exit_code, result.stdout) == (range, 2, "")
     }
+  })
+}
+
+test "night doesn't take --nights" with scenarios {
+  with_archive(() => {
+    expect run_command("night both 2027-01-09 --nights 2027-01-09").exit_code == 2
   })
 }
 
@@ -187,6 +194,24 @@ test "a correction leaves later snapshots and other rooms alone" with scenarios 
   others = three_hotels.lines()[2..].join("\n")
   with_corrected_archive(() => {
     expect run_command("unpack a.pack") == success("{header}{corrected}{others}\n")
+  })
+}
+
+test "a price is picked out if it fits every kind of selector" with scenarios {
+  picked = """
+    Alba,2027-01-05,standard,2027-01-07,110.00
+    Alba,2027-01-05,standard,2027-01-08,0.00
+    Alba,2027-01-06,standard,2027-01-07,100.00
+    Alba,2027-01-06,standard,2027-01-08,closed
+    Bruno,2027-01-05,twin,2027-01-08,129.50
+    Bruno,2027-01-06,twin,2027-01-08,129.50
+
+    """
+
+  names = "--hotel Bruno --hotel Alba --room twin --room standard"
+  with_corrected_archive(() => {
+    expect run_command("unpack a.pack {names} --nights 2027-01-07..2027-01-08")
+      == success(header + picked)
   })
 }
 
@@ -772,6 +797,15 @@ test "night decodes no page but its own" with scenarios {
     expect run_command("night forged {date}") == expected
     expect run_command("night forged {date} --hotel Quay") == expected
 
+    // Nor does unpack, for that night or for any others on its page.
+    first = page.first_night(page.page_of(night))
+    (start, end) = (time.Date.from_day_number(first), time.Date.from_day_number(first + 27))
+    expect run_command("unpack forged --nights {date}") == expected
+    for nights in ["{start}..{date}", "{date}..{end}"] {
+      expect run_command("unpack forged --nights {nights}")
+        == success(run_command("unpack good --nights {nights}").stdout)
+    }
+
     // Every other page would have been refused.
     for number in tracks[0].page_numbers().filter(number => number != page.page_of(night)) {
       other = time.Date.from_day_number(page.first_night(number))
@@ -933,7 +967,7 @@ test "so does add --replace" (files: Files) with scenarios {
 }
 
 // The ends of a range are dates that some lines have, or the days beside those.
-data Picks { hotels: Few<Hostelry>, rooms: Few<Rooms>, snapshots: Dates }
+data Picks { hotels: Few<Hostelry>, rooms: Few<Rooms>, snapshots: Dates, nights: Dates }
 type Few<T> = List<T> where it.size <= 2
 type Dates = any | on(End) | from(End) | until(End) | between(End, End)
 data End { line: u16, offset: Small }
@@ -961,13 +995,16 @@ fn Dates.among(self, option: Str, dates: [Text]) -> (Text, Text, Text) {
 fn Picks.among(self, saved: [Priced]) -> (Text, List<Priced>) {
   hotels = @hotels.filter(hotel => saved.any(line => line.key.0 == hotel.name))
   (snapshots, first_day, last_day) = @snapshots.among("--snapshots", saved.map(line => line.key.1))
+  (nights, first_night, last_night) = @nights.among("--nights", saved.map(line => line.key.3))
   selectors = hotels.map(hotel => " --hotel {hotel.name}").join("")
     + @rooms.map(room => " --room {room.name}").join("")
     + snapshots
+    + nights
   picked = saved.filter(line => {
     (hotels.is_empty() or hotels.any(hotel => hotel.name == line.key.0))
       and (@rooms.is_empty() or @rooms.any(room => room.name == line.key.2))
       and first_day <= line.key.1 <= last_day
+      and first_night <= line.key.3 <= last_night
   })
 
   (selectors, picked)
@@ -981,10 +1018,11 @@ test "so do unpack and night with any selectors" (blocks: Blocks, picks: Picks) 
     expect run_command("pack - -o all", input: csv_of(saved)) == CommandResult {}
     (selectors, picked) = picks.among(saved)
     expect run_command("unpack all{selectors}") == success(csv_of(picked))
+    (others, any_night) = Picks { ..picks, nights: :any }.among(saved)
     for at in 0..saved.size by saved.size / 4 + 1 {
       night = saved[at].key.3
-      expect run_command("night all {night}{selectors}")
-        == success(csv_of(picked.filter(line => line.key.3 == night)))
+      expect run_command("night all {night}{others}")
+        == success(csv_of(any_night.filter(line => line.key.3 == night)))
     }
   })
 }

@@ -73,7 +73,9 @@ pub fn each_snapshot(track: Track, visit: fn(Day, Snapshot)) {
   var replay = Replay.new(track), rates = blank
   for days in track.snapshots {
     for day in days.first..=days.last {
-      rates[track.leads.nearest..track.leads.furthest + 1].copy_from(replay.advance(track, day))
+      rates[track.leads.nearest..track.leads.furthest + 1].copy_from(
+        replay.advance(track, day, track.leads)
+      )
       visit(day, rates)
     }
   }

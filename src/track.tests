@@ -41,7 +41,7 @@ test "a replay may skip snapshots" {
   track = Track.of(room)
   var replay = Replay.new(track)
   for day in [monday + 3, monday + 4, monday + 99] {
-    expect replay.advance(track, day) == snapshot_of(room, day)[..70]
+    expect replay.advance(track, day, track.leads) == snapshot_of(room, day)[..70]
   }
 }
 

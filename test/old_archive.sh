@@ -21,6 +21,12 @@ cmp added.pack packed.pack
 grep -E "^hotel,|,2026-03-01,[^,]*\$" rates.csv > expected.csv
 "$PROGRAM" night "$(dirname "$0")/version1.pack" 2026-03-01 | cmp - expected.csv
 
+awk -F, 'NR == 1 || ($4 >= "2026-03-20" && $4 <= "2026-07-10" && $2 >= "2026-02-01")' rates.csv \
+  > expected.csv
+test "$(wc -l < expected.csv)" -gt 1
+"$PROGRAM" unpack "$(dirname "$0")/version1.pack" --nights 2026-03-20..2026-07-10 \
+  --snapshots 2026-02-01.. | cmp - expected.csv
+
 # One from the second version has to last too. It has the same hotels, and one with a long history
 # and odd prices.
 test "$("$PROGRAM" unpack "$(dirname "$0")/version2.pack" | cksum)" = "2827838934 16975817"

@@ -1,7 +1,8 @@
 // Turns a track's changes back into snapshots.
 part of track
 
-// Goes through a track's snapshots, and may skip any. It only needs the pages that those cover.
+// Goes through a track's snapshots, and may skip any. It only needs the pages of the nights
+// that it's asked for.
 pub type Replay {
   rates: List<Rate>,     // for each night of each page
   made: List<u16>,       // for each page, how many of its changes are in `rates`
@@ -18,10 +19,11 @@ pub fn Replay.new(track: Track) -> Replay {
   Replay { rates, made: List.filled(track.pages.size, u16(0)) }
 }
 
-// Goes on to one of the track's snapshots, and returns its rates from the nearest night on.
-pub fn Replay.advance(edit self, track: Track, day: Day) -> edit [Rate] {
-  start = @move_to(track, day)
-  @rates[start..start + track.leads.furthest + 1 - track.leads.nearest]
+// Goes on to one of the track's snapshots, and returns its rates for some or all of the track's
+// leads. The nearest of those nights can't be before the last call's.
+pub fn Replay.advance(edit self, track: Track, day: Day, leads: Leads) -> edit [Rate] {
+  start = @move_to(track, day, leads)
+  @rates[start..start + leads.furthest + 1 - leads.nearest]
 }
 
 // Goes on to a day, and returns its snapshot, which is blank if the track has none.
@@ -32,27 +34,30 @@ fn Replay.snapshot(edit self, track: Track, day: Day) -> Snapshot {
 
   var rates = blank
   if track.has_snapshot(day) {
-    rates[track.leads.nearest..track.leads.furthest + 1].copy_from(@advance(track, day))
+    rates[track.leads.nearest..track.leads.furthest + 1].copy_from(
+      @advance(track, day, track.leads)
+    )
   }
 
   rates
 }
 
-// Returns the place of the day's nearest night.
-fn Replay.move_to(edit self, track: Track, day: Day) -> Size {
+// Returns the place of the nearest night.
+fn Replay.move_to(edit self, track: Track, day: Day, leads: Leads) -> Size {
   claim if (old self).can_reach(track, day) {
     every later: Day { later < day or @can_reach(track, later) }
   }
 
   claim if (old self).can_reach(track, day) and has_day(track.snapshots, day) {
-    every lead in track.leads.nearest..track.leads.furthest + 1 {
-      @rates.get(result + lead - track.leads.nearest) == track.rate_on(day, lead)
+    every lead in leads.nearest..leads.furthest + 1 {
+      not track.leads.covers(lead)
+        or @rates.get(result + lead - leads.nearest) == track.rate_on(day, lead)
     }
   }
 
-  nearest = day + track.leads.nearest
+  nearest = day + leads.nearest
   while track.pages[@first_page].number < page_of(nearest) { @first_page += 1 }
-  page_count = page_of(day + track.leads.furthest) + 1 - page_of(nearest)
+  page_count = page_of(day + leads.furthest) + 1 - page_of(nearest)
   for index in @first_page..@first_page + page_count {
     invariant if (old self).can_reach(track, day) { @can_reach(track, day) }
     invariant every done in @first_page..index {
