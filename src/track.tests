@@ -1,4 +1,5 @@
 import ./rate { max_cents }
+import ./selection { DateRange }
 import ./samples { Run, busy_room, monday, room_from, room_of }
 
 test "a track has just the rates of the room that it was made from" (runs: List<Run>) {
@@ -101,4 +102,49 @@ test "no snapshot follows a track that lacks a page, or has a change that's yet 
     Track.of(room_of("double", 61, 1, (day, _) => if day == 60 { Rate.of(1) } else { missing }))
   expect whole.can_resume()
   expect merged(forged, later, :refuse) fails Damaged {}
+}
+
+// Returns a range whose ends are among the dates.
+fn range_among(dates: [Day], ends: (u16, u16)?) -> DateRange? {
+  (one, other) = try ends
+  (a, b) = (dates[Int(one) % dates.size], dates[Int(other) % dates.size])
+  DateRange { first: min(a, b), last: max(a, b) }
+}
+
+fn is_within(date: Day, given: DateRange?) -> Bool {
+  range = given else return true
+  range.first <= date <= range.last
+}
+
+test "dropping gives the track of the other rates, and merging the dropped ones undoes it" (
+  runs: List<Run>,
+  snapshots: (u16, u16)?,
+  nights: (u16, u16)?,
+) {
+  room = room_from("twin", runs)
+  var quotes = List<Quote>()
+  for day in room.snapshots() {
+    for lead, rate in snapshot_of(room, day) {
+      if rate != missing { quotes.push(Quote { night: day + lead, lead, rate }) }
+    }
+  }
+
+  if quotes.is_empty() { return }
+  selection = Selection {
+    snapshots: range_among(room.snapshots(), snapshots),
+    nights: range_among(quotes.map(quote => quote.night), nights),
+  }
+
+  var kept = Room { name: "twin" }, gone = Room { name: "twin" }
+  for quote in quotes {
+    is_selected = is_within(quote.night - quote.lead, selection.snapshots)
+      and is_within(quote.night, selection.nights)
+    expect if is_selected { gone.add(quote) } else { kept.add(quote) }
+  }
+
+  var hotel = Hotel { name: "Quay", tracks: [Track.of(room)] }
+  expect hotel.drop(selection) == rate_count(gone)
+  expect hotel.tracks == [Track.of(kept)].filter(_ => rate_count(kept) > 0)
+  hotel.merge([Track.of(gone)])
+  expect hotel.tracks == [Track.of(room)]
 }

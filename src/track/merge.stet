@@ -5,6 +5,15 @@ pub spec fn are_named_in_order(tracks: [Track]) -> Bool {
   every j in 0..tracks.size, i in 0..j { tracks[i].name < tracks[j].name }
 }
 
+// Only a forged archive could fail this.
+fn check_order(tracks: [Track]) fails Damaged {
+  claim if succeeds { are_named_in_order(tracks) }
+
+  for i in 1..tracks.size {
+    if tracks[i].name <= tracks[i - 1].name { fail Damaged {} }
+  }
+}
+
 // What to do with a rate for a snapshot, room and night that already has one.
 pub type OnRepeat = refuse | replace
 
@@ -30,10 +39,7 @@ pub fn Hotel.merge(edit self, more: [Track], on_repeat: OnRepeat = :refuse)
   claim if succeeds { are_named_in_order(@tracks) }
   claim @name == old @name
 
-  for i in 1..@tracks.size {
-    if @tracks[i].name <= @tracks[i - 1].name { fail Damaged {} }
-  }
-
+  check_order(@tracks)
   for other in more {
     merge_room(edit @tracks, other, on_repeat) catch Quote(quote) {
       fail Duplicate { hotel: @name, room: other.name, quote }
