@@ -18,6 +18,7 @@ import ./basis { Damaged }
 import ./hotel_codec
 import ./version1/hotel_codec as first_codec
 import ./packer
+import ./selection { Selection }
 import ./track { Comparison, Hotel, OnRepeat, Track }
 
 const signature = "RATEPAK"
@@ -42,7 +43,7 @@ pub fn pack(hotels: [Hotel]) -> List<u8> {
 
 // An archive's new bytes, and what there is to report, in order of the hotels' names.
 pub data Changed { bytes: List<u8>, outcomes: List<(Text, Outcome)> }
-pub type Outcome = corrected(Comparison)
+pub type Outcome = corrected(Comparison) | dropped(count: Int)
 
 // Returns the archive with more rates in it. It's what packing them all at once would give, so an
 // archive of the first version comes out in the second.
@@ -56,17 +57,9 @@ pub fn add(archive: [u8], take hotels: List<Hotel>, on_repeat: OnRepeat = :refus
 
   var jobs = Map<Text, Job>()
   directory = read_directory(:memory(archive))
-  for at, entry in directory {
-    invariant every done in directory[..at] { done.is_whole_in(archive) }
-
-    part = entry.part_in(archive)
-    entry.check(part) catch damaged {
-      // The first damaged hotel is the one to name, and an earlier one may only fail to decode.
-      for earlier in directory[..at] { _ = earlier.decode(earlier.part_in(archive), all_nights) }
-      fail damaged
-    }
-
-    jobs[entry.name] = Job { name: entry.name, packed: (entry, part) }
+  check_parts(archive, directory)
+  for entry in directory {
+    jobs[entry.name] = Job { name: entry.name, packed: (entry, entry.part_in(archive)) }
   }
 
   for hotel in take hotels {
@@ -82,14 +75,69 @@ pub fn add(archive: [u8], take hotels: List<Hotel>, on_repeat: OnRepeat = :refus
   }))
 }
 
-// What has become of one hotel.
-type Repacked { part: Part, outcome: Outcome? = none }
+// Returns the archive without the selected rates. It's what packing the others would give.
+pub fn drop(archive: [u8], selection: Selection) -> Changed {
+  // Damage is refused, as it is by `add`.
+  claim if succeeds {
+    any read_directory(_) returned entries {
+      every entry in entries { entry.is_whole_in(archive) }
+    }
+  }
+
+  directory = read_directory(:memory(archive))
+  check_parts(archive, directory)
+  Changed.of(parallel.map(directory, entry => {
+    entry.without(selection, entry.part_in(archive)) catch Damaged(_) {
+      fail DamagedHotel { name: entry.name }
+    }
+  }))
+}
+
+fn Entry.without(self, selection: Selection, part: [u8]) -> Repacked {
+  @check(part)
+  is_named = selection.has_hotel(@name)
+  if not @is_first_version {
+    // Its rooms' headings usually tell if it has nothing to lose, so it needn't be unpacked.
+    may_lose =
+      is_named and hotel_codec.read_records(part).any(record => record.track.may_have(selection))
+    if not may_lose { return Repacked.of(@name, part) }
+  }
+
+  var hotel = @decode(part, all_nights)
+  count = if is_named { hotel.drop(selection) } else { 0 }
+  outcome: Outcome? = if count > 0 { :dropped(count) } else { none }
+  if hotel.tracks.is_empty() { return Repacked { name: @name, part: none, outcome } }
+  Repacked.of(@name, packer.pack_tracks(hotel.tracks), outcome)
+}
+
+fn check_parts(archive: [u8], entries: [Entry]) {
+  claim if succeeds {
+    every entry in entries { entry.is_whole_in(archive) }
+  }
+
+  for at, entry in entries {
+    invariant every done in entries[..at] { done.is_whole_in(archive) }
+
+    entry.check(entry.part_in(archive)) catch damaged {
+      // The first damaged hotel is the one to name, and an earlier one may only fail to decode.
+      for earlier in entries[..at] { _ = earlier.decode(earlier.part_in(archive), all_nights) }
+      fail damaged
+    }
+  }
+}
+
+// What has become of one hotel. It has no part if it's gone.
+type Repacked { name: Text, part: Part?, outcome: Outcome? }
+
+fn Repacked.of(name: Text, take bytes: List<u8>, outcome: Outcome? = none) -> Repacked {
+  Repacked { name, part: Part.of(name, bytes), outcome }
+}
 
 fn Changed.of(take hotels: List<Repacked>) -> Changed {
   var parts = List<Part>(), outcomes = List<(Text, Outcome)>()
   for hotel in take hotels {
-    if hotel.outcome is some(outcome) { outcomes.push((hotel.part.name, outcome)) }
-    parts.push(take hotel.part)
+    if hotel.outcome is some(outcome) { outcomes.push((hotel.name, outcome)) }
+    if take hotel.part is some(part) { parts.push(part) }
   }
 
   Changed { bytes: assemble(parts), outcomes }
@@ -102,19 +150,19 @@ type Job { name: Text, packed: (Entry, [u8])? = none, more: List<Track> = [] }
 fn Job.repacked(self, on_repeat: OnRepeat) -> Repacked {
   (entry, part) = @packed else return @with_all_new(packer.pack_tracks(@more), on_repeat)
   if not entry.is_first_version {
-    if @more.is_empty() { return Repacked { part: Part.of(@name, part) } }
+    if @more.is_empty() { return Repacked.of(@name, part) }
     if packer.extend(part, @more) is some(extended) { return @with_all_new(extended, on_repeat) }
   }
 
   var hotel = entry.decode(part, all_nights)
   outcome = @outcome(hotel.tracks, on_repeat)
   hotel.merge(@more, on_repeat)
-  Repacked { part: Part.of(@name, packer.pack_tracks(hotel.tracks)), outcome }
+  Repacked.of(@name, packer.pack_tracks(hotel.tracks), outcome)
 }
 
 // None of the job's lines was saved already.
 fn Job.with_all_new(self, take bytes: List<u8>, on_repeat: OnRepeat) -> Repacked {
-  Repacked { part: Part.of(@name, bytes), outcome: @outcome([], on_repeat) }
+  Repacked.of(@name, bytes, @outcome([], on_repeat))
 }
 
 fn Job.outcome(self, saved: [Track], on_repeat: OnRepeat) -> Outcome? {

@@ -38,6 +38,7 @@ data Options { command: Command }
 type Command =
   | pack(files: Inputs, Pack)  // pack CSV files into a new archive, where - is standard input
   | add(files: Inputs, Add)  // add CSV files to an archive
+  | drop(archive: cli.File, Selectors, NightSelector)  // remove the selected prices from an archive
   | unpack(archive: cli.File, Selectors, NightSelector, Output)  // write prices as CSV
   // write one night's history as CSV
   | night(archive: cli.File, date: time.Date, Selectors, Output)
@@ -55,17 +56,14 @@ data Add {
 }
 
 data Selectors {
-  hotel: List<Text>,    // only this hotel, or any of several
-  room: List<Text>,     // only this room, or any of several
-  snapshots: OneRange,  // only these snapshots: DATE, FIRST..LAST, FIRST.. or ..LAST
+  hotel: List<Text>,      // only this hotel, or any of several
+  room: List<Text>,       // only this room, or any of several
+  snapshots: DateRange?,  // only these snapshots: DATE, FIRST..LAST, FIRST.. or ..LAST
 }
 
 data NightSelector {
-  range: OneRange,  // only these nights, in the same forms
+  range: DateRange?,  // only these nights, in the same forms
 }
-
-// As an optional, it would take the last of several without a word.
-type OneRange = List<DateRange> where it.size <= 1, "can only be given once"
 
 data Output {
   out: cli.File?,  // write to this file, and not to standard output
@@ -82,13 +80,8 @@ Selectors is cli.Cli {
 NightSelector is cli.Cli { range as "--nights RANGE" }
 Output is cli.Cli { out as "-o --out FILE" }
 
-fn Selectors.selection(self, nights: OneRange) -> Selection {
-  Selection {
-    hotels: Set.of(@hotel),
-    rooms: Set.of(@room),
-    snapshots: @snapshots.first(),
-    nights: nights.first(),
-  }
+fn Selectors.selection(self, nights: DateRange?) -> Selection {
+  Selection { hotels: Set.of(@hotel), rooms: Set.of(@room), snapshots: @snapshots, nights }
 }
 
 data Failure { kind: FailureKind, message: Text }
@@ -166,6 +159,25 @@ fn add_to_archive(files: Inputs, path: Path, on_repeat: OnRepeat) {
   })
 }
 
+fn drop_from_archive(path: Path, selection: Selection) {
+  claim never uses files except [files.read, io.update]
+
+  if selection.has_no_selector() {
+    fail failure(:bad_arguments, "drop needs --hotel, --room, --snapshots or --nights")
+  }
+
+  change_archive(path, bytes => {
+    entries = reading(path, () => archive.read_directory(:memory(bytes)))
+    refuse_unknown_hotels(path, entries, selection)
+    changed = reading(path, () => archive.drop(bytes, selection))
+    if changed.outcomes.is_empty() {
+      fail failure(:bad_data, "{path}: no price fits the selectors, so nothing was dropped")
+    }
+
+    changed
+  })
+}
+
 // Replaces the archive whole, in turn with any other run that does, and then prints the report.
 fn change_archive(path: Path, change: readonly fn([u8]) -> Changed fails Failure) {
   var report = ""
@@ -190,6 +202,7 @@ fn report_line(hotel: Str, outcome: Outcome) -> Text {
   what = match outcome {
     :corrected(lines) =>
       "{lines.added} added, {lines.corrected} corrected, {lines.unchanged} unchanged"
+    :dropped(count) => "{count} dropped"
   }
 
   "{printf.replace_control_chars(hotel)}: {what}\n"
@@ -374,17 +387,31 @@ fn run(command: Command) -> u8 {
     :pack(files, options) => pack(files, options.out.path())
     :add(files, options) =>
       add_to_archive(files, options.to.path(), if options.replace { :replace } else { :refuse })
+    :drop(file, selectors, nights) =>
+      drop_from_archive(file.path(), selectors.selection(nights.range))
     :inspect(file) => return inspect(file.path())
     :unpack(file, selectors, nights, output) =>
       write_prices(file.path(), none, selectors.selection(nights.range), output)
     :night(file, date, selectors, output) =>
-      write_prices(file.path(), date.day_number(), selectors.selection([]), output)
+      write_prices(file.path(), date.day_number(), selectors.selection(none), output)
   }
 
   0
 }
 
+// std/cli would take the last, or else refuse a repeat of any option, such as -o.
+fn refuse_repeated_ranges() {
+  args = Env.args()
+  before_operands = args[..args.find_where(arg => arg == "--") else args.size]
+  for option in ["--snapshots", "--nights"] {
+    if before_operands.count(arg => arg.cut('=').0 == option) > 1 {
+      fail failure(:bad_arguments, "{option} was given twice")
+    }
+  }
+}
+
 fn main() -> u8 {
   options = cli.read<Options>("ratepack") catch e { return cli.report(e) }
+  refuse_repeated_ranges() catch e { return e.report() }
   run(options.command) catch e { e.report() }
 }

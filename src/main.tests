@@ -102,11 +102,23 @@ test "an unknown hotel is refused before anything is printed, and an unknown roo
 }
 
 test "a range that's malformed, backward or repeated exits with 2" with scenarios {
-  option =
-    each("unpack both --snapshots", "unpack both --nights", "night both 2027-01-09 --snapshots")
+  option = each(
+    "drop both --snapshots",
+    "drop both --nights",
+    "unpack both --snapshots",
+    "unpack both --nights",
+    "night both 2027-01-09 --snapshots",
+  )
   with_archive(() => {
-    again = "2027-01-09 {option.cut_last(' ').1 else ""} 2027-01-09"
-    for range in ["''", "..", "today", "2027-01-09..2027-01-08", again] {
+    again = "2027-01-09 {option.cut_last(' ').1 else ""}"
+    for range in [
+      "''",
+      "..",
+      "today",
+      "2027-01-09..2027-01-08",
+      "{again} 2027-01-09",
+      "{again}=..2027-01-09",
+    ] {
       result = run_command("{option} {range}")
       expect (range, result.exit_code, result.stdout) == (range, 2, "")
     }
@@ -215,6 +227,72 @@ test "a price is picked out if it fits every kind of selector" with scenarios {
   })
 }
 
+fn nothing_in(path: Str) -> CommandResult {
+  refusal(1, "{path}: no price fits the selectors, so nothing was dropped")
+}
+
+test "drop removes a room's early snapshots, and a hotel that has no others" with scenarios {
+  left = three_hotels.lines()[2..10].join("\n")
+  with_corrected_archive(() => {
+    expect run_command("drop a.pack --room standard --snapshots ..2027-01-05")
+      == success("Alba: 3 dropped\nCora: 1 dropped\n")
+    expect run_command("drop a.pack --hotel Bruno --nights 2027-01-09..") == nothing_in("a.pack")
+    expect run_command("unpack a.pack") == success("{header}{left}\n")
+    expect run_command("unpack a.pack --hotel Cora")
+      == refusal(1, "a.pack: there's no hotel called Cora")
+  })
+}
+
+test "a drop that's refused says why, and leaves the archive alone" with scenarios {
+  with_archive(() => {
+    before = read_file_bytes("both")
+    expect run_command("drop both")
+      == refusal(2, "drop needs --hotel, --room, --snapshots or --nights")
+    expect run_command("drop both --hotel Quay --hotel Zed")
+      == refusal(1, "both: there's no hotel called Zed")
+    expect run_command("drop both --room cellar") == nothing_in("both")
+    expect run_command("drop new --hotel Quay")
+      == refusal(2, "new doesn't exist; `pack` starts an archive")
+    expect run_command("drop friday.csv --hotel Quay")
+      == refusal(1, "friday.csv: not an archive that this version can read")
+    expect read_file_bytes("both") == before and read_file_bytes("new") is none
+  })
+}
+
+test "dropping everything leaves an empty archive that add accepts" with scenarios {
+  selectors = each("--hotel Tarn --hotel Quay", "--snapshots 0000-01-01..", "--nights ..9999-12-31")
+  with_archive(() => {
+    before = read_file_bytes("both")
+    expect run_command("drop both {selectors}") == success("Quay: 5 dropped\nTarn: 1 dropped\n")
+    expect read_file_bytes("both") == packed([])
+    expect run_command("add friday.csv saturday.csv --to both") == CommandResult {}
+    expect read_file_bytes("both") == before
+  })
+}
+
+test "a room keeps every price when the room that it follows is dropped or corrected"
+    with scenarios {
+  base = samples.busy_room("double", 1, 60, 40)
+  tracks = [Track.of(base), Track.of(history.Room { ..base, name: "twin" })]
+  scenarios.run(main, autostart: false, () => {
+    write_file("all", archive.pack([Hotel { name: "Quay", tracks }]))
+    link = run_command("inspect all").stdout.lines()[2].words().map(word => "{word}")
+    expect link[4..] == ["+", "0.00"]
+    (follower, parent) = (link[0], link[3])
+    before = run_command("unpack all --room {follower}")
+    day = time.Date.from_day_number(samples.monday + 30)
+    command = each(
+      "drop all --room {parent}",
+      "drop all --room {parent} --snapshots ..{day}",
+      "drop all --room {parent} --nights {day}",
+      "add - --to all --replace",
+    )
+
+    expect run_command(command, input: "{header}Quay,{day},{parent},{day},closed\n").exit_code == 0
+    expect run_command("unpack all --room {follower}") == before
+  })
+}
+
 test "a report has plain digits, and names as inspect shows them" with scenarios {
   lines = List.filled_by(1200, i => "Qu\u{1b}ay,2027-01-08,{i % 4},{date_text(i / 4 - 340)},1\n")
   with_archive(() => {
@@ -222,6 +300,7 @@ test "a report has plain digits, and names as inspect shows them" with scenarios
       == success("Qu\u{fffd}ay: 1200 added, 0 corrected, 0 unchanged\n")
     expect run_command("inspect both").stdout.starts_with("Qu\u{fffd}ay: ")
     expect run_command("add - --to both --replace", input: header) == CommandResult {}
+    expect run_command("drop both --hotel Qu\u{1b}ay") == success("Qu\u{fffd}ay: 1200 dropped\n")
   })
 }
 
@@ -345,6 +424,7 @@ test "every command exits with 2 for any file that it can't read" with scenarios
       "pack {path} -o new",
       "add {path} --to both",
       "add sunday.csv --to {path}",
+      "drop {path} --hotel Quay",
       "unpack {path}",
       "night {path} 2027-01-09",
       "inspect {path}",
@@ -361,6 +441,7 @@ test "and with 3 for any that it can't write" with scenarios {
       "pack sunday.csv -o new",
       "add sunday.csv --to both",
       "add fix.csv --to both --replace",
+      "drop both --hotel Tarn",
       "unpack both -o new",
       "night both 2027-01-09 -o new",
     ] {
@@ -400,6 +481,7 @@ test "an archive that's changed, cut short or added to anywhere is refused" with
 
       expect run_command("unpack bad -o all.csv") == refusal(1, "bad: {reason}")
       expect run_command("add monday.csv --to bad") == refusal(1, "bad: {reason}")
+      expect run_command("drop bad --room loft") == refusal(1, "bad: {reason}")
       if hotel is none {
         expect run_command("inspect bad") == refusal(1, "bad: {reason}")
       }
@@ -561,8 +643,12 @@ test "whichever hotels are damaged, just those are named, and just the others ar
 }
 
 test "whatever fails, the archive is the old one or the new one" with scenarios {
-  command =
-    each("add sunday.csv --to both", "add fix.csv --to both --replace", "pack sunday.csv -o new")
+  command = each(
+    "add sunday.csv --to both",
+    "add fix.csv --to both --replace",
+    "drop both --nights 2027-01-09",
+    "pack sunday.csv -o new",
+  )
   with_archive(() => check_all_or_nothing(command, reads: ["unpack both", "unpack new"]))
 }
 
@@ -572,6 +658,8 @@ table Concurrent | arguments: Str {
   add_sunday     | "add sunday.csv --to both"
   add_monday     | "add monday.csv --to both"
   correct        | "add fix.csv --to both --replace"
+  drop_night     | "drop both --nights 2027-01-09"
+  drop_hotel     | "drop both --hotel Quay"
   unpack         | "unpack both"
 }
 
@@ -1024,5 +1112,30 @@ test "so do unpack and night with any selectors" (blocks: Blocks, picks: Picks) 
       expect run_command("night all {night}{others}")
         == success(csv_of(any_night.filter(line => line.key.3 == night)))
     }
+  })
+}
+
+test "drop removes what unpack prints, and adding that back restores the archive" (
+  blocks: Blocks,
+  picks: Picks,
+) with scenarios {
+  set_time_limit(120s)
+  saved = without_repeats(blocks.flat_map(block => lines_of(block)))
+  if saved.is_empty() { return }
+  (selectors, picked) = picks.among(saved)
+  if selectors.is_empty() { return }
+  scenarios.run(main, autostart: false, () => {
+    expect run_command("pack - -o all", input: csv_of(saved)) == CommandResult {}
+    before = read_file_bytes("all")
+    printed = run_command("unpack all{selectors}").stdout
+    report =
+      picked.chunks_by(line => line.key.0).map(lines => "{lines[0].key.0}: {lines.size} dropped\n")
+    expect run_command("drop all{selectors}")
+      == if picked.is_empty() { nothing_in("all") } else { success(report.join("")) }
+
+    gone = Set.of(picked.map(line => line.key))
+    expect read_file_bytes("all") == packed(saved.filter(line => not gone.has(line.key)))
+    expect run_command("add - --to all", input: printed) == CommandResult {}
+    expect read_file_bytes("all") == before
   })
 }

@@ -57,3 +57,9 @@ pub fn Selection.night_range(self) -> Nights {
   range = @nights else all_dates
   Nights { first: range.first, last: range.last }
 }
+
+pub fn Selection.has_no_selector(self) -> Bool { @hotels.is_empty() and @is_by_hotel_alone() }
+
+fn Selection.is_by_hotel_alone(self) -> Bool {
+  @rooms.is_empty() and @snapshots is none and @nights is none
+}
