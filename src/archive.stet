@@ -43,7 +43,7 @@ pub fn pack(hotels: [Hotel]) -> List<u8> {
 
 // An archive's new bytes, and what there is to report, in order of the hotels' names.
 pub data Changed { bytes: List<u8>, outcomes: List<(Text, Outcome)> }
-pub type Outcome = corrected(Comparison) | dropped(count: Int)
+pub type Outcome = corrected(Comparison) | dropped(count: Int) | dropped_damaged
 
 // Returns the archive with more rates in it. It's what packing them all at once would give, so an
 // archive of the first version comes out in the second.
@@ -77,20 +77,35 @@ pub fn add(archive: [u8], take hotels: List<Hotel>, on_repeat: OnRepeat = :refus
 
 // Returns the archive without the selected rates. It's what packing the others would give.
 pub fn drop(archive: [u8], selection: Selection) -> Changed {
-  // Damage is refused, as it is by `add`.
+  // Damage is refused as it is by `add`, except to a hotel that's dropped whole.
   claim if succeeds {
     any read_directory(_) returned entries {
-      every entry in entries { entry.is_whole_in(archive) }
+      every entry in entries {
+        selection.names_whole(entry.name) or entry.is_whole_in(archive)
+      }
     }
   }
 
   directory = read_directory(:memory(archive))
-  check_parts(archive, directory)
+  check_parts(archive, directory.filter(entry => not selection.names_whole(entry.name)))
   Changed.of(parallel.map(directory, entry => {
-    entry.without(selection, entry.part_in(archive)) catch Damaged(_) {
-      fail DamagedHotel { name: entry.name }
-    }
+    part = entry.part_in(archive)
+    if selection.names_whole(entry.name) { return entry.dropped_whole(part) }
+    entry.without(selection, part) catch Damaged(_) { fail DamagedHotel { name: entry.name } }
   }))
+}
+
+// The hotel goes whatever its part holds, which is only decoded to count its prices.
+fn Entry.dropped_whole(self, part: [u8]) -> Repacked {
+  outcome = {
+    @check(part)
+    var hotel = @decode(part, all_nights)
+    Outcome.dropped(hotel.drop(Selection {}))
+  } catch Damaged(_) | DamagedHotel(_) {
+    :dropped_damaged
+  }
+
+  Repacked { name: @name, part: none, outcome }
 }
 
 fn Entry.without(self, selection: Selection, part: [u8]) -> Repacked {

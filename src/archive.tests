@@ -1,8 +1,10 @@
 // These archives are forged: their checksums are right, but no packer would have written them.
+import time
 import ./csv_output
 import ./history { Leads }
 import ./rate { Rate }
 import ./samples { monday, room_of }
+import ./selection { DateRange }
 import ./sink { Sink }
 import ./track { Days }
 
@@ -82,6 +84,36 @@ test "whichever byte is forged, add loses no line, takes none twice and never pa
       expect_refused_or_added(assemble([Part.of("Quay", forged)]), more)
     }
   }
+}
+
+test "whichever byte is forged, drop loses no other line, and the hotel can be dropped whole" {
+  set_time_limit(120s)
+  part = packer.pack_tracks([track_of("b", 1, 9), track_of("c", 1, 9)])
+  night = monday + 5
+  date = ",{time.Date.from_day_number(night)}"
+  for at in 0..part.size {
+    for step in [-2, -1, 1, 2, 16, 128] {
+      var changed = copy part
+      changed[at] = u8.wrap(Int(part[at]) + step)
+      forged = assemble([Part.of("Quay", changed)])
+      expect drop(forged, Selection { hotels: Set.of(["Quay"]) }).bytes == pack([])
+
+      left = drop(forged, Selection {
+        nights: DateRange { first: night, last: night },
+      }) catch DamagedHotel(_) {
+        continue
+      }
+
+      if left.bytes == forged { continue }
+      expect lines_in(left.bytes)
+        == lines_in(forged).filter(line => not line.cut_last(',').0.ends_with(date))
+    }
+  }
+}
+
+test "so can one that has no rooms" {
+  expect drop(assemble([Part.of("Quay", [])]), Selection { hotels: Set.of(["Quay"]) }).bytes
+    == pack([])
 }
 
 type Name = Int where 0 <= it < 3

@@ -203,6 +203,7 @@ fn report_line(hotel: Str, outcome: Outcome) -> Text {
     :corrected(lines) =>
       "{lines.added} added, {lines.corrected} corrected, {lines.unchanged} unchanged"
     :dropped(count) => "{count} dropped"
+    :dropped_damaged => "damaged, dropped whole"
   }
 
   "{printf.replace_control_chars(hotel)}: {what}\n"

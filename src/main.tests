@@ -482,6 +482,10 @@ test "an archive that's changed, cut short or added to anywhere is refused" with
       expect run_command("unpack bad -o all.csv") == refusal(1, "bad: {reason}")
       expect run_command("add monday.csv --to bad") == refusal(1, "bad: {reason}")
       expect run_command("drop bad --room loft") == refusal(1, "bad: {reason}")
+      if hotel != "Tarn" {
+        expect run_command("drop bad --hotel Tarn") == refusal(1, "bad: {reason}")
+      }
+
       if hotel is none {
         expect run_command("inspect bad") == refusal(1, "bad: {reason}")
       }
@@ -521,11 +525,29 @@ test "a damaged hotel is named, and inspect describes the others" with scenarios
   })
 }
 
-test "of two damaged hotels, unpack names the first, and inspect both" with scenarios {
+fn two_damaged_hotels() -> Text {
   entry = "\u{4}\0\0\0\0\0\0\00067"
-  bad = "RATEPAK\u{2}#\0\0\0\0\0\0\0\u{4}Alba{entry}\u{5}Bruno{entry}BRv`junkjunk"
+  "RATEPAK\u{2}#\0\0\0\0\0\0\0\u{4}Alba{entry}\u{5}Bruno{entry}BRv`junkjunk"
+}
+
+test "damaged hotels are only dropped all together, and by name alone" with scenarios {
+  both = "drop bad --hotel Bruno --hotel Alba"
   scenarios.run(main, autostart: false, () => {
-    write_file("bad", bad)
+    write_file("bad", two_damaged_hotels())
+    expect run_command("drop bad --hotel Alba") == damage_in("bad", "Bruno")
+    for other in ["--room twin", "--snapshots 0000-01-01..", "--nights ..9999-12-31"] {
+      expect run_command("{both} {other}") == damage_in("bad", "Alba")
+    }
+
+    expect run_command(both)
+      == success("Alba: damaged, dropped whole\nBruno: damaged, dropped whole\n")
+    expect read_file_bytes("bad") == packed([])
+  })
+}
+
+test "of two damaged hotels, unpack names the first, and inspect both" with scenarios {
+  scenarios.run(main, autostart: false, () => {
+    write_file("bad", two_damaged_hotels())
     (alba, bruno) = (damage_in("bad", "Alba"), damage_in("bad", "Bruno"))
     expect run_command("unpack bad") == CommandResult { ..alba, stdout: header }
     expect run_command("inspect bad")
@@ -639,6 +661,38 @@ test "whichever hotels are damaged, just those are named, and just the others ar
     expect run_command("add - --to bad", input: header + more) == stopped
     expect run_command("add - --to bad --replace", input: header + more) == stopped
     expect read_file_bytes("bad") == bad
+  })
+}
+
+test "whichever hotels are damaged, drop takes the named ones, and no other's damage is lost" (
+  harms: Harms,
+  named: [Bool; 5],
+  is_first_version: Bool,
+) with scenarios {
+  set_time_limit(120s)
+  hotels = List.filled_by(harms.size, i => (i, harms[i]))
+  (going, staying) =
+    (hotels.filter(hotel => named[hotel.0]), hotels.filter(hotel => not named[hotel.0]))
+  if going.is_empty() { return }
+  bad = harmed_archive(if is_first_version { 1 } else { 2 }, hotels)
+
+  // A forged part that's only copied isn't found, and keeps its bytes.
+  is_stopped =
+    staying.any(hotel => hotel.1 is :changed(_, _) or (is_first_version and hotel.1 is :forged))
+  report = going.map(((number, harm)) => {
+    "Hotel{number}: {if harm is :intact { "180 dropped" } else { "damaged, dropped whole" }}\n"
+  })
+
+  scenarios.run(main, autostart: false, () => {
+    write_file("bad", bad)
+    result = run_command("drop bad {going.map(hotel => "--hotel Hotel{hotel.0}").join(" ")}")
+    if is_stopped and staying.first_where(hotel => hotel.1 is not :intact) is some(first) {
+      expect result == damage_in("bad", "Hotel{first.0}")
+      expect read_file_bytes("bad") == bad
+    } else {
+      expect result == success(report.join(""))
+      expect read_file_bytes("bad") == harmed_archive(2, staying)
+    }
   })
 }
 
@@ -899,6 +953,24 @@ test "night decodes no page but its own" with scenarios {
       other = time.Date.from_day_number(page.first_night(number))
       expect run_command("night forged {other} -o out.csv") == damage_in("forged", "Quay")
     }
+  })
+}
+
+test "changing one hotel doesn't unpack another, even if only its rooms or dates tell them apart"
+    with scenarios {
+  tracks = ["king", "twin"].map(name => Track.of(samples.busy_room(name, 1, 60, 40)))
+  forged = readable_only_on(samples.monday, tracks)
+  lines = "Tarn,2020-01-09,loft,2020-01-09,140.00\n"
+  selectors = each("--hotel Tarn", "--room loft", "--snapshots 2020-01-09", "--nights ..2020-12-31")
+  scenarios.run(main, autostart: false, () => {
+    write_file("forged", forged)
+    expect run_command("add - --to forged", input: header + lines) == CommandResult {}
+    expect run_command("add - --to forged --replace", input: header + lines.replace("140", "150"))
+      == success("Tarn: 0 added, 1 corrected, 0 unchanged\n")
+    expect run_command("drop forged --room loft --room king") == damage_in("forged", "Quay")
+    expect run_command("drop forged {selectors}") == success("Tarn: 1 dropped\n")
+    expect read_file_bytes("forged") == forged
+    expect run_command("drop forged --hotel Quay") == success("Quay: damaged, dropped whole\n")
   })
 }
 

@@ -60,6 +60,11 @@ pub fn Selection.night_range(self) -> Nights {
 
 pub fn Selection.has_no_selector(self) -> Bool { @hotels.is_empty() and @is_by_hotel_alone() }
 
+// Returns whether the hotel is named, and there's no other kind of selector.
+pub fn Selection.names_whole(self, hotel: Text) -> Bool {
+  @hotels.has(hotel) and @is_by_hotel_alone()
+}
+
 fn Selection.is_by_hotel_alone(self) -> Bool {
   @rooms.is_empty() and @snapshots is none and @nights is none
 }
