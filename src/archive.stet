@@ -19,7 +19,7 @@ import ./hotel_codec
 import ./version1/hotel_codec as first_codec
 import ./packer
 import ./selection { Selection }
-import ./track { Comparison, Hotel, OnRepeat, Track }
+import ./track { Comparison, Hotel, Line, OnRepeat, Track, has_line }
 
 const signature = "RATEPAK"
 const version = 2
@@ -109,6 +109,19 @@ fn Entry.dropped_whole(self, part: [u8]) -> Repacked {
 }
 
 fn Entry.without(self, selection: Selection, part: [u8]) -> Repacked {
+  // What's saved decodes to the lines that the part had, less just the selected ones.
+  claim if succeeds
+      and not @is_first_version
+      and hotel_codec.decode_tracks(part, all_nights) returns before {
+    every line: Line {
+      is_selected = selection.has_hotel(@name) and selection.selects(line.room, line.day, line.lead)
+      (has_line(before, line) and not is_selected)
+        == (result.part is some(saved)
+          and hotel_codec.decode_tracks(saved.bytes, all_nights) returns after
+          and has_line(after, line))
+    }
+  }
+
   @check(part)
   is_named = selection.has_hotel(@name)
   if not @is_first_version {

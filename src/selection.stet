@@ -39,7 +39,11 @@ pub data Selection {
 // What the selectors mean within a hotel. The claims on picking out and dropping are in these
 // terms.
 pub spec fn Selection.selects(self, room: Text, day: Int, lead: Int) -> Bool {
-  (@rooms.is_empty() or @rooms.has(room)) and fits(@snapshots, day) and fits(@nights, day + lead)
+  @selects_snapshot(room, day) and fits(@nights, day + lead)
+}
+
+pub spec fn Selection.selects_snapshot(self, room: Text, day: Int) -> Bool {
+  (@rooms.is_empty() or @rooms.has(room)) and fits(@snapshots, day)
 }
 
 spec fn fits(given: DateRange?, date: Int) -> Bool {
