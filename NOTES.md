@@ -9,7 +9,8 @@ None.
 2. A closed night never comes back as a free one, nor a free night as a closed one.
 3. Room types never depend on each other in a circle.
 4. A pricing link is kept only when it saves more than its exceptions cost.
-5. One night's history is complete, and I don't wait for the other nights to be unpacked.
+5. One night's history is complete, and I don't wait for the other nights to be unpacked. Nor do I wait
+   for distant ones with `unpack --nights`.
 6. A damaged archive is refused, except to drop its damaged hotels whole. It never gives me wrong
    prices.
 7. A run that's refused leaves my archive as it was, and one that's cut off never leaves half of one.
@@ -31,11 +32,11 @@ None.
 - `add` and `drop` need an archive that exists, and give the bytes that packing its prices at once
   would.
 - They rewrite an archive from the format's first version in the second, which the first version of
-  the program can't read. Apart from that, they don't unpack a hotel that they aren't asked to change.
+  the program can't read. Apart from that, changing one hotel doesn't wait for the others to be
+  unpacked.
 - A closed night counts as a price in a report.
-- If a report can't be written, the exit code is 3, though the archive has been saved.
+- If a report can't be written, the exit code is 3, and the message says that the archive was saved.
 - A range counts as a selector even if it covers the whole calendar.
-- `unpack --nights` doesn't wait for distant nights to be unpacked.
 - An archive that's cut short or added to counts as damage to the directory, since nothing says where
   the bytes were lost or added. It stops everything, `inspect` and `drop` too, and no hotel is named.
 - A night with no prices gives just the header, and exits with 0.

@@ -47,26 +47,76 @@ and `add` take any number of files, or `-` for standard input, and the lines may
 - `night` is 0 to 365 days after `snapshot`. Days, rooms and nights may be left out.
 - `price` is `closed`, or an amount from 0 to below 10^15 with at most two decimal places. `0.00` is
   a free night. Nothing is rounded or guessed: any other price, even an empty one, is refused.
-- A second line for the same hotel, snapshot, room and night is refused.
+- A second line for the same hotel, snapshot, room and night is refused, unless the first is already
+  saved and `add` is given `--replace`.
 - Every input has to end in a line feed, standard input too. Any other may have been cut off, so it's
   refused, and nothing is saved from any file of that run. A cut exactly between two lines can't be
   noticed.
 
 `unpack` and `night` write the same columns, in order of hotel, snapshot, room and night, with two
-decimal places. Both take `--hotel NAME` and `-o FILE`.
+decimal places. Both take `-o FILE`, and the selectors below.
 
 `-o` never replaces an archive. `pack` replaces no file at all. `unpack` and `night` exit with 2 if
 `-o` leads to a plain file that begins with `RATEPAK`, or that can't be read to find out. The shell's
 `>` and `>>` are your responsibility: they can wipe out or spoil an archive, and ratepack won't stop
 them.
 
-If a hotel's part of an archive is damaged, `unpack`, `night` and `add` stop, and name the first such
-hotel of those that they read. `inspect` describes every intact hotel, names each damaged one on
-standard error, and exits with 1. The intact ones can still be read with `--hotel`. Damage to the
-archive's directory stops everything, and names no hotel.
+If a hotel's part of an archive is damaged, `unpack`, `night`, `add` and `drop` stop, and name the
+first such hotel of those that they read. `inspect` describes every intact hotel, names each damaged
+one on standard error, and exits with 1. The intact ones can still be read with `--hotel`, and the
+damaged ones can be dropped whole. Damage to the archive's directory stops everything, and names no
+hotel.
 
-The exit code is 1 for bad data, a damaged archive or an unknown hotel, 2 for a wrong argument or a
-file that can't be read, and 3 for one that can't be written.
+The exit code is 1 for bad data, a damaged archive, an unknown hotel or nothing to drop, 2 for a wrong
+argument or a file that can't be read, and 3 for one that can't be written.
+
+## Picking out, correcting and dropping
+
+`unpack` and `drop` take these selectors, and `night` takes the first three:
+
+| Selector | Fits |
+|-|-|
+| `--hotel NAME` | that hotel, or any of several if it's repeated. An unknown one is refused. |
+| `--room NAME` | that room, or any of several. An unknown one just fits nothing. |
+| `--snapshots RANGE` | the snapshots of those days |
+| `--nights RANGE` | those nights |
+
+A range is `DATE`, `FIRST..LAST`, `FIRST..` or `..LAST`, with its ends included, and each can only be
+given once. A price is selected if it fits every kind of selector that's given.
+
+`add --replace` lets a line replace the saved price for its hotel, snapshot, room and night, and adds
+any that are new. Every other price stays, in later snapshots and linked rooms too.
+
+`drop` removes the prices that `unpack` prints with the same selectors, so look at those first. It
+needs at least one selector. A room or a hotel that has no prices left is gone. If `--hotel` is the
+only kind of selector, a named hotel goes even if it's damaged. Name every damaged one, since any
+other stops the run.
+
+Once the archive is saved, each prints a line for each hotel that it was sent or that lost prices:
+
+    Alba: 1 added, 2 corrected, 1 unchanged
+    Alba: 3 dropped
+    Bruno: damaged, dropped whole
+
+**To redo a morning,** add it again:
+
+    ./ratepack add today.csv --to rates.pack --replace
+
+That keeps any saved line that the new file leaves out. To be rid of those too, or of a file that had
+the wrong date, drop that snapshot first:
+
+    ./ratepack drop rates.pack --hotel "Hotel 001" --snapshots 2027-01-05
+    ./ratepack add today.csv --to rates.pack
+
+**To move old history to a second archive,** in bash:
+
+    set -o pipefail
+    ./ratepack unpack rates.pack --snapshots ..2026-06-30 | ./ratepack pack - -o old.pack &&
+      ./ratepack drop rates.pack --snapshots ..2026-06-30
+
+`pipefail` keeps `drop` from running if `unpack` stopped partway, which `pack` may not notice. These
+are separate runs, so don't add or correct any of those snapshots meanwhile. Once old.pack exists, use
+`add - --to old.pack` in place of `pack - -o old.pack`.
 
 ## Size and speed
 
@@ -82,14 +132,19 @@ if it moves along a ladder, and to 180 KB if a pricing system moves fifty nights
 | `unpack`, 10 hotels, with the output thrown away | 75 ms | 18 MB |
 | `unpack -o`, which waits for the disk | 360 ms | 18 MB |
 | `inspect`, 100 hotels | 230 ms | |
+| `unpack --nights`, a week for 100 hotels | 70 ms | 7 MB |
+| `drop` or `add --replace`, a past morning for 100 hotels | 1.3 s | 70 MB |
+| `drop`, a night for one of those hotels | 70 ms | 50 MB |
 
-To time them yourself, with 20 GB of disk to spare:
+To time the first five yourself, with 20 GB of disk to spare:
 
     python3 demo/make_load.py tmp/large 100 1096
     python3 demo/make_load.py tmp/small 10 1095
     python3 demo/time_load.py tmp/ratepack tmp/large tmp/small
 
-- `night` decodes only the four weeks of nights around the one that you ask for.
+- `night` decodes only the four weeks of nights around the one that you ask for, and `unpack --nights`
+  only the blocks of four weeks that its range touches.
+- A correction or a drop packs its hotels afresh, and copies the others.
 - `add` usually codes only the nights that are still on sale. It packs a hotel afresh once every eight
   weeks, and if it's given a new room or an earlier day, which takes 0.8 s for all 100. So it does
   every morning while one of the hotel's rooms has no more than a year of snapshots.
@@ -99,7 +154,8 @@ To time them yourself, with 20 GB of disk to spare:
 - `pack` compares every pair of a hotel's rooms, which takes up to a few seconds for 500 of them.
 
 The format is described at the top of src/archive.stet, src/hotel_codec.stet and src/page_codec.stet.
-An archive from its first version can still be read, though more slowly, and `add` converts it.
+An archive from its first version can still be read, though more slowly, and `add` or `drop`
+converts it.
 
 ## What's proved
 
@@ -113,11 +169,25 @@ These are about runs that finish. Only the one that says so rules out a crash.
 - Once lines have been parsed, boiling them down to their changes loses none, alters none and makes
   none up, in whatever order they come. One is refused as a repeat exactly when its room already has
   a line for that snapshot and night.
-- When `add` merges a hotel's rooms with new snapshots, they end up with the lines of both and no
+- When plain `add` merges a hotel's rooms with new snapshots, they end up with the lines of both and no
   others, and no room is listed twice. That holds for the pages that it decodes, and the rest are
   checked, as below.
 - No move but "close" gives a closed night, even at 0.00. A linked room may also be forecast to close
   with its parent, and that's only tested.
+
+**Correcting, picking out and dropping**
+- When `add --replace` merges a hotel's rooms, they end up with every line that was sent, each saved
+  line whose snapshot, room and night wasn't sent, and no others. The merge never refuses a line as a
+  repeat. The proof takes it that the rooms that were sent are in order of their names, which is only
+  tested.
+- `drop` takes just the selected lines from a hotel's rooms. For a hotel in the second format that
+  isn't dropped whole, the new part decodes to the old one's lines less just those, whether it's packed
+  afresh, copied or left out. That fresh bytes decode to those lines is checked, as below.
+- Leaving out rooms and snapshots for `unpack` and `night` keeps every selected line, by the same
+  definition as `drop`'s, and none for another room or snapshot. Leaving out other hotels and nights is
+  only tested.
+- `unpack` only asks for the selected nights to be decoded. In the second format, that decodes just
+  their pages.
 
 **Links**
 - Rooms whose links form a circle are never unpacked.
@@ -138,12 +208,13 @@ These are about runs that finish. Only the one that says so rules out a crash.
 
 **Damage and files**
 - `unpack` and `night` never decode a hotel that doesn't match its checksum. `add` fails if any hotel
-  doesn't, even one that it would only copy.
+  doesn't, even one that it would only copy. So does `drop`, unless that hotel is named and `--hotel` is
+  the only kind of selector.
 - A directory that lists a hotel twice is refused.
 - No bytes can make the decoding of a hotel crash or loop forever, short of running out of memory.
   That holds for both versions of the format.
-- `pack` only writes by the library's call that saves a new file whole, and `add` by the one that
-  replaces a file whole.
+- `pack` only writes by the library's call that saves a new file whole, and `add` and `drop` by the
+  one that replaces a file whole.
 - Before `unpack` or `night` writes to a plain file that `-o` names, it has read that file's start, and
   found that it isn't `RATEPAK`. That an archive that's packed there meanwhile is kept is only tested,
   and one that another program moves there just as the save ends can still be missed.
@@ -166,12 +237,16 @@ only tested.
 
 - Cutting the CSV into lines and cells, reading its names and dates, and handing those on.
 - Writing `unpack`'s lines, apart from spelling the price.
+- Reading the selectors, and the counts and names in a report, which decide whether `drop` has nothing
+  to do.
+- That `drop` removes what `unpack` prints, and that adding those lines back restores the archive.
+- That changing one hotel doesn't unpack the others.
 - The rest of the archive's directory, and that each hotel's part is filed under its name.
 - That the lines that were read are sorted into one list of rooms for each hotel, and that `add` hands
   each list to that hotel's merge, and keeps the other hotels.
 - That the hotels that are named as damaged are the right ones, and that `inspect` describes the rest.
-- That an archive whose checksums were forged can't crash `add` or `unpack` after it's decoded.
-- That `add` gives the bytes that packing everything at once would.
+- That an archive whose checksums were forged can't crash `add`, `drop` or `unpack` after it's decoded.
+- That `add` and `drop` give the bytes that packing everything at once would.
 - That the ladders and links it finds are the hotel's real ones, on made-up hotels.
 - That a crash, a power cut, a failing disk or two runs at once leave a whole archive, old or new.
 - That archives that were saved in each version of the format still give the same prices.
