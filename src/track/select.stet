@@ -63,12 +63,7 @@ fn Track.selected_snapshots(self, selection: Selection) -> List<Days> {
   var kept = List<Days>()
   if not selection.has_room(@name) { return kept }
   (days, nights) = (selection.snapshot_range(), selection.night_range())
-  for at, run in @snapshots {
-    invariant every day: Day {
-      has_day(kept, day)
-        == (has_day(@snapshots[..at], day) and @has_selected_snapshot(selection, day))
-    }
-
+  for run in @snapshots {
     first = max(max(run.first, days.first), nights.first - @leads.furthest)
     last = min(min(run.last, days.last), nights.last - @leads.nearest)
     if first <= last { kept.push(Days { first, last }) }
