@@ -82,6 +82,26 @@ test "a correction gives the track of its own rates, and of the others that were
   expect hotel.tracks == [Track.of(after)]
 }
 
+test "a merge can let a rate be given twice, as long as it's the same both times" (
+  shared: List<Run>,
+  first: List<Run>,
+  second: List<Run>,
+) {
+  (a, b) = (room_from("twin", shared + first), room_from("twin", shared + second))
+  both = room_from("twin", shared + first + second)
+  var hotel = Hotel { name: "Quay", tracks: [Track.of(a)] }
+
+  // Of two runs' rates for a night, a sample room keeps the first.
+  if both == room_from("twin", shared + second + first) {
+    hotel.merge([Track.of(b)], :refuse_if_different)
+    expect hotel.tracks == [Track.of(both)]
+  } else {
+    expect hotel.merge([Track.of(b)], :refuse_if_different) fails Duplicate(twice)
+      and twice.quote.rate == b.rate(twice.quote.night, twice.quote.lead)
+      and not [missing, twice.quote.rate].has(a.rate(twice.quote.night, twice.quote.lead))
+  }
+}
+
 fn rate_count(room: Room) -> Int {
   room.snapshots().sum(day => snapshot_of(room, day).count(rate => rate != missing))
 }

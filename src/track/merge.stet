@@ -15,13 +15,13 @@ fn check_order(tracks: [Track]) fails Damaged {
 }
 
 // What to do with a rate for a snapshot, room and night that already has one.
-pub type OnRepeat = refuse | replace
+pub type OnRepeat = refuse | refuse_if_different | replace
 
 // Adds the rates in `more`, and any rooms that are new.
 pub fn Hotel.merge(edit self, more: [Track], on_repeat: OnRepeat = :refuse)
     fails Duplicate | Damaged {
   // No line is lost or changed, none is made up, and no room is listed twice.
-  claim if succeeds and on_repeat is :refuse {
+  claim if succeeds and on_repeat is not :replace {
     every line: Line {
       has_line(@tracks, line) == (has_line(old @tracks, line) or has_line(more, line))
     }
@@ -35,7 +35,7 @@ pub fn Hotel.merge(edit self, more: [Track], on_repeat: OnRepeat = :refuse)
     }
   }
 
-  claim if fails Duplicate(_) { on_repeat is :refuse }
+  claim if fails Duplicate(_) { on_repeat is not :replace }
   claim if succeeds { are_named_in_order(@tracks) }
   claim @name == old @name
 
@@ -57,7 +57,7 @@ spec fn is_named_in(tracks: [Track], line: Line) -> Bool {
 }
 
 fn merge_room(edit tracks: List<Track>, more: Track, on_repeat: OnRepeat) fails Quote | Damaged {
-  claim if succeeds and on_repeat is :refuse {
+  claim if succeeds and on_repeat is not :replace {
     every line: Line {
       has_line(tracks, line) == (has_line(old tracks, line) or more.has_line(line))
     }
@@ -70,7 +70,7 @@ fn merge_room(edit tracks: List<Track>, more: Track, on_repeat: OnRepeat) fails 
     }
   }
 
-  claim if fails Quote(_) { on_repeat is :refuse }
+  claim if fails Quote(_) { on_repeat is not :replace }
   claim if succeeds and are_named_in_order(old tracks) { are_named_in_order(tracks) }
 
   at = tracks.partition_point(track => track.name < more.name)
@@ -79,7 +79,7 @@ fn merge_room(edit tracks: List<Track>, more: Track, on_repeat: OnRepeat) fails 
   track = merged(replace(edit track, Track.new("")), more, on_repeat)
 }
 
-// If repeats are refused, it fails with the first of `more`'s rates that is one.
+// It fails with the first of `more`'s rates that's refused.
 fn merged(take track: Track, more: Track, on_repeat: OnRepeat) -> Track fails Quote | Damaged {
   claim if succeeds {
     result.name == old track.name and every day: Day, lead: Lead {
@@ -94,9 +94,7 @@ fn merged(take track: Track, more: Track, on_repeat: OnRepeat) -> Track fails Qu
 
   claim if fails Quote(quote) {
     day = quote.night - quote.lead
-    on_repeat is :refuse
-      and (old track).rate_on(day, quote.lead) != missing
-      and more.rate_on(day, quote.lead) != missing
+    is_refused((old track).rate_on(day, quote.lead), more.rate_on(day, quote.lead), on_repeat)
   }
 
   if track.is_followed_by(more) {
@@ -138,17 +136,18 @@ fn merged(take track: Track, more: Track, on_repeat: OnRepeat) -> Track fails Qu
   builder.finish()
 }
 
-// The new rate is kept if there's one, and otherwise the saved one. Unless repeats replace, there
-// aren't both.
+// The new rate is kept if there's one, and otherwise the saved one. It wasn't one to refuse.
 spec fn are_merged(kept: Rate, saved: Rate, new: Rate, on_repeat: OnRepeat) -> Bool {
-  if new == missing {
-    kept == saved
-  } else {
-    kept == new and (saved == missing or on_repeat is :replace)
-  }
+  if new == missing { kept == saved } else { kept == new and not is_refused(saved, new, on_repeat) }
 }
 
-// If repeats are refused, it fails with the first of `more`'s rates that is one.
+spec fn is_refused(saved: Rate, new: Rate, on_repeat: OnRepeat) -> Bool {
+  saved != missing
+    and new != missing
+    and (on_repeat is :refuse or (on_repeat is :refuse_if_different and saved != new))
+}
+
+// It fails with the first of `more`'s rates that's refused.
 fn fill_in(edit rates: Snapshot, day: Day, more: Snapshot, on_repeat: OnRepeat) fails Quote {
   claim if succeeds {
     every lead: Lead {
@@ -157,15 +156,13 @@ fn fill_in(edit rates: Snapshot, day: Day, more: Snapshot, on_repeat: OnRepeat) 
   }
 
   claim if fails quote {
-    on_repeat is :refuse
-      and quote.night - quote.lead == day
-      and (old rates)[quote.lead] != missing
-      and more[quote.lead] != missing
+    quote.night - quote.lead == day
+      and is_refused((old rates)[quote.lead], more[quote.lead], on_repeat)
   }
 
   for lead, rate in more {
-    if rate == missing { continue }
-    if rates[lead] != missing and on_repeat is :refuse {
+    if rate == missing or (rate == rates[lead] and on_repeat is :refuse_if_different) { continue }
+    if rates[lead] != missing and on_repeat is not :replace {
       fail Quote { night: day + lead, lead, rate }
     }
 
