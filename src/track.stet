@@ -1,5 +1,5 @@
 // A room's history, as just its changes. It says what a history.Room does, in far less memory.
-part track/builder, track/merge, track/replay, track/rooms, track/select, proofs/track
+part track/builder, track/merge, track/rename, track/replay, track/rooms, track/select, proofs/track
 
 import masks
 import ./basis { Damaged }

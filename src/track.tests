@@ -168,3 +168,32 @@ test "dropping gives the track of the other rates, and merging the dropped ones 
   hotel.merge([Track.of(gone)])
   expect hotel.tracks == [Track.of(room)]
 }
+
+test "a room that's renamed moves to its place in order, and keeps its rates" (runs: List<Run>) {
+  to = each("apartment", "loft", "villa")
+  room = room_from("suite", runs)
+  others = ["king", "twin"].map(name => Track.of(busy_room(name, 1, 3, 3)))
+  var hotel = Hotel { name: "Quay", tracks: [others[0], Track.of(room), others[1]] }
+  expect hotel.rename(Renaming { from: "Suite", to }) is none
+  expect hotel.rename(Renaming { from: "suite", to }) == rate_count(room)
+  expect hotel.tracks
+    == (others + [Track.of(room_from(to, runs))]).sorted_by(track => track.name[..])
+}
+
+test "it's joined to one that has its new name, unless they differ on a snapshot's night" (
+  shared: List<Run>,
+  first: List<Run>,
+  second: List<Run>,
+) {
+  (king, twin) = (room_from("king", shared + first), room_from("twin", shared + second))
+  (from, to) = each((king, twin), (twin, king))
+  renaming = Renaming { from: from.name, to: to.name }
+  both = room_from(to.name, shared + first + second)
+  var hotel = Hotel { name: "Quay", tracks: [Track.of(king), Track.of(twin)] }
+  if both == room_from(to.name, shared + second + first) {
+    expect hotel.rename(renaming) == rate_count(from)
+    expect hotel.tracks == [Track.of(both)]
+  } else {
+    expect hotel.rename(renaming) fails Duplicate { hotel: "Quay", .. }
+  }
+}
