@@ -19,7 +19,7 @@ import ./hotel_codec
 import ./version1/hotel_codec as first_codec
 import ./packer
 import ./selection { Selection }
-import ./track { Comparison, Hotel, Line, OnRepeat, Track, has_line }
+import ./track { Comparison, Hotel, Line, OnRepeat, Renaming, Track, has_line }
 
 const signature = "RATEPAK"
 const version = 2
@@ -43,7 +43,12 @@ pub fn pack(hotels: [Hotel]) -> List<u8> {
 
 // An archive's new bytes, and what there is to report, in order of the hotels' names.
 pub data Changed { bytes: List<u8>, outcomes: List<(Text, Outcome)> }
-pub type Outcome = corrected(Comparison) | dropped(count: Int) | dropped_damaged
+
+pub type Outcome =
+  | corrected(Comparison)
+  | dropped(count: Int)
+  | dropped_damaged
+  | renamed(count: Int)
 
 // Returns the archive with more rates in it. It's what packing them all at once would give, so an
 // archive of the first version comes out in the second.
@@ -136,6 +141,35 @@ fn Entry.without(self, selection: Selection, part: [u8]) -> Repacked {
   outcome: Outcome? = if count > 0 { :dropped(count) } else { none }
   if hotel.tracks.is_empty() { return Repacked { name: @name, part: none, outcome } }
   Repacked.of(@name, packer.pack_tracks(hotel.tracks), outcome)
+}
+
+// Returns the archive with the room renamed in the selection's hotels. It's what packing the rates
+// under their new names would give.
+pub fn rename(archive: [u8], selection: Selection, renaming: Renaming) -> Changed {
+  directory = read_directory(:memory(archive))
+  check_parts(archive, directory)
+  Changed.of(parallel.map(directory, entry => {
+    entry.renamed(
+      renaming,
+      selection.has_hotel(entry.name),
+      entry.part_in(archive),
+    ) catch Damaged(_) {
+      fail DamagedHotel { name: entry.name }
+    }
+  }))
+}
+
+fn Entry.renamed(self, renaming: Renaming, is_chosen: Bool, part: [u8]) -> Repacked {
+  @check(part)
+  if not @is_first_version {
+    has_room =
+      is_chosen and hotel_codec.read_records(part).any(record => record.track.name == renaming.from)
+    if not has_room { return Repacked.of(@name, part) }
+  }
+
+  var hotel = @decode(part, all_nights)
+  renamed = if is_chosen { hotel.rename(renaming) } else { none }
+  Repacked.of(@name, packer.pack_tracks(hotel.tracks), renamed.map(count => Outcome.renamed(count)))
 }
 
 fn check_parts(archive: [u8], entries: [Entry]) {

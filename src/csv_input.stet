@@ -208,4 +208,10 @@ fn Batch.add_cells(edit self, cells: [[u8]; 5], layout: Layout) fails Problem {
   @rates.push(price)
 }
 
+// Returns none unless some line could give a room that name. In quotes, it can have any character
+// but a line feed.
+pub fn room_name(bytes: [u8]) -> Text? {
+  if bytes.is_empty() or bytes.has('\n') { none } else { try bytes.utf8() }
+}
+
 fn parse_day(text: [u8]) -> Day? { (try time.Date.parse(text)).day_number() }

@@ -6,6 +6,7 @@ import printf
 import system
 import time
 import ./archive { Changed, DamagedHotel, Entry, NotAnArchive, Outcome }
+import ./csv_input
 import ./csv_output
 import ./history { Day, Duplicate, Nights }
 import ./basis { Damaged }
@@ -14,7 +15,7 @@ import ./intake { Refused }
 import ./selection { DateRange, Selection }
 import ./sink { Sink }
 import ./summary
-import ./track { Hotel, OnRepeat }
+import ./track { Hotel, OnRepeat, Renaming }
 import ./version1/hotel_codec as first_codec
 
 // Files are only written by these. The first two save an archive whole, and the others are for CSV.
@@ -39,6 +40,7 @@ type Command =
   | pack(files: Inputs, Pack)  // pack CSV files into a new archive, where - is standard input
   | add(files: Inputs, Add)  // add CSV files to an archive
   | drop(archive: cli.File, Selectors, NightSelector)  // remove the selected prices from an archive
+  | rename(archive: cli.File, old: Text, new: Text, HotelSelector)  // give a room another name
   | unpack(archive: cli.File, Selectors, NightSelector, Output)  // write prices as CSV
   // write one night's history as CSV
   | night(archive: cli.File, date: time.Date, Selectors, Output)
@@ -61,6 +63,10 @@ data Selectors {
   snapshots: DateRange?,  // only these snapshots: DATE, FIRST..LAST, FIRST.. or ..LAST
 }
 
+data HotelSelector {
+  hotel: List<Text>,  // only this hotel, or any of several
+}
+
 data NightSelector {
   range: DateRange?,  // only these nights, in the same forms
 }
@@ -77,6 +83,7 @@ Selectors is cli.Cli {
   hotel as "--hotel NAME", room as "--room NAME", snapshots as "--snapshots RANGE"
 }
 
+HotelSelector is cli.Cli { hotel as "--hotel NAME" }
 NightSelector is cli.Cli { range as "--nights RANGE" }
 Output is cli.Cli { out as "-o --out FILE" }
 
@@ -178,6 +185,36 @@ fn drop_from_archive(path: Path, selection: Selection) {
   })
 }
 
+fn rename_in_archive(path: Path, old_name: Str, new_name: Str, selection: Selection) {
+  claim never uses files except [files.read, io.update]
+
+  // An argument's bytes are escaped if they aren't UTF-8, and no escape may be saved as a name.
+  to = csv_input.room_name(system.raw_name_bytes(new_name))
+    else fail failure(:bad_arguments, "NEW must be UTF-8, and can't be empty or have a line feed")
+  no_such_room =
+    failure(:bad_data, "{path}: found no room called {old_name}, so nothing was renamed")
+  from = csv_input.room_name(system.raw_name_bytes(old_name)) else fail no_such_room
+  if to == from { fail failure(:bad_arguments, "NEW is the same as OLD") }
+
+  renaming = Renaming { from, to }
+  change_archive(path, bytes => {
+    entries = reading(path, () => archive.read_directory(:memory(bytes)))
+    refuse_unknown_hotels(path, entries, selection)
+    changed = reading(
+      path,
+      () => archive.rename(bytes, selection, renaming) catch Duplicate(twice) {
+        fail failure(
+          :bad_data,
+          "{path}: {describe_duplicate(twice)}, at another price than {from}'s; `drop` one of them first",
+        )
+      },
+    )
+
+    if changed.outcomes.is_empty() { fail no_such_room }
+    changed
+  })
+}
+
 // Replaces the archive whole, in turn with any other run that does, and then prints the report.
 fn change_archive(path: Path, change: readonly fn([u8]) -> Changed fails Failure) {
   var report = ""
@@ -204,6 +241,7 @@ fn report_line(hotel: Str, outcome: Outcome) -> Text {
       "{lines.added} added, {lines.corrected} corrected, {lines.unchanged} unchanged"
     :dropped(count) => "{count} dropped"
     :dropped_damaged => "damaged, dropped whole"
+    :renamed(count) => "{count} renamed"
   }
 
   "{printf.replace_control_chars(hotel)}: {what}\n"
@@ -390,6 +428,8 @@ fn run(command: Command) -> u8 {
       add_to_archive(files, options.to.path(), if options.replace { :replace } else { :refuse })
     :drop(file, selectors, nights) =>
       drop_from_archive(file.path(), selectors.selection(nights.range))
+    :rename(file, old_name, new_name, only) =>
+      rename_in_archive(file.path(), old_name, new_name, Selection { hotels: Set.of(only.hotel) })
     :inspect(file) => return inspect(file.path())
     :unpack(file, selectors, nights, output) =>
       write_prices(file.path(), none, selectors.selection(nights.range), output)

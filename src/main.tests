@@ -293,6 +293,123 @@ test "a room keeps every price when the room that it follows is dropped or corre
   })
 }
 
+const before_renaming = """
+  Alba,2027-01-05,twin,2027-01-06,100
+  Alba,2027-01-05,twin,2027-01-07,closed
+  Alba,2027-01-05,suite,2027-01-07,180
+  Alba,2027-01-06,twin,2027-01-07,110.5
+  Alba,2027-01-06,suite,2027-01-07,190.5
+  Alba,2027-01-07,classic twin,2027-01-07,0
+  Alba,2027-01-07,suite,2027-01-07,175
+  Bruno,2027-01-05,twin,2027-01-07,89
+  Bruno,2027-01-05,suite,2027-01-07,149
+  Cala,2027-01-05,Twin,2027-01-07,70
+  Cala,2027-01-05,suite,2027-01-07,120
+
+  """
+
+fn no_room_in(path: Str, room: Str) -> CommandResult {
+  refusal(1, "{path}: found no room called {room}, so nothing was renamed")
+}
+
+test "rename gives a room one history, in every hotel or in the named ones" with scenarios {
+  joined = """
+    Alba,2027-01-05,classic twin,2027-01-07,closed
+    Alba,2027-01-06,classic twin,2027-01-07,110.50
+    Alba,2027-01-07,classic twin,2027-01-07,0.00
+    Bruno,2027-01-05,classic twin,2027-01-07,89.00
+
+    """
+
+  all = """
+    Alba,2027-01-05,"Suite, sea view",2027-01-07,180.00
+    Alba,2027-01-05,classic twin,2027-01-06,100.00
+    Alba,2027-01-05,classic twin,2027-01-07,closed
+    Alba,2027-01-06,"Suite, sea view",2027-01-07,190.50
+    Alba,2027-01-06,classic twin,2027-01-07,110.50
+    Alba,2027-01-07,"Suite, sea view",2027-01-07,175.00
+    Alba,2027-01-07,classic twin,2027-01-07,0.00
+    Bruno,2027-01-05,classic twin,2027-01-07,89.00
+    Bruno,2027-01-05,suite,2027-01-07,149.00
+    Cala,2027-01-05,"Suite, sea view",2027-01-07,120.00
+    Cala,2027-01-05,Twin,2027-01-07,70.00
+
+    """
+
+  scenarios.run(main, autostart: false, () => {
+    expect run_command("pack - -o a.pack", input: header + before_renaming) == CommandResult {}
+    expect run_command("rename a.pack twin 'classic twin'")
+      == success("Alba: 3 renamed\nBruno: 1 renamed\n")
+    expect run_command("night a.pack 2027-01-07 --room 'classic twin'") == success(header + joined)
+    expect run_command("rename a.pack suite 'Suite, sea view' --hotel Cala --hotel Alba")
+      == success("Alba: 3 renamed\nCala: 1 renamed\n")
+    expect run_command("rename a.pack twin double") == no_room_in("a.pack", "twin")
+    expect run_command("rename a.pack suite loft --hotel Bruno --hotel Dora")
+      == refusal(1, "a.pack: there's no hotel called Dora")
+    expect run_command("rename a.pack suite ''") == bad_new_name()
+    expect run_command("unpack a.pack") == success(header + all)
+
+    // The old name isn't remembered.
+    later = "Bruno,2027-01-06,twin,2027-01-07,95.00\n"
+    expect run_command("add - --to a.pack", input: header + later) == CommandResult {}
+    expect run_command("unpack a.pack --room twin") == success(header + later)
+  })
+}
+
+fn bad_new_name() -> CommandResult {
+  refusal(2, "NEW must be UTF-8, and can't be empty or have a line feed")
+}
+
+test "a rename that's refused says why, and leaves the archive alone" with scenarios {
+  with_archive(() => {
+    before = read_file_bytes("both")
+    expect run_command("rename both twin twin") == refusal(2, "NEW is the same as OLD")
+    expect run_command("rename both twin 'two\nlines'") == bad_new_name()
+    expect run_command("rename both twin king --hotel Tarn") == no_room_in("both", "twin")
+    expect run_command("rename both '' king") == no_room_in("both", "")
+    expect run_command("rename new twin king")
+      == refusal(2, "new doesn't exist; `pack` starts an archive")
+    for rest in [
+      "",
+      "king --room twin",
+      "king --snapshots 2027-01-08",
+      "king --nights 2027-01-08",
+    ] {
+      expect (rest, run_command("rename both twin {rest}").exit_code) == (rest, 2)
+    }
+
+    expect read_file_bytes("both") == before and read_file_bytes("new") is none
+  })
+}
+
+test "rename loses neither of two prices for a snapshot and night, and joins equal ones"
+    with scenarios {
+  (twin, king) = each(("99.00", "99.01"), ("closed", "0.00"), ("0.00", "closed"))
+  lines = """
+    Alba,2027-01-05,twin,2027-01-06,80.00
+    Bruno,2027-01-05,king,2027-01-05,70.00
+    Bruno,2027-01-05,king,2027-01-06,{king}
+    Bruno,2027-01-05,twin,2027-01-05,70.00
+    Bruno,2027-01-05,twin,2027-01-06,{twin}
+
+    """
+
+  left = lines.lines().filter(line => not line.contains(",king,")).join("\n") + "\n"
+  scenarios.run(main, autostart: false, () => {
+    expect run_command("pack - -o all", input: header + lines) == CommandResult {}
+    before = read_file_bytes("all")
+    clash =
+      "the snapshot of 2027-01-05 already has a line for Bruno, king, on the night of 2027-01-06"
+    expect run_command("rename all twin king")
+      == refusal(1, "all: {clash}, at another price than twin's; `drop` one of them first")
+    expect read_file_bytes("all") == before
+
+    expect run_command("drop all --room king --nights 2027-01-06") == success("Bruno: 1 dropped\n")
+    expect run_command("rename all twin king") == success("Alba: 1 renamed\nBruno: 2 renamed\n")
+    expect run_command("unpack all") == success(header + left.replace("twin", "king"))
+  })
+}
+
 test "a report has plain digits, and names as inspect shows them" with scenarios {
   lines = List.filled_by(1200, i => "Qu\u{1b}ay,2027-01-08,{i % 4},{date_text(i / 4 - 340)},1\n")
   with_archive(() => {
