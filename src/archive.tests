@@ -116,6 +116,28 @@ test "so can one that has no rooms" {
     == pack([])
 }
 
+test "whichever byte is forged, rename loses no line and never panics" {
+  set_time_limit(120s)
+  part = packer.pack_tracks([track_of("b", 1, 9), track_of("c", each(5, 9), 12)])
+  (from, to) = each(("b", "c"), ("c", "b"), ("b", "d"))
+  for at in 0..part.size {
+    for step in [-2, -1, 1, 2, 16, 128] {
+      var changed = copy part
+      changed[at] = u8.wrap(Int(part[at]) + step)
+      forged = assemble([Part.of("Quay", changed)])
+      renamed = rename(forged, Selection {}, Renaming { from, to }) catch e {
+        expect e is DamagedHotel(_) | history.Duplicate(_)
+        continue
+      }
+
+      if renamed.bytes == forged { continue }
+      var expected = lines_in(forged).map(line => line.replace(",{from},", ",{to},")).sorted()
+      expected.dedup()
+      expect lines_in(renamed.bytes).sorted() == expected
+    }
+  }
+}
+
 type Name = Int where 0 <= it < 3
 
 test "nor whatever its hotels and rooms are called" (

@@ -77,6 +77,13 @@ test "a name that isn't UTF-8 is refused" {
   expect parse(header, line) fails BadLine { number: 2, problem: :not_utf8 }
 }
 
+test "a room may be given just the names that a line could give it" (name: List<u8>) {
+  bytes = concat([each("", "\r", "\n", "\"", " ,", "\u{feff}"), name])
+  line = concat(["Quay,2027-01-01,\"", bytes.replace("\"", "\"\""), "\",2027-01-01,1\n"])
+  hotels = parse(header, line) catch _ { List<Hotel>() }
+  expect room_name(bytes) == hotels.first().map(hotel => hotel.tracks[0].name)
+}
+
 // Returns a snapshot's lines for a room, which go on for a night too long.
 fn long_run(room: Str, day: Day, line_break: Str, edit rng: random.Rng) -> List<u8> {
   prices = ["79.00", "129.50", "0.00", "1999.99", "25000.00", "closed", "85", "7.5", "\"1.00\""]

@@ -542,6 +542,7 @@ test "every command exits with 2 for any file that it can't read" with scenarios
       "add {path} --to both",
       "add sunday.csv --to {path}",
       "drop {path} --hotel Quay",
+      "rename {path} twin king",
       "unpack {path}",
       "night {path} 2027-01-09",
       "inspect {path}",
@@ -559,6 +560,7 @@ test "and with 3 for any that it can't write" with scenarios {
       "add sunday.csv --to both",
       "add fix.csv --to both --replace",
       "drop both --hotel Tarn",
+      "rename both twin king",
       "unpack both -o new",
       "night both 2027-01-09 -o new",
     ] {
@@ -599,6 +601,10 @@ test "an archive that's changed, cut short or added to anywhere is refused" with
       expect run_command("unpack bad -o all.csv") == refusal(1, "bad: {reason}")
       expect run_command("add monday.csv --to bad") == refusal(1, "bad: {reason}")
       expect run_command("drop bad --room loft") == refusal(1, "bad: {reason}")
+      for rest in ["loft attic --hotel Tarn", "cellar attic"] {
+        expect run_command("rename bad {rest}") == refusal(1, "bad: {reason}")
+      }
+
       if hotel != "Tarn" {
         expect run_command("drop bad --hotel Tarn") == refusal(1, "bad: {reason}")
       }
@@ -777,6 +783,7 @@ test "whichever hotels are damaged, just those are named, and just the others ar
     more = hotels.map(hotel => "Hotel{hotel.0},{night},twin,{night},79.00\n").join("")
     expect run_command("add - --to bad", input: header + more) == stopped
     expect run_command("add - --to bad --replace", input: header + more) == stopped
+    expect run_command("rename bad twin king") == stopped
     expect read_file_bytes("bad") == bad
   })
 }
@@ -818,6 +825,7 @@ test "whatever fails, the archive is the old one or the new one" with scenarios 
     "add sunday.csv --to both",
     "add fix.csv --to both --replace",
     "drop both --nights 2027-01-09",
+    "rename both twin king",
     "pack sunday.csv -o new",
   )
   with_archive(() => check_all_or_nothing(command, reads: ["unpack both", "unpack new"]))
@@ -831,6 +839,7 @@ table Concurrent | arguments: Str {
   correct        | "add fix.csv --to both --replace"
   drop_night     | "drop both --nights 2027-01-09"
   drop_hotel     | "drop both --hotel Quay"
+  rename         | "rename both twin king"
   unpack         | "unpack both"
 }
 
@@ -839,6 +848,12 @@ test "two commands at once act as if one ran after the other" (
   second: Concurrent,
 ) with scenarios {
   with_archive(() => check_concurrent(first.arguments, second.arguments))
+}
+
+test "a rename takes its turn with any other command" with scenarios {
+  (rename, other) = (Concurrent.rename.arguments, each(Concurrent.all).arguments)
+  (first, second) = each((rename, other), (other, rename))
+  with_archive(() => check_concurrent(first, second))
 }
 
 test "lines are counted across pieces, from a file or a pipe" with scenarios {
@@ -1091,6 +1106,21 @@ test "changing one hotel doesn't unpack another, even if only its rooms or dates
   })
 }
 
+test "rename doesn't unpack a hotel that isn't chosen, or that hasn't the room" with scenarios {
+  tracks = ["king", "twin"].map(name => Track.of(samples.busy_room(name, 1, 60, 40)))
+  forged = readable_only_on(samples.monday, tracks)
+  scenarios.run(main, autostart: false, () => {
+    write_file("forged", forged)
+    expect run_command("add - --to forged", input: "{header}Tarn,2020-01-09,loft,2020-01-09,1\n")
+      == CommandResult {}
+    expect run_command("rename forged loft twin") == success("Tarn: 1 renamed\n")
+    expect run_command("rename forged twin loft") == damage_in("forged", "Quay")
+    expect run_command("rename forged twin loft --hotel Tarn") == success("Tarn: 1 renamed\n")
+    expect run_command("drop forged --hotel Tarn") == success("Tarn: 1 dropped\n")
+    expect read_file_bytes("forged") == forged
+  })
+}
+
 // ## Against a plain list of lines
 // The model shares no code with the program, not even for dates or prices.
 
@@ -1326,5 +1356,42 @@ test "drop removes what unpack prints, and adding that back restores the archive
     expect read_file_bytes("all") == packed(saved.filter(line => not gone.has(line.key)))
     expect run_command("add - --to all", input: printed) == CommandResult {}
     expect read_file_bytes("all") == before
+  })
+}
+
+test "rename agrees with the plain list, and gives what packing it would" (
+  blocks: Blocks,
+  hotels: Few<Hostelry>,
+) with scenarios {
+  set_time_limit(120s)
+  (from, to) = each(("twin", "king"), ("king", "twin"), ("twin", "double"), ("king", "villa"))
+  saved = without_repeats(blocks.flat_map(block => lines_of(block)))
+  chosen = hotels.map(hotel => "{hotel.name}").filter(name => saved.any(line => line.key.0 == name))
+  var renamed = List<Priced>(), others = List<Priced>()
+  for line in saved {
+    (hotel, snapshot, room, night) = line.key
+    if room == from and (chosen.is_empty() or chosen.has(hotel)) {
+      renamed.push(Priced { key: (hotel, snapshot, "{to}", night), price: line.price })
+    } else {
+      others.push(line)
+    }
+  }
+
+  after = without_repeats(renamed + others)
+  loses_a_price = after != without_repeats(others + renamed)
+  report =
+    renamed.chunks_by(line => line.key.0).map(lines => "{lines[0].key.0}: {lines.size} renamed\n")
+  scenarios.run(main, autostart: false, () => {
+    expect run_command("pack - -o all", input: csv_of(saved)) == CommandResult {}
+    result = run_command("rename all {from} {to}{chosen.map(name => " --hotel {name}").join("")}")
+    if loses_a_price {
+      expect (result.exit_code, result.stdout) == (1, "")
+        and result.stderr.contains("another price")
+    } else {
+      expect result
+        == if renamed.is_empty() { no_room_in("all", from) } else { success(report.join("")) }
+    }
+
+    expect read_file_bytes("all") == packed(if loses_a_price { saved } else { after })
   })
 }
