@@ -19,7 +19,7 @@ import ./hotel_codec
 import ./version1/hotel_codec as first_codec
 import ./packer
 import ./selection { Selection }
-import ./track { Comparison, Hotel, Line, OnRepeat, Renaming, Track, has_line }
+import ./track { Comparison, Hotel, Line, OnRepeat, Renaming, Track, has_line, has_renamed_line }
 
 const signature = "RATEPAK"
 const version = 2
@@ -146,21 +146,44 @@ fn Entry.without(self, selection: Selection, part: [u8]) -> Repacked {
 // Returns the archive with the room renamed in the selection's hotels. It's what packing the rates
 // under their new names would give.
 pub fn rename(archive: [u8], selection: Selection, renaming: Renaming) -> Changed {
+  // Damage is refused as it is by `add`, even to a hotel that isn't chosen.
+  claim if succeeds {
+    any read_directory(_) returned entries {
+      every entry in entries { entry.is_whole_in(archive) }
+    }
+  }
+
   directory = read_directory(:memory(archive))
   check_parts(archive, directory)
   Changed.of(parallel.map(directory, entry => {
-    entry.renamed(
-      renaming,
-      selection.has_hotel(entry.name),
-      entry.part_in(archive),
-    ) catch Damaged(_) {
+    entry.renamed(selection, renaming, entry.part_in(archive)) catch Damaged(_) {
       fail DamagedHotel { name: entry.name }
     }
   }))
 }
 
-fn Entry.renamed(self, renaming: Renaming, is_chosen: Bool, part: [u8]) -> Repacked {
+fn Entry.renamed(self, selection: Selection, renaming: Renaming, part: [u8]) -> Repacked {
+  // A hotel that isn't chosen keeps its very bytes.
+  claim if succeeds and not @is_first_version and not selection.has_hotel(@name) {
+    result.part is some(saved) and saved.name == @name and saved.bytes == part
+  }
+
+  // What's saved for a chosen one has no room with the old name, and just the renamed lines.
+  claim if succeeds
+      and not @is_first_version
+      and selection.has_hotel(@name)
+      and hotel_codec.decode_tracks(part, all_nights) returns before {
+    result.part is some(saved)
+      and saved.name == @name
+      and hotel_codec.decode_tracks(saved.bytes, all_nights) returns after
+      and (every track in after { track.name != renaming.from })
+      and every line: Line {
+        has_line(after, line) == has_renamed_line(before, renaming, line)
+      }
+  }
+
   @check(part)
+  is_chosen = selection.has_hotel(@name)
   if not @is_first_version {
     has_room =
       is_chosen and hotel_codec.read_records(part).any(record => record.track.name == renaming.from)
