@@ -61,14 +61,14 @@ decimal places. Both take `-o FILE`, and the selectors below.
 `>` and `>>` are your responsibility: they can wipe out or spoil an archive, and ratepack won't stop
 them.
 
-If a hotel's part of an archive is damaged, `unpack`, `night`, `add` and `drop` stop, and name the
-first such hotel of those that they read. `inspect` describes every intact hotel, names each damaged
-one on standard error, and exits with 1. The intact ones can still be read with `--hotel`, and the
-damaged ones can be dropped whole. Damage to the archive's directory stops everything, and names no
-hotel.
+If a hotel's part of an archive is damaged, `unpack`, `night`, `add`, `drop` and `rename` stop, and
+name the first such hotel of those that they read. `inspect` describes every intact hotel, names each
+damaged one on standard error, and exits with 1. The intact ones can still be read with `--hotel`, and
+the damaged ones can be dropped whole. Damage to the archive's directory stops everything, and names
+no hotel.
 
-The exit code is 1 for bad data, a damaged archive, an unknown hotel or nothing to drop, 2 for a wrong
-argument or a file that can't be read, and 3 for one that can't be written.
+The exit code is 1 for bad data, a damaged archive, an unknown hotel or nothing to drop or rename, 2
+for a wrong argument or a file that can't be read, and 3 for one that can't be written.
 
 ## Picking out, correcting and dropping
 
@@ -118,6 +118,26 @@ the wrong date, drop that snapshot first:
 are separate runs, so don't add or correct any of those snapshots meanwhile. Once old.pack exists, use
 `add - --to old.pack` in place of `pack - -o old.pack`.
 
+## Renaming a room
+
+`rename ARCHIVE OLD NEW` gives a room another name, through its whole history, in every hotel that has
+it. `--hotel NAME`, which may be repeated, limits it to those hotels. It takes no other selector.
+
+    ./ratepack rename rates.pack superior "classic twin"
+
+Once the archive is saved, it prints how many prices each hotel had under the old name:
+
+    Hotel 001: 133225 renamed
+    Hotel 002: 133225 renamed
+
+- If a hotel already has a room called NEW, the two become one room with one history.
+- If those two have different prices for the same snapshot and night, no hotel is changed. The run
+  exits with 1 and names the first such pair. `drop` the prices that you don't want, and run it again.
+  Two that are the same become one.
+- NEW may be any name that a snapshot could give a room, apart from OLD. Put `--` before the names if
+  either begins with a dash.
+- The old name isn't remembered, so a later file that uses it starts a new room.
+
 ## Size and speed
 
 These are for made-up prices, on four cores. Real prices will give other sizes. Each hotel has ten
@@ -135,6 +155,7 @@ if it moves along a ladder, and to 180 KB if a pricing system moves fifty nights
 | `unpack --nights`, a week for 100 hotels | 70 ms | 7 MB |
 | `drop` or `add --replace`, a past morning for 100 hotels | 1.3 s | 70 MB |
 | `drop`, a night for one of those hotels | 70 ms | 50 MB |
+| `rename`, a room in all 100 hotels | 1.4 s | 60 MB |
 
 To time the first five yourself, with 20 GB of disk to spare:
 
@@ -144,7 +165,7 @@ To time the first five yourself, with 20 GB of disk to spare:
 
 - `night` decodes only the four weeks of nights around the one that you ask for, and `unpack --nights`
   only the blocks of four weeks that its range touches.
-- A correction or a drop packs its hotels afresh, and copies the others.
+- A correction, a drop or a rename packs its hotels afresh, and copies the others.
 - `add` usually codes only the nights that are still on sale. It packs a hotel afresh once every eight
   weeks, and if it's given a new room or an earlier day, which takes 0.8 s for all 100. So it does
   every morning while one of the hotel's rooms has no more than a year of snapshots.
@@ -154,8 +175,8 @@ To time the first five yourself, with 20 GB of disk to spare:
 - `pack` compares every pair of a hotel's rooms, which takes up to a few seconds for 500 of them.
 
 The format is described at the top of src/archive.stet, src/hotel_codec.stet and src/page_codec.stet.
-An archive from its first version can still be read, though more slowly, and `add` or `drop`
-converts it.
+An archive from its first version can still be read, though more slowly, and `add`, `drop` or
+`rename` converts it.
 
 ## What's proved
 
@@ -189,6 +210,15 @@ These are about runs that finish. Only the one that says so rules out a crash.
 - `unpack` only asks for the selected nights to be decoded. In the second format, that decodes just
   their pages.
 
+**Renaming**
+- When a hotel's room is renamed, all of its lines get the new name, every other line stays, and none
+  is made up. So no price is lost, whichever of the two rooms had it. No room is left with the old name.
+- It's only refused for different prices if the two rooms do differ on that snapshot and night.
+- In the second format, a chosen hotel's new part decodes to just those lines, and has no room called
+  OLD, whether it's packed afresh or copied. That fresh bytes decode to those lines is checked, as
+  below. A hotel that isn't chosen keeps its bytes. Putting the parts together is only tested, and so
+  is renaming in an archive of the first format.
+
 **Links**
 - Rooms whose links form a circle are never unpacked.
 - When a hotel is packed afresh, every link that's proposed is weighed, and it's only chosen if the
@@ -207,14 +237,14 @@ These are about runs that finish. Only the one that says so rules out a crash.
   same rates is only tested. So are the names and dates in a line, and going through every hotel.
 
 **Damage and files**
-- `unpack` and `night` never decode a hotel that doesn't match its checksum. `add` fails if any hotel
-  doesn't, even one that it would only copy. So does `drop`, unless that hotel is named and `--hotel` is
-  the only kind of selector.
+- `unpack` and `night` never decode a hotel that doesn't match its checksum. `add` and `rename` fail if
+  any hotel doesn't, even one that they would only copy. So does `drop`, unless that hotel is named and
+  `--hotel` is the only kind of selector.
 - A directory that lists a hotel twice is refused.
 - No bytes can make the decoding of a hotel crash or loop forever, short of running out of memory.
   That holds for both versions of the format.
-- `pack` only writes by the library's call that saves a new file whole, and `add` and `drop` by the
-  one that replaces a file whole.
+- `pack` only writes by the library's call that saves a new file whole, and `add`, `drop` and
+  `rename` by the one that replaces a file whole.
 - Before `unpack` or `night` writes to a plain file that `-o` names, it has read that file's start, and
   found that it isn't `RATEPAK`. That an archive that's packed there meanwhile is kept is only tested,
   and one that another program moves there just as the save ends can still be missed.
@@ -237,16 +267,17 @@ only tested.
 
 - Cutting the CSV into lines and cells, reading its names and dates, and handing those on.
 - Writing `unpack`'s lines, apart from spelling the price.
-- Reading the selectors, and the counts and names in a report, which decide whether `drop` has nothing
-  to do.
+- Reading the selectors, OLD and NEW, and the counts and names in a report, which decide whether `drop`
+  or `rename` has nothing to do.
 - That `drop` removes what `unpack` prints, and that adding those lines back restores the archive.
 - That changing one hotel doesn't unpack the others.
 - The rest of the archive's directory, and that each hotel's part is filed under its name.
 - That the lines that were read are sorted into one list of rooms for each hotel, and that `add` hands
   each list to that hotel's merge, and keeps the other hotels.
 - That the hotels that are named as damaged are the right ones, and that `inspect` describes the rest.
-- That an archive whose checksums were forged can't crash `add`, `drop` or `unpack` after it's decoded.
-- That `add` and `drop` give the bytes that packing everything at once would.
+- That an archive whose checksums were forged can't crash `add`, `drop`, `rename` or `unpack` after it's
+  decoded.
+- That `add`, `drop` and `rename` give the bytes that packing everything at once would.
 - That the ladders and links it finds are the hotel's real ones, on made-up hotels.
 - That a crash, a power cut, a failing disk or two runs at once leave a whole archive, old or new.
 - That archives that were saved in each version of the format still give the same prices.
