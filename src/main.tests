@@ -821,6 +821,7 @@ test "whichever hotels are damaged, drop takes the named ones, and no other's da
 }
 
 test "whatever fails, the archive is the old one or the new one" with scenarios {
+  set_time_limit(120s)
   command = each(
     "add sunday.csv --to both",
     "add fix.csv --to both --replace",
