@@ -180,76 +180,75 @@ An archive from its first version can still be read, though more slowly, and `ad
 
 ## What's proved
 
-These are about runs that finish. Only the one that says so rules out a crash.
+An archive has a *directory*, and then a *part* for each hotel. In a part, each room's prices are coded
+in *pages* of four weeks of nights.
+
+The proofs cover steps, and not whole commands. These limits apply to all of them:
+- They're about runs that finish. That a good run doesn't crash or get refused is only tested, unless a
+  rule says otherwise.
+- Rules about parts and pages are for the format's second version. Changing an archive of the first is
+  only tested.
+- Which hotels `--hotel` picks, and which of them `drop` takes whole, is only tested. So is putting the
+  hotels' parts together as an archive.
+- That newly coded bytes decode to the right prices is checked on every run, as the next section says.
 
 **Prices**
-- A price, or `closed`, reads back to the cent as it was written, by the plain code and by the fast
-  code that most lines go through. Only the word `closed` is read as a closed night, and only a closed
-  night is written so. `129` and `129.5` are read to the cent too. Finding the price in its line is
-  only tested.
-- Once lines have been parsed, boiling them down to their changes loses none, alters none and makes
-  none up, in whatever order they come. One is refused as a repeat exactly when its room already has
-  a line for that snapshot and night.
-- When plain `add` merges a hotel's rooms with new snapshots, they end up with the lines of both and no
-  others, and no room is listed twice. That holds for the pages that it decodes, and the rest are
-  checked, as below.
-- No move but "close" gives a closed night, even at 0.00. A linked room may also be forecast to close
-  with its parent, and that's only tested.
+- A price, or `closed`, reads back to the cent as it was written. So do `129` and `129.5`. Only the word
+  `closed` is read as a closed night, and only a closed night is written so. Finding the price in its
+  line is only tested.
+- Once lines have been parsed, gathering them into rooms loses none, alters none and makes none up, in
+  whatever order they come. One is refused as a repeat exactly when its room already has a line for that
+  snapshot and night.
+- When plain `add` merges new snapshots into a hotel's rooms, they end up with the lines of both and no
+  others, and no room is listed twice. Past pages that it doesn't decode are checked to be unchanged.
+- Of the moves that change a price, only "close" gives a closed night, even at 0.00. A linked room may
+  also close along with the room that it follows, and that's only tested.
 
 **Correcting, picking out and dropping**
-- When `add --replace` merges a hotel's rooms, they end up with every line that was sent, each saved
-  line whose snapshot, room and night wasn't sent, and no others. The merge never refuses a line as a
-  repeat. The proof takes it that the rooms that were sent are in order of their names, which is only
-  tested.
-- `drop` takes just the selected lines from a hotel's rooms. For a hotel in the second format that
-  isn't dropped whole, the new part decodes to the old one's lines less just those, whether it's packed
-  afresh, copied or left out. That fresh bytes decode to those lines is checked, as below.
-- Leaving out rooms and snapshots for `unpack` and `night` keeps every selected line, by the same
-  definition as `drop`'s, and none for another room or snapshot. Leaving out other hotels and nights is
-  only tested.
-- `unpack` only asks for the selected nights to be decoded. In the second format, that decodes just
-  their pages.
+- When `add --replace` merges a hotel's rooms, they end up with every line that was sent, and every
+  saved line that wasn't replaced, and no others. The merge never refuses a line as a repeat. The proof
+  needs the rooms that were sent to be sorted by name, which is only tested.
+- When `drop` takes some of a hotel's prices, the new part has all the lines of the old one, less just
+  the selected ones.
+- For `unpack` and `night`, `--room` and `--snapshots` keep every line that they select, and none for
+  another room or snapshot. They mean the same as for `drop`. Leaving out other nights is only tested.
+- `unpack` decodes only the pages of the selected nights.
 
 **Renaming**
 - When a hotel's room is renamed, all of its lines get the new name, every other line stays, and none
   is made up. So no price is lost, whichever of the two rooms had it. No room is left with the old name.
-- It's only refused for different prices if the two rooms do differ on that snapshot and night.
-- In the second format, a chosen hotel's new part decodes to just those lines, and has no room called
-  OLD, whether it's packed afresh or copied. That fresh bytes decode to those lines is checked, as
-  below. A hotel that isn't chosen keeps its bytes. Putting the parts together is only tested, and so
-  is renaming in an archive of the first format.
+- The hotel's new part has just those lines. A hotel that isn't chosen keeps its bytes.
+- If a rename is refused because two prices differ, the two rooms do differ on that snapshot and night.
 
 **Links**
 - Rooms whose links form a circle are never unpacked.
-- When a hotel is packed afresh, every link that's proposed is weighed, and it's only chosen if the
-  room takes fewer bytes with it than with a ladder of its own, counting its exceptions. That the
-  saved records hold those choices is checked, as below. Finding a good link is only tested.
-- When `add` codes only the open pages, a link that it keeps still saves bytes on the room's whole
-  history. The proof starts from an archive that this program wrote, and takes it that past pages
-  with the same bytes still have the same prices, which is only tested.
+- When a hotel is packed afresh, every link that's proposed is weighed. It's only chosen if the room
+  takes fewer bytes with it, exceptions included, than with a ladder of its own. Finding a good link is
+  only tested.
+- When `add` codes only the nights that are still on sale, a link that it keeps still saves bytes on the
+  room's whole history. The proof needs an archive that this program wrote, and past pages that keep
+  their prices when they keep their bytes, which is only tested.
 
 **One night**
-- `night` decodes just one page of each room, which is that night's, and leaves out no room that has
-  one. For the format's first version, it's proved to ask for one night, and only tested that this
-  decodes one sheet.
-- It writes a line for each snapshot and room that has a rate for that night in what was decoded, with
-  that rate, and no other line. Its decoding skips the page's other nights, and that this gives the
-  same rates is only tested. So are the names and dates in a line, and going through every hotel.
+- `night` decodes just that night's page of each room, and leaves out no room that has one.
+- For each hotel, it makes a line for each snapshot and room that it decoded a price for, or `closed`,
+  with that price, and no other line. The names and dates in a line are only tested, and so is printing
+  every hotel's lines.
 
 **Damage and files**
-- `unpack` and `night` never decode a hotel that doesn't match its checksum. `add` and `rename` fail if
-  any hotel doesn't, even one that they would only copy. So does `drop`, unless that hotel is named and
-  `--hotel` is the only kind of selector.
+- `unpack` and `night` never decode a hotel that doesn't match its checksum. `add`, `drop` and `rename`
+  fail if any hotel doesn't, even one that they would only copy. The exception is a hotel that `drop`
+  takes whole.
 - A directory that lists a hotel twice is refused.
 - No bytes can make the decoding of a hotel crash or loop forever, short of running out of memory.
   That holds for both versions of the format.
 - `pack` only writes by the library's call that saves a new file whole, and `add`, `drop` and
   `rename` by the one that replaces a file whole.
-- Before `unpack` or `night` writes to a plain file that `-o` names, it has read that file's start, and
-  found that it isn't `RATEPAK`. That an archive that's packed there meanwhile is kept is only tested,
-  and one that another program moves there just as the save ends can still be missed.
-- When rows stop in the middle of a line, the code that parses them reports a bad line. That it's
-  given the file's end, that nothing is then saved, and that a cut header is refused are only tested.
+- Before `unpack` or `night` writes to a plain file that `-o` names, it has found that the file doesn't
+  begin with `RATEPAK`. Sparing an archive that turns up there during the run is only tested, and one
+  that another program moves there just as the save ends can still be replaced.
+- The parser reports a bad line if its rows stop in the middle of one. That it's given the file's end,
+  that nothing is then saved, and that a cut header is refused are only tested.
 
 ## What's checked on every run
 
@@ -258,7 +257,7 @@ only tested.
 
 - All that was coded is decoded, and compared with the changes that were gathered. So the range coder
   and the forecasts can't save a wrong price, or a circle of links.
-- The records are read back, and have to hold the links, ladders and pages that were chosen.
+- Each new part is read back, and has to hold the links, ladders and pages that were chosen.
 - The pages that `add` doesn't decode have to be the same bytes as before, for the same snapshots, with
   the same ladder or link and the same odds.
 - The archive's directory, and each hotel that's read, have to match their checksums.
@@ -267,6 +266,8 @@ only tested.
 
 - Cutting the CSV into lines and cells, reading its names and dates, and handing those on.
 - Writing `unpack`'s lines, apart from spelling the price.
+- That decoding just some nights, as `night`, `unpack --nights` and `add` do, gives the same prices for
+  them as decoding them all. In the format's first version, also that this skips the distant ones.
 - Reading the selectors, OLD and NEW, and the counts and names in a report, which decide whether `drop`
   or `rename` has nothing to do.
 - That `drop` removes what `unpack` prints, and that adding those lines back restores the archive.
@@ -275,8 +276,7 @@ only tested.
 - That the lines that were read are sorted into one list of rooms for each hotel, and that `add` hands
   each list to that hotel's merge, and keeps the other hotels.
 - That the hotels that are named as damaged are the right ones, and that `inspect` describes the rest.
-- That an archive whose checksums were forged can't crash `add`, `drop`, `rename` or `unpack` after it's
-  decoded.
+- That an archive whose checksums were forged can't crash a command after it's decoded.
 - That `add`, `drop` and `rename` give the bytes that packing everything at once would.
 - That the ladders and links it finds are the hotel's real ones, on made-up hotels.
 - That a crash, a power cut, a failing disk or two runs at once leave a whole archive, old or new.
