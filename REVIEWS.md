@@ -60,3 +60,84 @@ README.md or NOTES.md allows each of these. The worst come first.
 9. **Should a room that's saved less often than its parent still be linked?** One that was always
    `standard` + 20.00, but in only one snapshot a week, got no link. It took 6,535 bytes, where a daily
    one takes about 50.
+
+## 2027-01-09, a second look at the same code (9ba0d38)
+
+Three small bugs were found, and none of them loses or changes a price. The first review's findings
+aren't repeated here.
+
+### What was tried
+- About 2,000 generated archives in the format's first version, written by the program as it was at
+  8d4f1c3. Each went through `unpack`, `night`, `drop`, `add --replace` and `rename`, and was compared
+  with a plain list and with a fresh pack's bytes.
+- About 10,000 CSV files with a byte or two changed, some near the 2 MB mark where a file is split
+  among cores. The prices, or the number of the bad line, were compared with a separate parser's.
+- The full load of 100 hotels and 400 million prices: packing it, packing its own `unpack`, renaming a
+  room and back, and dropping 18 months and adding them back. All gave the same bytes.
+- Four million prices that all change daily, or that come by night or newest first, and 30,000 hotels.
+  No command took over 2 s.
+- About 20 hotels whose links change, are seasonal, form chains, or begin or end partway.
+- Sockets, terminals and pipes that stall for over half a minute, Ctrl-C, one core, limits on open
+  files and on a file's size, odd paths and arguments, and files that are rewritten while they're read.
+- Not tried: files that the user may not read or write, since this review also ran as root.
+
+### Bugs
+1. **For a hotel with fixed prices, `inspect` can give the wrong link, or none.** Here the suite is
+   always 50% above the standard room, which is 140.00 on Fridays and Saturdays, and otherwise 100.00:
+
+       python3 - > s.csv <<END
+       from datetime import date, timedelta
+       days = [date(2027, 2, 1) + timedelta(n) for n in range(900 + 365)]
+       print("hotel,snapshot,room,night,price")
+       for i in range(900):
+           for night in days[i:i + 365]:
+               price = 140 if night.weekday() in (4, 5) else 100
+               print(f"Alba,{days[i]},standard,{night},{price}")
+               print(f"Alba,{days[i]},suite,{night},{price * 3 // 2}")
+       END
+       ratepack pack s.csv -o s.pack
+       ratepack inspect s.pack
+
+   It should say `standard + 50.00%`, which fits every price, since SPEC.md has it learn which rooms are
+   a percentage above another. It does with 889 mornings, or 946. For the eight weeks between, it said
+   `standard + 50.00`, which is wrong for every Friday and Saturday, and the suite took three times the
+   bytes. With 1,800 it found no link. This wasn't seen for a hotel whose prices move every day.
+2. **An intact hotel is called damaged if `cp` replaces the archive while it's being read,** as when a
+   backup is restored. With README.md's rates.pack:
+
+       cp rates.pack a.pack; cp rates.pack b.pack
+       ratepack drop b.pack --hotel "Hotel 001" --room suite
+       ratepack unpack a.pack | { sleep 1; cp b.pack a.pack; wc -l; }
+
+   It's right to stop, but rule 10 in NOTES.md says that a hotel that's called damaged is damaged. It
+   said `the archive is damaged, in the part for Hotel 002`, though that hotel is intact in both
+   archives, and `inspect` then exits with 0. A user who believed it might drop the hotel.
+3. **`pack` and `add` can crash on many files if the limit on open files is low.** The usual limits are
+   high enough, and nothing is saved.
+
+       python3 demo/make_load.py mornings 10 200
+       (ulimit -n 128; ratepack pack mornings/*.csv -o m.pack)
+
+   It should pack them, since README.md allows any number of files. Two runs of five stopped with
+   `the event loop's file descriptor couldn't be created` and exit code 102, which README.md doesn't
+   list. With 100 hotels' files, every run did, at limits up to 140. None did at 144 or 256, on four cores.
+
+### Gaps that could hurt, for the owner to decide
+The worst come first.
+
+1. **Should `inspect` say how well a link fits, or when it held?** A suite was 50% above the standard
+   room for 600 mornings, and 80% above for the last 400. `inspect` said just `+ 50.00%`, and the suite
+   took 7,544 bytes, where one that's always 80% above takes 77. A supplement that had gone from 20.00
+   to 35.00 was likewise shown as `+ 20.00`. And in the full load, 9 of the 800 links were percentages
+   of the wrong room, such as `junior suite + 78.30%` for `standard + 150%`, which fitted about as well.
+2. **Should a second `--to` be refused?** `add today.csv --to a.pack --to b.pack` exited with 0 and no
+   word, and only b.pack got the morning.
+3. **Should README.md's second way to redo a morning use `--replace`?** It drops one hotel's snapshot,
+   and then uses plain `add`. With a file that had both hotels, that `add` was refused for the other
+   hotel's repeats, which left the archive without the first one's morning. The message does suggest
+   `--replace`.
+4. **Should Ctrl-C clear up after `unpack -o`?** It left what had been written in a hidden file, such as
+   `.x.csv.e4e331408f74b785.saving~`. For 100 hotels that could be 17 GB, until that name is saved again.
+5. **Should more roundings be found?** A room that was 25% above another and rounded to end in .99 got
+   no link. Nor did one that ended in 9.00, or one in rupiah that was rounded to 10,000. Each took about
+   1,900 bytes, where a linked one takes 50.
